@@ -1,0 +1,40 @@
+import tzdata
+
+fn lateness(handed_in: Str, deadline: Str) -> Int {
+  new_york = tzdata.load("America/New_York") else panic("that's a zone")
+  stamp = Stamp.read(handed_in) else panic("that's a time")
+  days_late(stamp.in_zone(new_york), WallTime.read(deadline) else panic("that's a time"))
+}
+
+test "part of a day counts as a day, to the minute" {
+  expect lateness("2027-01-01 08:00", "2027-01-15 23:59") == 0
+  expect lateness("2027-01-15 23:59:59", "2027-01-15 23:59") == 0
+  expect lateness("2027-01-16 00:00", "2027-01-15 23:59") == 1
+  expect lateness("2027-01-16 23:59", "2027-01-15 23:59") == 1
+  expect lateness("2027-01-17 00:00", "2027-01-15 23:59") == 2
+  expect lateness("9999-12-31 23:59", "0000-01-01 00:00") == 3_652_425
+}
+
+test "a time with an offset is moved to the course's clock" {
+  expect lateness("2027-01-16T04:59:59Z", "2027-01-15 23:59") == 0
+  expect lateness("2027-01-16T05:00:00Z", "2027-01-15 23:59") == 1
+  expect lateness("2027-01-16T05:59:00+01:00", "2027-01-15 23:59") == 0
+}
+
+test "a late day ends at the deadline's time of day when the clocks change" {
+  expect lateness("2027-11-08T04:59:00Z", "2027-11-06 23:59") == 1  // That day has 25 hours.
+  expect lateness("2027-03-15T04:00:00Z", "2027-03-13 23:59") == 2  // That one has 23.
+}
+
+test "unclear times are refused" {
+  text = each("", "2027-01-15", "15/01/2027 10:00", "2027-02-30 10:00", "23:59")
+  expect WallTime.read(text) is none
+  expect Stamp.read(text) is none
+}
+
+expect WallTime.read("2027-01-15T23:59:00Z") is none
+
+test "a time reads back as it was written" (stamp: Stamp, at: WallTime) {
+  expect Stamp.read("{stamp}") == stamp
+  expect WallTime.read("{at}") == at
+}
