@@ -1,0 +1,21 @@
+// A small course that several modules' tests share.
+import ./course { Course }
+
+pub const course_json = """
+  \{
+    "name": "CS 101",
+    "time_zone": "America/New_York",
+    "penalties": [10, 25, 50, 100],
+    "students": ["ann", "bob"],
+    "assignments": [
+      \{ "name": "hw1", "due": "2027-01-15 23:59", "weight": 20 },
+      \{ "name": "hw2", "due": "2027-02-15 23:59", "weight": 20, "cap": 2 },
+      \{ "name": "hw3", "due": "2027-03-15 23:59", "weight": 20 },
+      \{ "name": "project", "due": "2027-04-15 17:00", "weight": 60, "can_drop": false }
+    ]
+  }
+  """
+
+pub fn sample_course() -> Course {
+  Course.parse(course_json) catch _ { panic("the sample is valid") }
+}
