@@ -4,7 +4,7 @@ import tzdata
 import zone
 import ./times { WallTime }
 
-type Hundredths = Decimal(2)
+pub type Hundredths = Decimal(2)
 
 pub type Percent = Hundredths where 0 <= it <= 100
 

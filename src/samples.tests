@@ -1,5 +1,6 @@
 // A small course that several modules' tests share.
-import ./course { Course }
+import ./course { Course, Percent, Weight }
+import ./scoring { Attempt, Work }
 
 pub const course_json = """
   \{
@@ -18,4 +19,18 @@ pub const course_json = """
 
 pub fn sample_course() -> Course {
   Course.parse(course_json) catch _ { panic("the sample is valid") }
+}
+
+// Work with these marks and days late, under the sample course's penalties.
+pub fn work(weight: Weight, attempts: [(Percent, Size)]) -> Work {
+  Work {
+    weight,
+    cap: 366,
+    penalties: [10, 25, 50, 100],
+    can_drop: false,
+    is_extended: false,
+    attempts: List.filled_by(attempts.size, at => {
+      Attempt { number: at + 1, mark: attempts[at].0, days_late: attempts[at].1 }
+    }),
+  }
 }
