@@ -34,3 +34,7 @@ pub fn work(weight: Weight, attempts: [(Percent, Size)]) -> Work {
     }),
   }
 }
+
+pub fn droppable(weight: Weight, attempts: [(Percent, Size)]) -> Work {
+  Work { ..work(weight, attempts), can_drop: true }
+}
