@@ -1,0 +1,60 @@
+// What's saved from one run to the next.
+import json { Json }
+import ./course { Assignment, Course, Percent }
+import ./scoring { Attempt, Work }
+import ./times { Stamp, WallTime }
+
+pub data Submission { handed_in: Stamp, mark: Percent? = none }
+
+// One student's record for one assignment. Submissions are found by their attempt's number.
+pub data Entry { submissions: Map<Int, Submission> = Map(), extension: WallTime? = none }
+
+// Entries are found by their assignment's name.
+pub data Student { entries: Map<Text, Entry> = Map() }
+
+pub data Gradebook { students: Map<Text, Student> = Map() }
+
+pub Gradebook is Json { is_saved = true }
+
+pub fn Gradebook.student(self, id: Str) -> Student { @students.get(id) else Student {} }
+
+pub fn Student.entry(self, assignment: Str) -> Entry { @entries.get(assignment) else Entry {} }
+
+// An assignment that has records but is no longer in the course. It has probably been renamed, and
+// going on would give everyone 0 for it.
+pub fn Gradebook.lost_assignment(self, course: Course) -> Text? {
+  for _, student in @students {
+    for name, _ in student.entries {
+      if course.assignment(name) is none { return name }
+    }
+  }
+
+  none
+}
+
+// An extension never brings the deadline forward, even if the due date has since moved past it.
+pub fn Entry.deadline(self, due: WallTime) -> WallTime {
+  if @extension is some(until) and until.minutes() > due.minutes() { until } else { due }
+}
+
+pub fn Entry.work(self, course: Course, assignment: Assignment) -> Work {
+  deadline = @deadline(assignment.due)
+  attempts = @submissions.filter_map((number, submission) => {
+    days_late = times.days_late(submission.handed_in.in_zone(course.zone), deadline)
+    Attempt { number, mark: try submission.mark, days_late }
+  })
+
+  Work {
+    weight: assignment.weight,
+    cap: assignment.cap else course.free_days,
+    penalties: assignment.penalties else course.penalties,
+    can_drop: course.drop_lowest and assignment.can_drop,
+    is_extended: deadline != assignment.due,
+    attempts: attempts.sorted_by(attempt => attempt.number),
+  }
+}
+
+// The student's work on each of the course's assignments, in order.
+pub fn Student.works(self, course: Course) -> List<Work> {
+  course.assignments.map(assignment => @entry(assignment.name).work(course, assignment))
+}

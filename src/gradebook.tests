@@ -1,0 +1,50 @@
+import ./samples { course_json, sample_course }
+
+fn at(text: Str) -> WallTime { WallTime.read(text) else panic("that's a time") }
+
+// Homework 2 is due on February 15. Its second attempt has no mark yet.
+fn student_with(extension: WallTime?) -> Student {
+  submissions = Map.of_pairs([
+    (2, Submission { handed_in: :local(at("2027-02-20 09:00")) }),
+    (1, Submission { handed_in: :utc(at("2027-02-19 04:59")), mark: 88 }),
+  ])
+
+  Student { entries: Map.of_pairs([("hw2", Entry { submissions, extension })]) }
+}
+
+test "only marked attempts are scored" {
+  works = student_with(none).works(sample_course())
+  expect works.map(work => work.attempts.size) == [0, 1, 0, 0]
+  expect works[1].attempts == [Attempt { number: 1, mark: 88, days_late: 3 }]
+}
+
+test "lateness is counted from an extension, unless that's before the due date" {
+  extended = student_with(at("2027-02-17 23:59")).works(sample_course())[1]
+  expect extended.is_extended and extended.attempts[0].days_late == 1
+
+  overtaken = student_with(at("2027-02-10 23:59")).works(sample_course())[1]
+  expect not overtaken.is_extended and overtaken.attempts[0].days_late == 3
+}
+
+test "an assignment's own policy comes before the course's" {
+  course = Course.parse(course_json.replace(`"cap": 2`, `"cap": 2, "penalties": [100]`))
+  works = Student {}.works(course)
+  expect works.map(work => work.cap) == [5, 2, 5, 5]
+  expect works.map(work => work.penalties.size) == [4, 1, 4, 4]
+  expect works.map(work => work.can_drop) == [true, true, true, false]
+}
+
+test "a course can drop nothing" {
+  course = Course.parse(course_json.replace(`"students"`, `"drop_lowest": false, "students"`))
+  expect Student {}.works(course).all(work => not work.can_drop)
+}
+
+test "a renamed assignment is noticed" {
+  book = Gradebook { students: Map.of_pairs([("ann", student_with(none))]) }
+  expect book.lost_assignment(sample_course()) is none
+  expect book.lost_assignment(Course.parse(course_json.replace("hw2", "essay"))) == "hw2"
+}
+
+test "a gradebook reads back as it was saved" (book: Gradebook) {
+  expect json.decode_saved<Gradebook>(json.encode(book)) == book
+}
