@@ -20,6 +20,11 @@ pub fn Gradebook.student(self, id: Str) -> Student { @students.get(id) else Stud
 
 pub fn Student.entry(self, assignment: Str) -> Entry { @entries.get(assignment) else Entry {} }
 
+// Adds an empty entry if there's none.
+pub fn Gradebook.entry(edit self, student: Str, assignment: Str) -> edit Entry {
+  @students.get_or_insert(student, Student {}).entries.get_or_insert(assignment, Entry {})
+}
+
 // An assignment that has records but is no longer in the course. It has probably been renamed, and
 // going on would give everyone 0 for it.
 pub fn Gradebook.lost_assignment(self, course: Course) -> Text? {

@@ -1,0 +1,145 @@
+// Reads CSV files of submissions, marks and extensions into the gradebook.
+import csv
+import ./course { Course, Percent }
+import ./gradebook { Entry, Gradebook, Student, Submission }
+import ./times { Stamp, WallTime }
+
+pub data Sheet { name: Text, text: Text }
+
+pub data Sheets {
+  submissions: List<Sheet> = [],
+  marks: List<Sheet> = [],
+  extensions: List<Sheet> = [],
+}
+
+// `corrections` describes each saved record that a row replaced.
+pub data Imported { book: Gradebook, added: Int = 0, corrections: List<Text> = [] }
+
+pub data Refused { problems: List<Text> }
+
+type AttemptNumber = Int where it >= 1
+
+data SubmissionRow { student: Text, assignment: Text, attempt: AttemptNumber, submitted: Stamp }
+data MarkRow { student: Text, assignment: Text, attempt: AttemptNumber, percent: Percent? }
+data ExtensionRow { student: Text, assignment: Text, until: WallTime }
+
+SubmissionRow is csv.Csv
+MarkRow is csv.Csv
+ExtensionRow is csv.Csv
+
+data BadRow { reason: Text }
+
+// `seen` has the subject of each row so far.
+type Importer { course: read Course, imported: Imported, seen: Set<Text> = Set() }
+
+// Returns the gradebook with every row in it, or fails with all the problems that it found.
+pub fn read_into(take book: Gradebook, course: Course, sheets: Sheets) -> Imported {
+  var importer = Importer { course, imported: Imported { book } }
+
+  // A mark needs its submission, so those are read first.
+  problems = each_row<SubmissionRow>(sheets.submissions, row => importer.add_submission(row))
+    + each_row<MarkRow>(sheets.marks, row => importer.add_mark(row))
+    + each_row<ExtensionRow>(sheets.extensions, row => importer.add_extension(row))
+  if not problems.is_empty() { fail Refused { problems } }
+  importer.imported
+}
+
+// Returns the problems, each with its place.
+fn each_row<Row: csv.Csv + Owned>(sheets: [Sheet], add: fn(Row) fails BadRow) -> List<Text> {
+  var problems = List<Text>()
+  for sheet in sheets {
+    {
+      var reader = csv.named_reader(sheet.text, ',')
+      reader.rename_columns(name => name.trim().lower_ascii())
+      if csv.column_names<Row>().first_where(name => not reader.names.has(name)) is some(name) {
+        problems.push("{sheet.name}: the first line has no column named {name}")
+        continue
+      }
+
+      while reader.next() {
+        if reader.row.all(cell => cell.is_blank()) { continue }  // Spreadsheets leave such rows.
+        add(reader.decode<Row>(csv.RecordOptions { trim_cells: true })) catch e {
+          reason = match e {
+            csv.RecordError(error) => "{error.column}: {error.message}"
+            BadRow(bad) => bad.reason
+          }
+
+          problems.push("{sheet.name}: line {reader.line}: {reason}")
+        }
+      }
+    } catch e {
+      problems.push("{sheet.name}: line {e.line}: {e.kind.message()}")
+    }
+  }
+
+  problems
+}
+
+fn Importer.add_submission(edit self, row: SubmissionRow) {
+  saved = @entry(row.student, row.assignment).submissions.get(row.attempt)
+  @record(
+    "the time of {row.student}'s attempt {row.attempt} at {row.assignment}",
+    saved.map(submission => "{submission.handed_in.in_zone(@course.zone)}"),
+    "{row.submitted.in_zone(@course.zone)}",
+  )
+
+  submission = Submission { handed_in: row.submitted, mark: saved?.mark }
+  @imported.book.entry(row.student, row.assignment).submissions[row.attempt] = submission
+}
+
+fn Importer.add_mark(edit self, row: MarkRow) {
+  entry = @entry(row.student, row.assignment)
+  mark = row.percent else return  // It hasn't been marked yet.
+  attempt = "{row.student}'s attempt {row.attempt} at {row.assignment}"
+  saved = entry.submissions.get(row.attempt)
+    else fail BadRow { reason: "{attempt} has no submission" }
+  @record("the mark for {attempt}", saved.mark.map(percent => "{percent}"), "{mark}")
+
+  submission = Submission { ..saved, mark }
+  @imported.book.entry(row.student, row.assignment).submissions[row.attempt] = submission
+}
+
+fn Importer.add_extension(edit self, row: ExtensionRow) {
+  saved = @entry(row.student, row.assignment).extension
+  due = @course.assignment(row.assignment)?.due else panic("entry has checked the name")
+
+  // Such a date is a slip, unless it was saved before the due date moved.
+  if row.until.minutes() < due.minutes() and saved != row.until {
+    fail BadRow { reason: "{row.until} is before {row.assignment} is due, at {due}" }
+  }
+
+  subject = "{row.student}'s extension for {row.assignment}"
+  @record(subject, saved.map(until => "{until}"), "{row.until}")
+  @imported.book.entry(row.student, row.assignment).extension = row.until
+}
+
+// What the gradebook has so far. It fails for a name that isn't in the course.
+fn Importer.entry(self, student: Str, assignment: Str) -> Entry {
+  if not @course.students.has(student) {
+    fail BadRow { reason: "the course has no student \"{student}\"" }
+  }
+
+  if @course.assignment(assignment) is none {
+    fail BadRow { reason: "the course has no assignment \"{assignment}\"" }
+  }
+
+  @imported.book.students.get(student)?.entries.get(assignment) else Entry {}
+}
+
+// Counts a row as new or as a correction. Rows of one run can't correct each other, since nothing
+// says which of them is right.
+fn Importer.record(edit self, subject: Str, before: Text?, now: Str) {
+  if before is some(was) {
+    if was != now {
+      if @seen.has(subject) {
+        fail BadRow { reason: "{subject} is given as both {was} and {now}" }
+      }
+
+      @imported.corrections.push("{subject}, from {was} to {now}")
+    }
+  } else {
+    @imported.added += 1
+  }
+
+  @seen.add(subject)
+}

@@ -1,0 +1,97 @@
+import ./samples { course_json, sample_course }
+
+fn sheet(name: Str, header: Str, rows: Str) -> List<Sheet> {
+  [Sheet { name, text: "{header}\n{rows}" }]
+}
+
+fn given(submissions: Str = "", marks: Str = "", extensions: Str = "") -> Sheets {
+  Sheets {
+    submissions: sheet("s.csv", "student,assignment,attempt,submitted", submissions),
+    marks: sheet("m.csv", "student,assignment,attempt,percent", marks),
+    extensions: sheet("e.csv", "student,assignment,until", extensions),
+  }
+}
+
+fn first_run() -> Imported {
+  sheets = given("ann,hw1,1,2027-01-17 10:00", "ann,hw1,1,88.5", "ann,hw1,2027-01-16 23:59")
+  read_into(Gradebook {}, sample_course(), sheets)
+}
+
+fn second_run(sheets: Sheets) -> Imported { read_into(first_run().book, sample_course(), sheets) }
+
+fn problems(sheets: Sheets) -> List<Text> {
+  _ = second_run(sheets) catch e { return e.problems }
+  []
+}
+
+fn anns_entry(imported: Imported) -> Entry { imported.book.student("ann").entry("hw1") }
+
+test "each kind of row is recorded" {
+  imported = first_run()
+  expect imported.added == 3 and imported.corrections.is_empty()
+  expect anns_entry(imported).submissions[1].mark == 88.5
+  expect anns_entry(imported).extension == WallTime.read("2027-01-16 23:59")
+}
+
+test "rows that are already saved change nothing, and a blank mark erases nothing" {
+  marks = each("ann,hw1,1,88.50\nann,hw1,1,88.5", "ann,hw1,1,")
+  expect second_run(given("ann,hw1,1,2027-01-17 10:00", marks, "ann,hw1,2027-01-16 23:59"))
+    == Imported { book: first_run().book }
+  expect second_run(given("ann,hw1,1,2027-01-17T15:00:30Z")).corrections.is_empty()
+}
+
+test "a later run corrects a record, and a new time keeps its mark" {
+  expect second_run(given(marks: "ann,hw1,1,70")).corrections
+    == ["the mark for ann's attempt 1 at hw1, from 88.50 to 70.00"]
+  expect second_run(given(extensions: "ann,hw1,2027-01-15 23:59")).corrections
+    == ["ann's extension for hw1, from 2027-01-16 23:59 to 2027-01-15 23:59"]
+
+  moved = second_run(given("ann,hw1,1,2027-01-15 10:00"))
+  expect moved.corrections.size == 1 and anns_entry(moved).submissions[1].mark == 88.5
+}
+
+test "every bad row is reported with its place" {
+  sheets = given(
+    "anne,hw1,1,2027-01-17 10:00\nann,hw9,1,2027-01-17 10:00",
+    "ann,hw1,2,50\nann,hw1,1,88.5\nann,hw1,1,60",
+    "bob,hw1,2026-01-20 23:59",
+  )
+
+  expect problems(sheets) == [
+    `s.csv: line 2: the course has no student "anne"`,
+    `s.csv: line 3: the course has no assignment "hw9"`,
+    "m.csv: line 2: ann's attempt 2 at hw1 has no submission",
+    "m.csv: line 4: the mark for ann's attempt 1 at hw1 is given as both 88.50 and 60.00",
+    "e.csv: line 2: 2026-01-20 23:59 is before hw1 is due, at 2027-01-15 23:59",
+  ]
+}
+
+test "a cell that doesn't fit, or a broken row, is refused" {
+  row = each(
+    "ann,hw1,1,101",
+    "ann,hw1,1,-1",
+    "ann,hw1,1,A",
+    "ann,hw1,0,50",
+    "ann,hw1,1",
+    `ann,"hw1`,
+  )
+  found = problems(given(marks: row))
+  expect found.size == 1 and found[0].starts_with("m.csv: line 2")
+}
+
+test "a file with no header isn't taken for an empty one" {
+  expect problems(Sheets { marks: [Sheet { name: "m.csv", text: each("", "ann,hw1,1,70\n") }] })
+    == ["m.csv: the first line has no column named student"]
+}
+
+test "a spreadsheet's export is read" {
+  text = "\u{feff}Percent, Student,Comment,Assignment,Attempt\r\n70, ann ,\"ok, thanks\",hw1,1\r\n,,,,\r\n"
+  imported = second_run(Sheets { marks: [Sheet { name: "m.csv", text }] })
+  expect anns_entry(imported).submissions[1].mark == 70
+}
+
+test "a saved extension can be read again after the due date has moved past it" {
+  moved = Course.parse(course_json.replace("2027-01-15", "2027-01-20"))
+  expect read_into(first_run().book, moved, given(extensions: "ann,hw1,2027-01-16 23:59")).added
+    == 0
+}
