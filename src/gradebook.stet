@@ -1,7 +1,7 @@
 // What's saved from one run to the next.
 import json { Json }
-import ./course { Assignment, Course, Percent }
-import ./scoring { Attempt, Work }
+import ./course { Assignment, Course, Days, Percent }
+import ./scoring { Attempt, Score, Work }
 import ./times { Stamp, WallTime }
 
 pub data Submission { handed_in: Stamp, mark: Percent? = none }
@@ -9,8 +9,13 @@ pub data Submission { handed_in: Stamp, mark: Percent? = none }
 // One student's record for one assignment. Submissions are found by their attempt's number.
 pub data Entry { submissions: Map<Int, Submission> = Map(), extension: WallTime? = none }
 
+pub data Place { days: Days, score: Score }
+
+// Where a student stood after a run. It has a place for each assignment with a mark, by name.
+pub data Standing { places: Map<Text, Place> = Map(), days_left: Days, total: Percent = 0 }
+
 // Entries are found by their assignment's name.
-pub data Student { entries: Map<Text, Entry> = Map() }
+pub data Student { entries: Map<Text, Entry> = Map(), standing: Standing? = none }
 
 pub data Gradebook { students: Map<Text, Student> = Map() }
 
@@ -19,6 +24,8 @@ pub Gradebook is Json { is_saved = true }
 pub fn Gradebook.student(self, id: Str) -> Student { @students.get(id) else Student {} }
 
 pub fn Student.entry(self, assignment: Str) -> Entry { @entries.get(assignment) else Entry {} }
+
+pub fn Standing.days_on(self, assignment: Str) -> Days { @places.get(assignment)?.days else 0 }
 
 // Adds an empty entry if there's none.
 pub fn Gradebook.entry(edit self, student: Str, assignment: Str) -> edit Entry {

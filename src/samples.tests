@@ -1,6 +1,8 @@
 // A small course that several modules' tests share.
 import ./course { Course, Percent, Weight }
+import ./gradebook { Gradebook }
 import ./scoring { Attempt, Work }
+import ./sheets { Sheet, Sheets }
 
 pub const course_json = """
   \{
@@ -37,4 +39,21 @@ pub fn work(weight: Weight, attempts: [(Percent, Size)]) -> Work {
 
 pub fn droppable(weight: Weight, attempts: [(Percent, Size)]) -> Work {
   Work { ..work(weight, attempts), can_drop: true }
+}
+
+fn sheet(name: Str, header: Str, rows: Str) -> List<Sheet> {
+  [Sheet { name, text: "{header}\n{rows}" }]
+}
+
+pub fn given(submissions: Str = "", marks: Str = "", extensions: Str = "") -> Sheets {
+  Sheets {
+    submissions: sheet("s.csv", "student,assignment,attempt,submitted", submissions),
+    marks: sheet("m.csv", "student,assignment,attempt,percent", marks),
+    extensions: sheet("e.csv", "student,assignment,until", extensions),
+  }
+}
+
+// A gradebook with these rows in it, and no standings.
+pub fn book_with(submissions: Str = "", marks: Str = "", extensions: Str = "") -> Gradebook {
+  sheets.read_into(Gradebook {}, sample_course(), given(submissions, marks, extensions)).book
 }

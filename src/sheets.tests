@@ -1,16 +1,4 @@
-import ./samples { course_json, sample_course }
-
-fn sheet(name: Str, header: Str, rows: Str) -> List<Sheet> {
-  [Sheet { name, text: "{header}\n{rows}" }]
-}
-
-fn given(submissions: Str = "", marks: Str = "", extensions: Str = "") -> Sheets {
-  Sheets {
-    submissions: sheet("s.csv", "student,assignment,attempt,submitted", submissions),
-    marks: sheet("m.csv", "student,assignment,attempt,percent", marks),
-    extensions: sheet("e.csv", "student,assignment,until", extensions),
-  }
-}
+import ./samples { course_json, given, sample_course }
 
 fn first_run() -> Imported {
   sheets = given("ann,hw1,1,2027-01-17 10:00", "ann,hw1,1,88.5", "ann,hw1,2027-01-16 23:59")
