@@ -1,5 +1,5 @@
 // What one student's work on one assignment scores, for each number of free days spent on it.
-import ./course { Days, Penalties, Percent, Weight }
+import ./course { Days, Hundredths, Penalties, Percent, Weight }
 
 // A mark after its penalty, in millionths of a percent, which is fine enough to need no rounding.
 pub type Score = Int where 0 <= it <= 100_000_000
@@ -46,4 +46,8 @@ pub fn Work.most_days_late(self) -> Size {
 pub fn Work.days_held(self, days: Days) -> Days {
   late = if @is_extended { @counted_attempt(days)?.days_late else 0 } else { @most_days_late() }
   min(days, late)
+}
+
+pub fn rounded(score: Score) -> Percent {
+  Hundredths.from_ratio(score, 1_000_000, :half_up) else panic("it's at most 100")
 }
