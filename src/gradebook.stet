@@ -17,7 +17,17 @@ pub data Standing { places: Map<Text, Place> = Map(), days_left: Days, total: Pe
 // Entries are found by their assignment's name.
 pub data Student { entries: Map<Text, Entry> = Map(), standing: Standing? = none }
 
-pub data Gradebook { students: Map<Text, Student> = Map() }
+// The notes of one run make up a batch.
+pub data Note { batch: Int, student: Text, text: Text }
+
+// A note is saved in `outbox` together with the standing that it reports, and stays there until it
+// has a file of its own. So a crash can't lose it, or leave a note about a change that wasn't
+// saved.
+pub data Gradebook {
+  students: Map<Text, Student> = Map(),
+  last_batch: Int = 0,
+  outbox: List<Note> = [],
+}
 
 pub Gradebook is Json { is_saved = true }
 

@@ -17,7 +17,7 @@ pub fn day_count(days: Int) -> Text { days.with_noun("day", "days") }
 
 fn free_days(days: Int) -> Text { days.with_noun("free day", "free days") }
 
-fn summary(course: Course, id: Str, review: Review) -> Text {
+pub fn summary(course: Course, id: Str, review: Review) -> Text {
   left = review.now.days_left
   """
     {course.name}: late days for {id}
@@ -28,7 +28,7 @@ fn summary(course: Course, id: Str, review: Review) -> Text {
     """
 }
 
-fn details(course: Course, student: Student, review: Review) -> Text {
+pub fn details(course: Course, student: Student, review: Review) -> Text {
   var text = "Where your days are, and why\n"
   for at, assignment in course.assignments {
     entry = student.entry(assignment.name)
