@@ -3,9 +3,7 @@ import io
 import json
 import ./course { Course }
 import ./gradebook { Gradebook, Note }
-import ./sheets { Refused }
-
-fn refused(problem: Text) -> Refused { Refused { problems: [problem] } }
+import ./refusal { refused }
 
 pub fn load(folder: Path) -> (Course, Gradebook) {
   source = io.read("{folder}/course.json")

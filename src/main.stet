@@ -5,14 +5,18 @@ import system
 import ./folder
 import ./gradebook { Note }
 import ./notes
-import ./sheets { Imported, Refused, Sheet, Sheets }
+import ./reports
+import ./refusal { Refused }
+import ./sheets { Imported, Sheet, Sheets }
 
 // Keeps each student's free late days where they save the most credit.
 // COURSE is a folder with a course.json in it.
 data Options { command: Command }
 
 type Command =
-  | update(course: cli.File, Inputs)  // read new records, move days and write notes
+  | update(course: cli.File, Inputs)       // read new records, move days and write notes
+  | show(course: cli.File, student: Text)  // explain where one student's days sit
+  | grades(course: cli.File)               // print everyone's total, days and scores as CSV
 
 data Inputs {
   submissions: List<cli.File>,  // CSV of student, assignment, attempt, submitted
@@ -78,6 +82,14 @@ fn update_report(imported: Imported, written: [Note]) -> Text {
 fn run(command: Command) -> Text {
   match command {
     :update(course, inputs) => update(course.path(), inputs)
+    :show(course, id) => {
+      (policy, book) = folder.load(course.path())
+      reports.student(policy, book, id)
+    }
+    :grades(course) => {
+      (policy, book) = folder.load(course.path())
+      reports.grades(policy, book)
+    }
   }
 }
 

@@ -98,3 +98,37 @@ test "a missing file or a wrong option exits with 2" with scenarios {
     expect run_command(each("update elsewhere", "update cs --grades m.csv", "")).exit_code == 2
   })
 }
+
+test "show explains a student's days as their note did" with scenarios {
+  with_course(() => {
+    _ = run_command(first_update)
+    shown = run_command("show cs ann").stdout
+    note = read_file("cs/notes/001/ann.txt") else panic("Ann has a note")
+    expect shown.contains("hw1: 80%, with 4 free days")
+    expect shown.lines().all(line => note.lines().has(line))
+    expect run_command("show cs cy") == refusal(`the course has no student "cy"`)
+  })
+}
+
+test "grades lists every student" with scenarios {
+  with_course(() => {
+    _ = run_command(first_update)
+    expect run_command("grades cs").stdout.lines() == [
+      "student,total,days left,dropped,hw1 score,hw1 days,hw2 score,hw2 days,hw3 score,hw3 days,project score,project days",
+      "ann,16.00,1,hw2,80.00,4,,0,,0,,0",
+      "bob,12.60,5,hw2,63.00,0,,0,,0,,0",
+    ]
+  })
+}
+
+test "reports wait for an update after the course changes" with scenarios {
+  with_course(() => {
+    _ = run_command(first_update)
+    write_file("cs/course.json", course_json.replace("60", "50"))
+    report = each("show cs ann", "grades cs")
+    expect run_command(report)
+      == refusal("course.json has changed since the last update. Run update")
+    _ = run_command("update cs")
+    expect run_command(report).exit_code == 0
+  })
+}

@@ -2,6 +2,7 @@
 import csv
 import ./course { Course, Percent }
 import ./gradebook { Entry, Gradebook, Student, Submission }
+import ./refusal { Refused }
 import ./times { Stamp, WallTime }
 
 pub data Sheet { name: Text, text: Text }
@@ -14,8 +15,6 @@ pub data Sheets {
 
 // `corrections` describes each saved record that a row replaced.
 pub data Imported { book: Gradebook, added: Int = 0, corrections: List<Text> = [] }
-
-pub data Refused { problems: List<Text> }
 
 type AttemptNumber = Int where it >= 1
 

@@ -1,0 +1,47 @@
+// What `show` and `grades` print.
+import csv
+import ./course { Course }
+import ./gradebook { Gradebook }
+import ./refusal { refused }
+import ./review { Review }
+import ./scoring
+import ./statement
+
+pub fn student(course: Course, book: Gradebook, id: Str) -> Text {
+  if not course.students.has(id) { fail refused("the course has no student \"{id}\"") }
+  statement.statement(course, id, book.student(id), saved_review(course, book, id))
+}
+
+pub fn grades(course: Course, book: Gradebook) -> Text {
+  var writer = csv.Writer.for_people(',', line_ending: :lf)
+  var header: List<Text> = ["student", "total", "days left", "dropped"]
+  for assignment in course.assignments {
+    header.append(["{assignment.name} score", "{assignment.name} days"])
+  }
+
+  writer.write_row(header)
+  for id in course.students {
+    found = saved_review(course, book, id)
+    dropped = found.allocation.total.dropped.map(at => "{course.assignments[at].name}") else ""
+    var row: List<Text> = [id, "{found.now.total}", "{found.now.days_left}", dropped]
+    for assignment in course.assignments {
+      place = found.now.places.get(assignment.name)
+      row.push(place.map(marked => "{scoring.rounded(marked.score)}") else "")
+      row.push("{found.now.days_on(assignment.name)}")
+    }
+
+    writer.write_row(row)
+  }
+
+  writer.take_text()
+}
+
+// A report never shows a standing that hasn't been saved, and that the student has no note of.
+fn saved_review(course: Course, book: Gradebook, id: Str) -> Review {
+  found = review.review(course, book.student(id))
+  if found.has_changed() {
+    fail refused("course.json has changed since the last update. Run update")
+  }
+
+  found
+}
