@@ -1,5 +1,7 @@
 // These tests run the real main on a simulated machine.
-import server/scenarios { CommandResult, read_file, run_command, write_file }
+import server/scenarios {
+  CommandResult, check_all_or_nothing, check_concurrent, read_file, run_command, write_file,
+}
 import ./samples { course_json }
 
 const submissions = """
@@ -130,5 +132,46 @@ test "reports wait for an update after the course changes" with scenarios {
       == refusal("course.json has changed since the last update. Run update")
     _ = run_command("update cs")
     expect run_command(report).exit_code == 0
+  })
+}
+
+table Concurrent | arguments: Str {
+  extend         | "update cs -e e.csv"
+  regrade        | "update cs -m regrade.csv"
+  grades         | "grades cs"
+}
+
+test "two commands at once act as if one ran after the other" with scenarios {
+  with_course(() => {
+    _ = run_command(first_update)
+    write_file("regrade.csv", marks.replace("80", "85"))
+    check_concurrent(each(Concurrent.all).arguments, each(Concurrent.all).arguments)
+  })
+}
+
+// The notes aren't among what `grades` shows, so they're compared once the work has been finished.
+test "a crash or a failing disk loses no record and no note" with scenarios {
+  with_course(() => {
+    command = if each(true, false) {
+      first_update
+    } else {
+      _ = run_command(first_update)
+      "update cs -e e.csv"
+    }
+
+    check_all_or_nothing(command, reads: ["grades cs"])
+  })
+}
+
+test "notes that couldn't be written are written by the next run, beside its own" with scenarios {
+  with_course(() => {
+    scenarios.main_host().edit_disk(disk => disk.denied = ["cs/notes/001/bob.txt"])
+    blocked = run_command(first_update)
+    expect blocked.exit_code == 3 and blocked.stderr.contains("Run update again")
+
+    scenarios.main_host().edit_disk(disk => disk.denied = [])
+    expect run_command("update cs -e e.csv").stdout
+      .ends_with("Wrote 3 notes:\n  notes/001/ann.txt\n  notes/001/bob.txt\n  notes/002/ann.txt\n")
+    expect read_file("cs/notes/001/bob.txt")?.contains("hw1: 63%") == true
   })
 }
