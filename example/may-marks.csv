@@ -1,0 +1,2 @@
+student,assignment,attempt,percent
+ann,project,1,90

@@ -1,0 +1,43 @@
+#!/bin/sh
+# Runs a very large class, and a course with the largest allowance and weights.
+set -eu
+
+# Takes the numbers of students, assignments and free days. Everything is handed in twice, and late.
+try_course() {
+  folder="course-$1"
+  mkdir "$folder"
+  awk -v students="$1" -v assignments="$2" -v days="$3" -v folder="$folder" 'BEGIN {
+    course = folder "/course.json"
+    printf "{\"name\": \"Large\", \"time_zone\": \"Europe/Paris\", \"free_days\": %d,", days > course
+    printf "\"penalties\": [0.25" > course
+    for (step = 2; step <= 400; step++) printf ", %.2f", step / 4 > course
+    printf "], \"students\": [" > course
+    for (s = 0; s < students; s++) printf "%s\"s%d\"", (s ? ", " : ""), s > course
+    printf "], \"assignments\": [" > course
+    for (a = 0; a < assignments; a++) {
+      printf "%s{\"name\": \"a%d\", \"due\": \"2026-12-20 23:59\", \"weight\": %d}", (a ? ", " : ""), a, 10000 - a > course
+    }
+    print "]}" > course
+
+    print "student,assignment,attempt,submitted,percent"
+    for (s = 0; s < students; s++) for (a = 0; a < assignments; a++) for (t = 1; t <= 2; t++) {
+      printf "s%d,a%d,%d,2027-%02d-15T12:00:00Z,%d\n", s, a, t, 1 + (s + a * t) % 12, 100 - (s * t + a) % 40
+    }
+  }' > rows.csv
+
+  "$PROGRAM" update "$folder" -s rows.csv -m rows.csv > printed
+  tr -d , < printed | grep -qx "Wrote $1 notes:"
+  "$PROGRAM" update "$folder" -s rows.csv -m rows.csv > printed
+  grep -qx "Nobody's standing changed." printed
+  "$PROGRAM" show "$folder" s0 > printed
+  grep -qF "You have spent $3 of your $3 free days" printed
+
+  # Every day is worth spending here, so each student has spent exactly their allowance.
+  "$PROGRAM" grades "$folder" > printed
+  awk -F, -v students="$1" -v days="$3" '
+    NR > 1 { spent = 0; for (at = 6; at <= NF; at += 2) spent += $at; if (spent == days) right++ }
+    END { exit right != students }' printed
+}
+
+try_course 2000 30 5
+try_course 10 20 366
