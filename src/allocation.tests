@@ -124,7 +124,7 @@ fn every_plan(works: [Work], allowance: Int) -> List<List<Days>> {
 }
 
 // Whether each day covers a late day, and after an extension, one of the work that counts.
-fn covers_lateness(given: Work, days: Int) -> Bool {
+fn model_can_hold(given: Work, days: Int) -> Bool {
   if days == 0 { return true }
   without = Work { ..given, attempts: given.attempts.filter(attempt => attempt.days_late < days) }
   if without.attempts.size == given.attempts.size { return false }
@@ -133,8 +133,8 @@ fn covers_lateness(given: Work, days: Int) -> Bool {
     or model_score(without, days) < model_score(given, days)
 }
 
-fn is_sound(works: [Work], plan: [Days]) -> Bool {
-  List.filled_by(works.size, at => covers_lateness(works[at], plan[at])).all(it_does => it_does)
+fn model_is_sound(works: [Work], plan: [Days]) -> Bool {
+  List.filled_by(works.size, at => model_can_hold(works[at], plan[at])).all(it_does => it_does)
 }
 
 fn days_taken(before: [Days], after: [Days]) -> Int {
@@ -149,7 +149,7 @@ test "matches a search of every plan" (a: Drawn, b: Drawn, c: Drawn, d: Drawn, a
 
   plans = every_plan(works, allowance)
   highest = plans.map(plan => model_total(works, plan)).max() else panic("one spends nothing")
-  best = plans.filter(plan => model_total(works, plan) == highest and is_sound(works, plan))
+  best = plans.filter(plan => model_total(works, plan) == highest and model_is_sound(works, plan))
   expect best.has(found.plan)
   expect found.total.credit * 840 == highest * found.total.weight * 10_000
 
