@@ -59,7 +59,30 @@ pub fn Entry.deadline(self, due: WallTime) -> WallTime {
   if @extension is some(until) and until.minutes() > due.minutes() { until } else { due }
 }
 
+spec fn is_late_by(handed_in: WallTime, days: Int, due: WallTime, extension: WallTime?) -> Bool {
+  if days == 0 { return true }
+  earlier = handed_in.minutes() - (days - 1) * 1440
+  earlier > due.minutes() and if extension is some(until) { earlier > until.minutes() }
+}
+
 pub fn Entry.work(self, course: Course, assignment: Assignment) -> Work {
+  claim if assignment.cap is some(cap) { result.cap == cap }
+
+  // Each day that's counted as late began after both the due date and any extension.
+  claim every attempt in result.attempts {
+    @submissions.get(attempt.number) is some(submission)
+      and submission.mark == attempt.mark
+      and is_late_by(
+        submission.handed_in.in_zone(course.zone),
+        attempt.days_late,
+        assignment.due,
+        @extension,
+      )
+  }
+
+  claim result.is_extended
+    == (@extension is some(until) and until.minutes() > assignment.due.minutes())
+
   deadline = @deadline(assignment.due)
   attempts = @submissions.filter_map((number, submission) => {
     days_late = times.days_late(submission.handed_in.in_zone(course.zone), deadline)

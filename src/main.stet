@@ -9,6 +9,10 @@ import ./reports
 import ./refusal { Refused }
 import ./sheets { Imported, Sheet, Sheets }
 
+// No note is written until the gradebook has been saved.
+claim before folder.write_notes(_, _) { folder.save_gradebook returned _ }
+claim never uses files except [files.read, io.lock, folder.save_gradebook, folder.write_notes]
+
 // Keeps each student's free late days where they save the most credit.
 // COURSE is a folder with a course.json in it.
 data Options { command: Command }

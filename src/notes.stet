@@ -22,6 +22,10 @@ pub fn reallocate_all(edit book: Gradebook, course: Course) -> List<Note> {
 }
 
 fn reallocate_one(edit student: Student, course: Course, id: Str) -> Text? {
+  // There's a note exactly when the saved standing changes.
+  claim student.standing is not none
+  claim if old student.standing is some(before) { (result is none) == (student.standing == before) }
+
   found = review.review(course, student)
   student.standing = found.now
   if not found.has_changed() { return none }
