@@ -72,3 +72,65 @@ test "a student who has left the course keeps their records, and gets no note" {
   expect reallocate_all(edit book, course).map(note => note.student) == ["bob"]
   expect book.student("ann") == settled_book().student("ann")
 }
+
+// A whole term, in which every event is followed by a run.
+type Who = ann | bob
+type Task = Int where 0 <= it <= 3
+type Lateness = Int where 0 <= it <= 6
+type Grade = Int where 0 <= it <= 2
+
+type Event =
+  | hand_in(Who, Task, is_resubmission: Bool, Lateness, Grade)
+  | extend(Who, Task, Lateness)
+
+fn Event.rows(self, course: Course) -> Sheets {
+  match self {
+    :hand_in(who, task, is_resubmission, late, grade) => {
+      attempt = "{who},{course.assignments[task].name},{if is_resubmission { 2 } else { 1 }}"
+      given("{attempt},{days_after_due(task, late)}", "{attempt},{60 + 20 * grade}")
+    }
+    :extend(who, task, days) =>
+      given(extensions: "{who},{course.assignments[task].name},{days_after_due(task, days)}")
+  }
+}
+
+fn days_after_due(task: Task, days: Lateness) -> Text {
+  "2027-0{task + 1}-{15 + days} {if task == 3 { "17:00" } else { "23:59" }}"
+}
+
+test "the saved standings keep the rules through a whole term" (events: List<Event>) {
+  course = sample_course()
+  var book = Gradebook {}
+  _ = reallocate_all(edit book, course)
+
+  // The latest that each student has been with each assignment, and their extension, in days.
+  var latest = Map<(Who, Int), Int>(), granted = Map<(Who, Int), Int>()
+  for event in events {
+    match event {
+      :hand_in(who, task, _, late, _) =>
+        latest[(who, task)] = max(latest.get((who, task)) else 0, late)
+      :extend(who, task, days) => granted[(who, task)] = days
+    }
+
+    earlier = copy book
+    book = sheets.read_into(book, course, event.rows(course)).book
+    notes = reallocate_all(edit book, course)
+    for who in Who.all {
+      before = earlier.student(who.name).standing else panic("every run saves a standing")
+      now = book.student(who.name).standing else panic("every run saves a standing")
+      expect notes.count(note => note.student == who.name) == if now == before { 0 } else { 1 }
+
+      plan = course.assignments.map(assignment => now.days_on(assignment.name))
+      expect plan.sum() + now.days_left == 5 and now.days_on("hw2") <= 2
+      for task, days in plan {
+        expect days <= max((latest.get((who, task)) else 0) - (granted.get((who, task)) else 0), 0)
+      }
+
+      works = book.student(who.name).works(course)
+      unmoved = course.assignments.map(assignment => before.days_on(assignment.name))
+      expect now.total >= totals.total(works, unmoved).percent()
+    }
+
+    expect reallocate_all(edit book, course).is_empty()
+  }
+}
