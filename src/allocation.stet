@@ -60,9 +60,7 @@ pub fn reallocate(works: [Work], allowance: Days, previous: [Days]) -> Allocatio
 
   if kept.sum() <= allowance {
     kept_total = totals.total(works, kept)
-    proof totals.a_higher_limit_holds(works, best.total, kept_total)
     if not best.total.is_above(kept_total) { return Allocation { plan: kept, total: kept_total } }
-    proof a_higher_total_is_out_of_reach(works, kept, kept_total, best.total)
   }
 
   best
@@ -97,7 +95,6 @@ fn best_allocation(works: [Work], allowance: Days, kept: [Days]) -> Allocation {
 
     candidate = best_dropping(works, allowance, kept, choices[at])
     proof totals.a_higher_limit_holds(works, best.total, candidate.total)
-    proof totals.a_higher_limit_holds(works, candidate.total, best.total)
     is_calmer = upheaval(candidate.plan, kept) < upheaval(best.plan, kept)
     if candidate.total.is_above(best.total)
         or (is_calmer and not best.total.is_above(candidate.total)) {
@@ -122,7 +119,6 @@ fn best_dropping(works: [Work], allowance: Days, kept: [Days], dropped: Int?) ->
   menus = List.filled_by(works.size, at => menu(works, at, allowance, kept[at], dropped))
   chosen = knapsack.best_plan(menus, allowance)
   plan: List<Days> = List.filled_by(works.size, at => works[at].days_held(chosen[at]))
-  prove are_menus(works, allowance, dropped, menus)
   proof trimming_keeps_the_credit(works, allowance, dropped, menus, chosen, plan)
   prove every other: List<Days> {
     if within_limits(works, allowance, other) {

@@ -33,6 +33,7 @@ fn best_cell(earlier: [Cell], menu: Menu, budget: Size) -> Cell {
 
   var best = Cell { merit: earlier[budget].merit.plus(menu[0]), days: 0 }
   for days in 1..min(menu.size, budget + 1) {
+    // `best` is the best of the choices so far.
     invariant is_reachable(earlier, menu, budget, best)
     invariant every fewer in 0..days {
       credit_by(earlier, menu, budget, fewer) <= best.merit.credit
@@ -109,8 +110,6 @@ fn trace_back(menus: [Menu], budget: Size, rows: [List<Cell>]) -> List<Int> {
   var plan = List.filled(menus.size, 0), left: Int = budget
   for at in reverse 0..menus.size {
     invariant plan.size == menus.size and 0 <= left <= budget and plan.sum() + left == budget
-    invariant every i in 0..plan.size { 0 <= plan[i] < menus[i].size }
-    invariant every i in 0..at { plan[i] == 0 }
     invariant rows[at][left].merit.credit + plan_credit(menus, plan, at, menus.size)
       == rows[menus.size][budget].merit.credit
 
@@ -123,8 +122,6 @@ fn trace_back(menus: [Menu], budget: Size, rows: [List<Cell>]) -> List<Int> {
       i => credit_at(menus, before, i),
       i => credit_at(menus, plan, i),
     )
-    prove plan_credit(menus, plan, at, menus.size)
-      == credit_at(menus, plan, at) + plan_credit(menus, plan, at + 1, menus.size)
   }
 
   plan

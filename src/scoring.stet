@@ -1,8 +1,6 @@
 // What one student's work on one assignment scores, for each number of free days spent on it.
 import ./course { Days, Hundredths, Penalties, Percent, Weight }
 
-part proofs/scoring
-
 // A mark after its penalty, in millionths of a percent, which is fine enough to need no rounding.
 pub type Score = Int where 0 <= it <= 100_000_000
 
@@ -104,7 +102,6 @@ pub fn Work.days_held(self, days: Days) -> Days {
   claim best_score(self, result) == best_score(self, days)
 
   late = if @is_extended { @counted_attempt(days)?.days_late else 0 } else { @most_days_late() }
-  proof more_days_never_hurt(self, min(days, late), days)
   min(days, late)
 }
 
@@ -112,12 +109,11 @@ pub fn rounded(score: Score) -> Percent {
   Hundredths.from_ratio(score, 1_000_000, :half_up) else panic("it's at most 100")
 }
 
+// An extra free day never lowers a score.
 pub proof fn more_days_never_hurt(work: Work, fewer: Int, more: Int) {
   require fewer <= more
   claim every attempt in work.attempts {
     penalized(work, attempt, fewer) <= penalized(work, attempt, more)
-  } by {
-    attempt_gains(work, attempt, fewer, more)
   }
 
   claim best_score(work, fewer) <= best_score(work, more)

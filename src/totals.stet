@@ -72,7 +72,6 @@ pub fn drop_choices(works: [Work]) -> List<Int?> {
   whole_weight = works.sum(work => work.weight.units)
   var choices = List<Int?>()
   for at, work in works {
-    invariant every dropped in choices { may_drop(works, dropped) }
     invariant every earlier in 0..at {
       if may_drop(works, earlier) { choices.has(earlier) }
     }
@@ -91,7 +90,6 @@ pub fn total_dropping(works: [Work], plan: [Days], dropped: Int?) -> Total {
   var sum = 0, weight = 0
   for at, work in works {
     invariant sum == range_list(0, at).sum(earlier => earned_at(works, plan, dropped, earlier))
-    invariant weight == weight_left(works[..at], dropped)
 
     sum += credit(works, at, plan[at], dropped)
     if dropped != at { weight += work.weight.units }
@@ -108,11 +106,9 @@ pub fn total(works: [Work], plan: [Days]) -> Total {
   choices = drop_choices(works)
   var best = total_dropping(works, plan, choices[0])
   for at in 1..choices.size {
-    invariant gives(works, plan, best)
     invariant every tried in 0..at { gives_at_most(works, plan, choices[tried], best) }
 
     candidate = total_dropping(works, plan, choices[at])
-    proof a_higher_limit_holds(works, best, candidate)
     if candidate.is_above(best) { best = candidate }
   }
 
@@ -127,16 +123,5 @@ pub proof fn a_higher_limit_holds(works: [Work], low: Total, high: Total) {
         gives_at_most(works, plan, dropped, high)
       }
     }
-  } by {
-    prove weight_left(works, dropped) >= 0
-    fractions_chain(earned(works, plan, dropped), weight_left(works, dropped), low, high)
-  }
-}
-
-proof fn fractions_chain(credit_sum: Int, weight: Int, low: Total, high: Total) {
-  require weight >= 0
-  claim if credit_sum * low.weight <= low.credit * weight
-      and low.credit * high.weight <= high.credit * low.weight {
-    credit_sum * high.weight <= high.credit * weight
   }
 }

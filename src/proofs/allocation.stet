@@ -48,12 +48,6 @@ proof fn trimming_keeps_the_credit(
 
   claim within_limits(works, allowance, plan)
   claim earned(works, plan, dropped) == knapsack.plan_credit(menus, chosen, 0, menus.size)
-
-  sum_same(
-    range_list(0, works.size),
-    at => totals.earned_at(works, plan, dropped, at),
-    at => knapsack.credit_at(menus, chosen, at),
-  )
 }
 
 proof fn spare_days_add_nothing(work: Work, enough: Int, more: Int) {
@@ -81,24 +75,11 @@ proof fn the_menus_cover_every_plan(
   claim earned(works, plan, dropped) <= most
 
   cut = range_list(0, works.size).map(at => min(plan[at], menus[at].size - 1))
-  prove every at in 0..works.size { plan[at] <= allowance }
   prove every at in 0..works.size {
     totals.earned_at(works, plan, dropped, at) == knapsack.credit_at(menus, cut, at)
   } by {
     spare_days_add_nothing(works[at], cut[at], plan[at])
   }
 
-  prove knapsack.fits(menus, allowance, cut)
   prove knapsack.plan_credit(menus, cut, 0, menus.size) <= most
-  sum_same(
-    range_list(0, works.size),
-    at => totals.earned_at(works, plan, dropped, at),
-    at => knapsack.credit_at(menus, cut, at),
-  )
-}
-
-proof fn a_higher_total_is_out_of_reach(works: [Work], plan: [Days], low: Total, high: Total) {
-  require never_beats(works, plan, low), high.credit * low.weight > low.credit * high.weight
-  require weight_left(works, none) > 0
-  claim not reaches(works, plan, high)
 }

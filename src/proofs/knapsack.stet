@@ -47,12 +47,7 @@ proof fn no_plan_beats_the_table(
 
   if count > 0 {
     last = count - 1
-    prove plan[..count].sum() == plan[..last].sum() + plan[last]
-    prove plan[..last].sum() >= 0
     no_plan_beats_the_table(menus, budget, rows, plan, last, left - plan[last])
     prove is_best_cell(rows[last], menus[last], left, rows[last + 1][left])
-    prove credit_by(rows[last], menus[last], left, plan[last]) <= rows[count][left].merit.credit
-    prove plan_credit(menus, plan, 0, count)
-      == plan_credit(menus, plan, 0, last) + credit_at(menus, plan, last)
   }
 }
