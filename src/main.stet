@@ -2,6 +2,7 @@
 import cli
 import io
 import system
+import ./course { Course }
 import ./folder
 import ./gradebook { Note }
 import ./notes
@@ -70,12 +71,20 @@ fn update(course_folder: Path, inputs: Inputs) -> Text {
     }
   }
 
-  update_report(imported, outbox)
+  update_report(course, imported, outbox)
 }
 
-fn update_report(imported: Imported, written: [Note]) -> Text {
+fn update_report(course: Course, imported: Imported, written: [Note]) -> Text {
   var report = "Read {imported.added.with_noun("new record", "new records")}.\n"
   for correction in imported.corrections { report.add("Corrected {correction}.\n") }
+
+  // They may have left, but their id may also have been changed by mistake.
+  for id, student in imported.book.students {
+    if not course.students.has(id) and not student.entries.is_empty() {
+      report.add("Left out {id}, who has records but isn't in course.json.\n")
+    }
+  }
+
   if written.is_empty() { return report + "Nobody's standing changed.\n" }
 
   report.add("Wrote {written.size.with_noun("note", "notes")}:\n")

@@ -93,6 +93,18 @@ test "an assignment with records can't be renamed" with scenarios {
   })
 }
 
+test "a student with records who has gone from the course is pointed out" with scenarios {
+  with_course(() => {
+    _ = run_command(first_update)
+    write_file("cs/course.json", course_json.replace("bob", "rob"))
+    expect run_command("update cs").stdout.lines() == [
+      "Read 0 new records.",
+      "Left out bob, who has records but isn't in course.json.",
+      "Nobody's standing changed.",
+    ]
+  })
+}
+
 test "a missing file or a wrong option exits with 2" with scenarios {
   with_course(() => {
     expect run_command("update cs -m x.csv")
