@@ -24,3 +24,29 @@ SPEC.md is a brief, so these are decisions that the owner may want to change.
 4. An approved extension never uses up one of my free days.
 5. I get a note when my standing changes, and only then. It says nothing about anyone else.
 6. A run that's refused or cut short never loses a record or a note, and never saves half its input.
+
+## Other rules that a user would notice
+- Seconds are ignored, so 23:59:30 meets a deadline of 23:59. A date with no time is refused.
+- A late day ends at the deadline's time of day, even if the clocks change in between.
+- Free days only go to marked work, and can cover part of its lateness.
+- A day is only spent if it gains something. Once spent, it stays even where it has stopped saving
+  anything, as on a dropped score, until it's needed elsewhere or has no lateness left to cover.
+- When days must move, as few as possible are taken from where they were.
+- Nothing is dropped if that would lower the total, or leave no assignment with any weight.
+- Totals are compared exactly, and shown rounded half up to two places.
+- A penalty step can't be smaller than the one before it.
+- Two rows in one run that disagree about the same record are refused.
+- A mark needs its submission, from the same run or an earlier one. A blank mark erases nothing.
+  Records can't be deleted, so to cancel an attempt, mark it 0.
+- A new extension that ends before the due date is refused. One that ends at the due date withdraws
+  the saved extension.
+- A row for a student or an assignment that isn't in course.json is refused. Names match exactly, and
+  two that differ only in case can't both be listed.
+- A student who's taken out of course.json keeps their records but gets no notes or grades. Each
+  `update` names them.
+- An assignment with records can't be renamed or removed. A weight of 0 cancels it.
+- `show` and `grades` refuse to run if an edit to course.json would change a standing that they
+  print, until `update` has run.
+- `update` refuses to reuse a numbered folder in notes/, which it would only need to if the gradebook
+  had been lost or replaced by an older one.
+- After a crash, the next `update` may write that run's notes again, under the same names.
