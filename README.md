@@ -75,13 +75,15 @@ Given a student's marks and days late, it's proved that a reallocation:
   attempt that counts is.
 
 It's also proved that no time before the due date or the end of an extension is counted as late,
-that a student with a saved standing gets a note worded exactly when that standing changes, and that
-no note's file is written before the gradebook has been saved. The proofs are about runs that finish.
+that a note is composed for a student if and only if their saved standing changes, and that no note's
+file is written before the gradebook has been saved. The proofs are about runs that finish.
 
-The rest is only tested: reading the files and time zones, passing every marked attempt and the
-course's policy to the reallocation, turning its answer into a saved standing, moving as few days as
-possible when some must move, what the notes and reports say, and that a note tells nothing of other
-students. Simulations check that a crash, a power cut, a failing disk or a second run at the same
-time loses no record and no note. A class of 5,000 with 30 assignments takes about two seconds.
+The rest is only tested: reading the files, dates and time zones, passing every marked attempt and
+the course's policy to the reallocation, turning its answer into a saved standing, moving as few days
+as possible when some must move, a student's first note, getting each note into its file, what the
+notes and reports say, and that a note tells nothing of other students. Simulations check that a
+crash, a power cut, a failing disk or a second run at the same time loses no record and no note.
+
+A class of 5,000 with 30 assignments takes about two seconds.
 
 [NOTES.md](NOTES.md) has the decisions that the spec left open.
