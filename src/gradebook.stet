@@ -59,29 +59,48 @@ pub fn Entry.deadline(self, due: WallTime) -> WallTime {
   if @extension is some(until) and until.minutes() > due.minutes() { until } else { due }
 }
 
+// Whether `days` is the fewest whole days that would put the work on time. So each of them began
+// after both the due date and any extension.
 spec fn is_late_by(handed_in: WallTime, days: Int, due: WallTime, extension: WallTime?) -> Bool {
-  if days == 0 { return true }
-  earlier = handed_in.minutes() - (days - 1) * 1440
-  earlier > due.minutes() and if extension is some(until) { earlier > until.minutes() }
+  allowed = if extension is some(until) {
+    max(due.minutes(), until.minutes())
+  } else {
+    due.minutes()
+  }
+
+  overdue = handed_in.minutes() - allowed
+  overdue <= days * 1440 and (days == 0 or overdue > (days - 1) * 1440)
+}
+
+spec fn follows_policy(work: Work, course: Course, assignment: Assignment) -> Bool {
+  work.weight == assignment.weight
+    and work.cap == (assignment.cap else course.free_days)
+    and work.penalties == (assignment.penalties else course.penalties)
+    and work.can_drop == (course.drop_lowest and assignment.can_drop)
+}
+
+// Whether the work has all of the entry's marked attempts and no others, under the course's policy.
+pub spec fn is_work_of(work: Work, entry: Entry, course: Course, assignment: Assignment) -> Bool {
+  follows_policy(work, course, assignment)
+    and work.is_extended
+      == (entry.extension is some(until) and until.minutes() > assignment.due.minutes())
+    and (every number, submission in entry.submissions {
+      submission.mark is none or any attempt in work.attempts { attempt.number == number }
+    })
+    and every attempt in work.attempts {
+      entry.submissions.get(attempt.number) is some(submission)
+        and submission.mark == attempt.mark
+        and is_late_by(
+          submission.handed_in.in_zone(course.zone),
+          attempt.days_late,
+          assignment.due,
+          entry.extension,
+        )
+    }
 }
 
 pub fn Entry.work(self, course: Course, assignment: Assignment) -> Work {
-  claim if assignment.cap is some(cap) { result.cap == cap }
-
-  // Each day that's counted as late began after both the due date and any extension.
-  claim every attempt in result.attempts {
-    @submissions.get(attempt.number) is some(submission)
-      and submission.mark == attempt.mark
-      and is_late_by(
-        submission.handed_in.in_zone(course.zone),
-        attempt.days_late,
-        assignment.due,
-        @extension,
-      )
-  }
-
-  claim result.is_extended
-    == (@extension is some(until) and until.minutes() > assignment.due.minutes())
+  claim is_work_of(result, self, course, assignment)
 
   deadline = @deadline(assignment.due)
   attempts = @submissions.filter_map((number, submission) => {
@@ -99,7 +118,15 @@ pub fn Entry.work(self, course: Course, assignment: Assignment) -> Work {
   }
 }
 
+pub spec fn are_works_of(works: [Work], entries: Map<Text, Entry>, course: Course) -> Bool {
+  works.size == course.assignments.size and every at, assignment in course.assignments {
+    is_work_of(works[at], entries.get(assignment.name) else Entry {}, course, assignment)
+  }
+}
+
 // The student's work on each of the course's assignments, in order.
 pub fn Student.works(self, course: Course) -> List<Work> {
+  claim are_works_of(result, @entries, course)
+
   course.assignments.map(assignment => @entry(assignment.name).work(course, assignment))
 }

@@ -18,6 +18,14 @@ test "only marked attempts are scored" {
   expect works[1].attempts == [Attempt { number: 1, mark: 88, days_late: 3 }]
 }
 
+test "every marked attempt is scored, in the order of their numbers" {
+  submitted = Submission { handed_in: :local(at("2027-01-16 09:00")), mark: 50 }
+  entry = Entry { submissions: Map.of([1000, 3, 1, 2], number => (number, submitted)) }
+  course = sample_course()
+  expect entry.work(course, course.assignments[0]).attempts.map(attempt => attempt.number)
+    == [1, 2, 3, 1000]
+}
+
 test "lateness is counted from an extension, unless that's before the due date" {
   extended = student_with(at("2027-02-17 23:59")).works(sample_course())[1]
   expect extended.is_extended and extended.attempts[0].days_late == 1
