@@ -58,6 +58,10 @@ pub type Course {
   pub readonly students: Set<Text>,
   pub readonly assignments: List<Assignment>,
 }
+  // Records and days are saved by their assignment's name.
+  claim every at in 0..@assignments.size {
+    every earlier in 0..at { @assignments[earlier].name != @assignments[at].name }
+  }
 
 pub data InvalidCourse { reason: Text }
 
@@ -74,6 +78,12 @@ fn is_name(name: Str) -> Bool {
 
 // Case is ignored, since on some disks "Ann" and "ann" would get the same note file.
 fn first_repeat(names: [Text]) -> Text? {
+  claim if result is none {
+    every at in 0..names.size {
+      every earlier in 0..at { names[earlier] != names[at] }
+    }
+  }
+
   var seen = Set<Text>()
   for name in names {
     if seen.has(name.lower_ascii()) { return name }

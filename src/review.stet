@@ -1,8 +1,9 @@
 // Reallocates one student's days, and compares the outcome with their saved standing.
-import ./allocation { Allocation }
+import ./allocation { Allocation, only_covers_lateness, reaches, within_limits }
 import ./course { Course, Days }
 import ./gradebook { Place, Standing, Student }
 import ./scoring { Work }
+import ./totals { gives, never_beats }
 
 pub data Review {
   works: List<Work>,
@@ -12,9 +13,64 @@ pub data Review {
   now: Standing,
 }
 
+// The days that a standing has on each of the course's assignments, in order.
+spec fn plan_of(course: Course, standing: Standing) -> [Days] {
+  course.assignments.map(assignment => standing.places.get(assignment.name)?.days else 0)
+}
+
+// Whether marked work has its days and its score there, and other work has no place.
+spec fn is_place_of(place: Place?, work: Work, days: Int) -> Bool {
+  found = place else return work.attempts.size == 0
+  work.attempts.size > 0 and found.days == days and found.score == scoring.best_score(work, days)
+}
+
+// Whether the standing shows this plan and total, and nothing else.
+spec fn shows(standing: Standing, course: Course, works: [Work], chosen: Allocation) -> Bool {
+  works.size == course.assignments.size
+    and chosen.plan.size == works.size
+    and standing.days_left == course.free_days - chosen.plan.sum()
+    and standing.total == chosen.total.percent()
+    and (every name, _ in standing.places {
+      any listed in course.assignments { listed.name == name }
+    })
+    and every at, assignment in course.assignments {
+      is_place_of(standing.places.get(assignment.name), works[at], chosen.plan[at])
+    }
+}
+
 pub fn Review.has_changed(self) -> Bool { @now != @before }
 
 pub fn review(course: Course, student: Student) -> Review {
+  // It starts from the student's own records and saved days. A new student has spent none.
+  claim gradebook.are_works_of(result.works, student.entries, course)
+  claim result.before == (student.standing else Standing { days_left: course.free_days })
+  claim result.previous == plan_of(course, result.before)
+
+  // The new standing is the answer for those.
+  claim result.allocation == allocation.reallocate(result.works, course.free_days, result.previous)
+  claim shows(result.now, course, result.works, result.allocation)
+
+  // So SPEC.md's rules hold from the one standing to the other.
+  spec days_before = plan_of(course, result.before)
+  spec days_now = plan_of(course, result.now)
+  spec total = result.allocation.total
+  claim within_limits(result.works, course.free_days, days_now)
+  claim only_covers_lateness(result.works, days_now)
+  claim gives(result.works, days_now, total)
+  claim every other: List<Days> {
+    if within_limits(result.works, course.free_days, other) {
+      never_beats(result.works, other, total)
+    }
+  }
+
+  claim if within_limits(result.works, course.free_days, days_before) {
+    never_beats(result.works, days_before, total)
+      and if only_covers_lateness(result.works, days_before)
+          and reaches(result.works, days_before, total) {
+            days_now == days_before
+          }
+  }
+
   works = student.works(course)
   before = student.standing else Standing { days_left: course.free_days }
   previous = course.assignments.map(assignment => before.days_on(assignment.name))
@@ -23,8 +79,20 @@ pub fn review(course: Course, student: Student) -> Review {
 }
 
 fn standing(course: Course, works: [Work], chosen: Allocation) -> Standing {
+  proved require works.size == course.assignments.size and only_covers_lateness(works, chosen.plan)
+  claim shows(result, course, works, chosen)
+  claim plan_of(course, result) == chosen.plan
+
   var places = Map<Text, Place>()
   for at, work in works {
+    invariant every name, _ in places {
+      any done in 0..at { course.assignments[done].name == name }
+    }
+
+    invariant every done in 0..at {
+      is_place_of(places.get(course.assignments[done].name), works[done], chosen.plan[done])
+    }
+
     if work.attempts.is_empty() { continue }
     days = chosen.plan[at]
     places[course.assignments[at].name] = Place { days, score: work.score(days) }

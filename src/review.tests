@@ -27,6 +27,20 @@ test "an extension returns the days that it covers" {
   expect found.now.total == found.before.total
 }
 
+test "saved days stay where they are on a tie" {
+  // Either assignment could use all five days, and would gain as much by them.
+  course = Course.parse(course_json.replace("10, 25, 50, 100", "100"))
+  ann = book_with(
+    "ann,hw1,1,2027-01-20 10:00\nann,hw3,1,2027-03-20 10:00",
+    "ann,hw1,1,80\nann,hw3,1,80",
+  ).student("ann")
+
+  name = each("hw1", "hw3")
+  places: Map<Text, Place> = Map.of_pairs([(name, Place { days: 5, score: 80_000_000 })])
+  saved = Standing { places, days_left: 0 }
+  expect review(course, Student { ..ann, standing: saved }).now.days_on(name) == 5
+}
+
 test "days follow their assignment's name when the course is reordered" {
   swapped = course_json
     .replace(`"hw1", "due": "2027-01`, `"first", "due": "2027-03`)

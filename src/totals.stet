@@ -52,6 +52,11 @@ pub fn Total.is_above(self, other: Total) -> Bool {
 }
 
 pub fn Total.percent(self) -> Hundredths {
+  // It's the nearest hundredth of a percent, and a half is rounded up.
+  claim if @credit >= 0 {
+    result.units == (@credit + @weight * 5_000) / (@weight * 10_000)
+  }
+
   Hundredths.from_ratio(@credit, @weight * 1_000_000, :half_up) else panic("it's at most 100")
 }
 
