@@ -1,17 +1,81 @@
 // Brings everyone's standing up to date, and words a note for each student whose standing changed.
 import ./allocation
 import ./course { Course }
-import ./gradebook { Gradebook, Note, Student }
+import ./gradebook { Gradebook, Note, Standing, Student }
 import ./review { Review }
 import ./statement { day_count, percent, score_text }
 import ./totals
 
+// What a run has for one student.
+pub data Outcome { standing: Standing, note: Text? }
+
+// Whether the student has kept their records, and has the standing that those and their days lead
+// to.
+spec fn is_updated(now: Student, was: Student, course: Course, id: Str) -> Bool {
+  identical(now.entries, was.entries) and now.standing == outcome(course, id, was).standing
+}
+
+// Whether it's the note that its student's own record leads to.
+spec fn is_own_note(note: Note, was: Gradebook, course: Course) -> Bool {
+  course.students.has(note.student)
+    and note.batch == was.last_batch + 1
+    and outcome(course, note.student, was.student(note.student)).note == note.text
+}
+
+spec fn notes_owed(id: Str, was: Gradebook, course: Course) -> Int {
+  if outcome(course, id, was.student(id)).note is none { 0 } else { 1 }
+}
+
+// Whether everyone in the course is up to date, and anyone else is as they were.
+pub spec fn are_updated(now: Gradebook, was: Gradebook, course: Course) -> Bool {
+  every id: Text {
+    if course.students.has(id) {
+      is_updated(now.student(id), was.student(id), course, id)
+    } else {
+      identical(now.student(id), was.student(id))
+    }
+  }
+}
+
+// Whether the notes are those that were waiting, and then one for each student who's owed one.
+pub spec fn are_all_notes(notes: [Note], was: Gradebook, course: Course) -> Bool {
+  if not was.outbox.is_prefix_of(notes) { return false }
+  added = notes[was.outbox.size..]
+  (every note in added { is_own_note(note, was, course) }) and every id in course.students {
+    added.count(note => note.student == id) == notes_owed(id, was, course)
+  }
+}
+
 // Returns the new notes, which it has also put in the outbox.
 pub fn reallocate_all(edit book: Gradebook, course: Course) -> List<Note> {
+  claim are_updated(book, old book, course) and are_all_notes(book.outbox, old book, course)
+  claim book.outbox == old book.outbox + result
+  claim book.last_batch == old book.last_batch + if result.is_empty() { 0 } else { 1 }
+
+  proof maps_go_by_entries()
+  spec was = book
   var notes = List<Note>()
   for id in course.students {
+    invariant every other: Text {
+      if course.students.has(other) and not _rest.has(other) {
+        is_updated(book.student(other), was.student(other), course, other)
+      } else {
+        identical(book.student(other), was.student(other))
+      }
+    }
+
+    invariant every note in notes { is_own_note(note, was, course) }
+    invariant every other in course.students {
+      notes.count(note => note.student == other)
+        == if _rest.has(other) { 0 } else { notes_owed(other, was, course) }
+    }
+
+    prove identical(book.student(id), was.student(id))
     edit student = book.students.get_or_insert(id, Student {})
-    if reallocate_one(edit student, course, id) is some(text) {
+    prove identical(student, was.student(id))
+    Outcome { standing, note } = outcome(course, id, student)
+    student.standing = standing
+    if note is some(text) {
       notes.push(Note { batch: book.last_batch + 1, student: id, text })
     }
   }
@@ -21,17 +85,20 @@ pub fn reallocate_all(edit book: Gradebook, course: Course) -> List<Note> {
   notes
 }
 
-fn reallocate_one(edit student: Student, course: Course, id: Str) -> Text? {
-  // There's a note exactly when the saved standing changes.
-  claim student.standing is not none
-  claim if old student.standing is some(before) { (result is none) == (student.standing == before) }
+// It's given nobody else's records, so a note can't tell of them.
+pub fn outcome(course: Course, id: Str, student: Student) -> Outcome {
+  claim identical(result.standing, review.review(course, student).now)
+
+  // There's a note exactly when the standing changes. A new student starts with all their days.
+  claim (result.note is none)
+    == (result.standing == (student.standing else Standing { days_left: course.free_days }))
 
   found = review.review(course, student)
-  student.standing = found.now
-  if not found.has_changed() { return none }
+  if not found.has_changed() { return Outcome { standing: found.now, note: none } }
 
   summary = statement.summary(course, id, found)
-  "{summary}\n{changes(course, found)}\n{statement.details(course, student, found)}"
+  note = "{summary}\n{changes(course, found)}\n{statement.details(course, student, found)}"
+  Outcome { standing: found.now, note }
 }
 
 fn changes(course: Course, found: Review) -> Text {
