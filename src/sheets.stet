@@ -31,14 +31,45 @@ data BadRow { reason: Text }
 // `seen` has the subject of each row so far.
 type Importer { course: read Course, imported: Imported, seen: Set<Text> = Set() }
 
+// Whether every submission, mark and extension is still there, though it may have been corrected.
+spec fn keeps_records(now: Entry, was: Entry) -> Bool {
+  (was.extension is none or now.extension is not none) and every number, saved in was.submissions {
+    now.submissions.get(number) is some(kept) and (saved.mark is none or kept.mark is not none)
+  }
+}
+
+// Whether no record has gone, and the standings and the waiting notes are as they were.
+pub spec fn only_adds_records(now: Gradebook, was: Gradebook) -> Bool {
+  now.last_batch == was.last_batch and now.outbox == was.outbox and every id: Text {
+    identical(now.student(id).standing, was.student(id).standing) and every name: Text {
+      keeps_records(now.student(id).entry(name), was.student(id).entry(name))
+    }
+  }
+}
+
 // Returns the gradebook with every row in it, or fails with all the problems that it found.
 pub fn read_into(take book: Gradebook, course: Course, sheets: Sheets) -> Imported {
+  claim if succeeds { only_adds_records(result.book, old book) }
+
   var importer = Importer { course, imported: Imported { book } }
 
   // A mark needs its submission, so those are read first.
-  problems = each_row<SubmissionRow>(sheets.submissions, row => importer.add_submission(row))
-    + each_row<MarkRow>(sheets.marks, row => importer.add_mark(row))
-    + each_row<ExtensionRow>(sheets.extensions, row => importer.add_extension(row))
+  problems = each_row<SubmissionRow>(sheets.submissions, row => {
+    invariant only_adds_records(importer.imported.book, old book)
+
+    importer.add_submission(row)
+  })
+    + each_row<MarkRow>(sheets.marks, row => {
+      invariant only_adds_records(importer.imported.book, old book)
+
+      importer.add_mark(row)
+    })
+    + each_row<ExtensionRow>(sheets.extensions, row => {
+      invariant only_adds_records(importer.imported.book, old book)
+
+      importer.add_extension(row)
+    })
+
   if not problems.is_empty() { fail Refused { problems } }
   importer.imported
 }
@@ -75,6 +106,8 @@ fn each_row<Row: csv.Csv + Owned>(sheets: [Sheet], add: fn(Row) fails BadRow) ->
 }
 
 fn Importer.add_submission(edit self, row: SubmissionRow) {
+  claim only_adds_records(@imported.book, old @imported.book)
+
   saved = @entry(row.student, row.assignment).submissions.get(row.attempt)
   @record(
     "the time of {row.student}'s attempt {row.attempt} at {row.assignment}",
@@ -87,6 +120,8 @@ fn Importer.add_submission(edit self, row: SubmissionRow) {
 }
 
 fn Importer.add_mark(edit self, row: MarkRow) {
+  claim only_adds_records(@imported.book, old @imported.book)
+
   entry = @entry(row.student, row.assignment)
   mark = row.percent else return  // It hasn't been marked yet.
   attempt = "{row.student}'s attempt {row.attempt} at {row.assignment}"
@@ -99,6 +134,8 @@ fn Importer.add_mark(edit self, row: MarkRow) {
 }
 
 fn Importer.add_extension(edit self, row: ExtensionRow) {
+  claim only_adds_records(@imported.book, old @imported.book)
+
   saved = @entry(row.student, row.assignment).extension
   due = @course.assignment(row.assignment)?.due else panic("entry has checked the name")
 
