@@ -10,8 +10,24 @@ import ./reports
 import ./refusal { Refused }
 import ./sheets { Imported, Sheet, Sheets }
 
-// No note is written until the gradebook has been saved.
-claim before folder.write_notes(_, _) { folder.save_gradebook returned _ }
+// What's saved is the reallocation of the gradebook that was loaded, once the rows have been read.
+// Its notes only leave the outbox once they've been written.
+claim before folder.save_gradebook(_, book) {
+  last folder.load returned (course, saved)
+    and last sheets.read_into returned imported
+    and sheets.only_adds_records(imported.book, saved)
+    and notes.are_updated(book, imported.book, course)
+    and (notes.are_all_notes(book.outbox, imported.book, course)
+      or (book.outbox.is_empty()
+        and last folder.write_notes(_, written) returned _
+        and notes.are_all_notes(written, imported.book, course)))
+}
+
+// No note is written until it has been saved, with the standing that it reports.
+claim before folder.write_notes(_, written) {
+  last folder.save_gradebook(_, book) returned _ and written == book.outbox
+}
+
 claim never uses files except [files.read, io.lock, folder.save_gradebook, folder.write_notes]
 
 // Keeps each student's free late days where they save the most credit.
@@ -45,6 +61,14 @@ fn read_sheets(files: [cli.File]) -> List<Sheet> {
 }
 
 fn update(course_folder: Path, inputs: Inputs) -> Text {
+  // A run that succeeds has saved its work, and has no note left to write.
+  claim if succeeds {
+    last folder.save_gradebook(_, book) returned _ and book.outbox.is_empty()
+  }
+
+  // A run that's refused has saved nothing.
+  claim if fails Refused(_) { folder.save_gradebook never called }
+
   rows = Sheets {
     submissions: read_sheets(inputs.submissions),
     marks: read_sheets(inputs.marks),
