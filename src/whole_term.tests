@@ -1,0 +1,99 @@
+// Runs the real main through whole terms, in which the course is edited between runs, and judges
+// what it prints and writes by the model alone.
+import random
+import server/scenarios { read_file, run_command, write_file }
+import ./main
+import ./model { Piece, Plan, Standing }
+import ./terms { Term, decimal }
+
+const runs_per_term = 20
+
+// Runs `update` on the course in `folder`, and returns the notes that it wrote, by student.
+fn update(folder: Str, term: Term, earlier: Term) -> Map<Text, Text> {
+  (tries, extensions) = term.rows_since(earlier)
+  write_file("{folder}/course.json", term.course_json())
+  write_file("tries.csv", tries)
+  write_file("extensions.csv", extensions)
+  ran = run_command("update {folder} -s tries.csv -m tries.csv -e extensions.csv")
+  expect ran.exit_code == 0 and ran.stderr == ""
+
+  var notes = Map<Text, Text>()
+  for line in ran.stdout.lines() {
+    name = line.strip_prefix("  notes/") else continue
+    student = name.cut('/').1?.strip_suffix(".txt") else panic("a note is named for its student")
+    expect not notes.has(student)
+    notes[student] = read_file("{folder}/notes/{name}") else panic("it listed this note")
+  }
+
+  notes
+}
+
+// Checks a student's row of `grades` against their plan, and returns that plan.
+fn plan_in(row: Str, student: Str, pieces: [Piece], allowance: Int) -> Plan {
+  cells = row.split(',').list()
+  plan = List.filled_by(pieces.size, at => cells[5 + 2 * at].to_int() else panic("that's the days"))
+  total = model.total(pieces, plan)
+  dropped = pieces.find_where(piece => piece.task.name == cells[3])
+  expect if dropped is some(at) { pieces[at].can_drop } else { cells[3] == "" }
+  expect model.total_without(pieces, plan, dropped) == total
+
+  var expected =
+    "{student},{decimal(model.rounded_total(total))},{allowance - plan.sum()},{cells[3]}"
+  for at, piece in pieces {
+    score = decimal(model.rounded_score(piece.score(plan[at])))
+    expected.add(",{if piece.marked().is_empty() { "" } else { score }},{plan[at]}")
+  }
+
+  expect row == expected
+  plan
+}
+
+fn days_taken(before: Plan, after: Plan) -> Int {
+  List.filled_by(before.size, at => max(before[at] - after[at], 0)).sum()
+}
+
+// Rules 1 to 4 of NOTES.md, by a search of every plan.
+fn check_plan(pieces: [Piece], allowance: Int, previous: Plan, plan: Plan) {
+  totals = Map.of(model.every_plan(pieces, allowance), other => (other, model.total(pieces, other)))
+  highest = totals.values().max()
+  best =
+    totals.keys().filter(other => totals[other] == highest and model.kept(pieces, other) == other)
+  expect best.has(plan)
+  if best.has(previous) { expect plan == previous }
+
+  // When days must move, the fewest are taken, and none is spent for nothing.
+  kept = model.kept(pieces, previous)
+  expect best.map(other => (days_taken(kept, other), other.sum())).min()
+    == (days_taken(kept, plan), plan.sum())
+}
+
+fn check_term(seed: u64) {
+  var rng = random.new(seed)
+  var term = Term.start(edit rng), standings = Map<Text, Standing>()
+  for _ in 0..runs_per_term {
+    earlier = copy term
+    term.advance(edit rng)
+    notes = update("cs", term, earlier)
+    expect notes.all((student, _) => term.enrolled.has(student))
+
+    rows = run_command("grades cs").stdout.lines().map(row => "{row}")
+    expect rows.size == 1 + term.enrolled.size
+    allowance = term.rules.allowance
+    for at, student in term.enrolled {
+      pieces = model.pieces_of(term.rules, term.records_of(student))
+      plan = plan_in(rows[1 + at], student, pieces, allowance)
+      before = standings.get(student) else Standing { allowance }
+      check_plan(pieces, allowance, before.plan(pieces), plan)
+
+      now = model.standing(pieces, allowance, plan)
+      expect notes.has(student) == (now != before)
+      standings[student] = now
+    }
+  }
+
+  expect update("cs", term, term).is_empty()
+}
+
+test "every run of a term agrees with the model" (seed: u64) with scenarios {
+  scenarios.run(main.main, autostart: false, () => check_term(seed))
+}
