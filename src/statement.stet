@@ -43,7 +43,7 @@ pub fn details(course: Course, student: Student, review: Review) -> Text {
         if work.attempts.is_empty() {
           "For now, this is your dropped score."
         } else {
-          "This is your dropped score, as it's the one that pulls your total down most."
+          "This is your dropped score. Of those that can be dropped, it pulls your total down most."
         }
       )
     }

@@ -41,6 +41,20 @@ test "a statement explains every assignment" {
     """
 }
 
+test "a dropped score isn't called the worst when one that can't be dropped is worse" {
+  course = sample_course()
+  ann = book_with(
+    ["hw1", "hw2", "hw3", "project"].map(name => "ann,{name},1,2027-01-01 10:00").join("\n"),
+    "ann,hw1,1,45\nann,hw2,1,100\nann,hw3,1,100\nann,project,1,20",
+  ).student("ann")
+
+  expect details(course, ann, review.review(course, ann)).lines()[1..4] == [
+    "  hw1: 45%, with no free days",
+    "    Attempt 1 was marked 45%, and was on time.",
+    "    This is your dropped score. Of those that can be dropped, it pulls your total down most.",
+  ]
+}
+
 test "days that save nothing aren't said to" {
   expect why_these_days(work(1, [(80, 2)]), 2, counts: false).contains("save nothing")
   expect why_these_days(work(1, [(90, 0), (80, 2)]), 2, counts: true).contains("save nothing")
