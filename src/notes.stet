@@ -1,7 +1,7 @@
 // Brings everyone's standing up to date, and words a note for each student whose standing changed.
 import ./allocation
 import ./course { Course }
-import ./gradebook { Gradebook, Note, Standing, Student }
+import ./gradebook { Entry, Gradebook, Note, Standing, Student }
 import ./review { Review }
 import ./statement { day_count, percent, score_text }
 import ./totals
@@ -97,11 +97,11 @@ pub fn outcome(course: Course, id: Str, student: Student) -> Outcome {
   if not found.has_changed() { return Outcome { standing: found.now, note: none } }
 
   summary = statement.summary(course, id, found)
-  note = "{summary}\n{changes(course, found)}\n{statement.details(course, student, found)}"
+  note = "{summary}\n{changes(course, student, found)}\n{statement.details(course, student, found)}"
   Outcome { standing: found.now, note }
 }
 
-fn changes(course: Course, found: Review) -> Text {
+fn changes(course: Course, student: Student, found: Review) -> Text {
   var text = "What changed\n"
   (before, now) = (found.before, found.now)
   kept = allocation.carried_over(found.works, found.previous)
@@ -117,7 +117,9 @@ fn changes(course: Course, found: Review) -> Text {
       text.add("  {assignment.name} has been marked.\n")
     }
 
-    for line in moves(found, at, kept[at], can_keep) { text.add("  {assignment.name} {line}.\n") }
+    for line in moves(course, student, found, at, kept[at], can_keep) {
+      text.add("  {assignment.name} {line}.\n")
+    }
   }
 
   allowance_before = before.days_left + found.previous.sum()
@@ -140,19 +142,36 @@ fn changes(course: Course, found: Review) -> Text {
 
 // Says how the days on one assignment went from their previous number, by way of `kept`, to the
 // new.
-fn moves(found: Review, at: Int, kept: Int, can_keep: Bool) -> List<Text> {
+fn moves(
+  course: Course,
+  student: Student,
+  found: Review,
+  at: Int,
+  kept: Int,
+  can_keep: Bool,
+) -> List<Text> {
   (work, previous, days) = (found.works[at], found.previous[at], found.allocation.plan[at])
+  if days > previous { return ["took {day_count(days - previous)}"] }
+
   var lines = List<Text>()
-  if kept < previous {
-    reason = if kept == work.cap {
+  usable = min(previous, min(work.cap, work.most_days_late()))
+  if usable < previous {
+    assignment = course.assignments[at]
+    unextended = Entry { ..student.entry(assignment.name), extension: none }
+    reason = if usable == work.cap {
       "it can now take at most {work.cap}"
-    } else if work.is_extended {
+    } else if unextended.work(course, assignment).most_days_late() > usable {
       "your extension leaves less to cover"
     } else {
       "it's less late than was recorded"
     }
 
-    lines.push("gave back {day_count(previous - kept)}, as {reason}")
+    lines.push("gave back {day_count(previous - usable)}, as {reason}")
+  }
+
+  // After an extension, an attempt that doesn't count holds no days.
+  if kept < usable {
+    lines.push("gave back {day_count(usable - kept)}, which would now save nothing there")
   }
 
   if days < kept {
@@ -165,6 +184,5 @@ fn moves(found: Review, at: Int, kept: Int, can_keep: Bool) -> List<Text> {
     lines.push("gave up {day_count(kept - days)}, {reason}")
   }
 
-  if days > kept { lines.push("took {day_count(days - kept)}") }
   lines
 }

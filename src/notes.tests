@@ -61,6 +61,37 @@ test "days that come back have their reason" {
     .has("hw1 gave back 1 day, as it can now take at most 3.")
 }
 
+// What Ann's note says has changed, after a run in which she had two days on homework 1. She was
+// four days late with it, but had an extension of two, and a worse attempt that was on time.
+fn changes_after_extension(rows: Sheets) -> List<Text> {
+  var book = book_with(
+    "ann,hw1,1,2027-01-15 10:00\nann,hw1,2,2027-01-19 10:00",
+    "ann,hw1,1,50\nann,hw1,2,80",
+    "ann,hw1,2027-01-17 23:59",
+  )
+
+  _ = reallocate_all(edit book, sample_course())
+  book = sheets.read_into(book, sample_course(), rows).book
+  what_changed(reallocate_all(edit book, sample_course()))
+}
+
+test "an extension isn't given as the reason when it isn't one" {
+  expect changes_after_extension(given(marks: "ann,hw1,1,80"))
+    == ["hw1 gave back 2 days, which would now save nothing there."]
+  expect changes_after_extension(given("ann,hw1,2,2027-01-15 11:00"))
+    == ["hw1 gave back 2 days, as it's less late than was recorded."]
+}
+
+test "an assignment that ends up with more days isn't said to give any back" {
+  rows = given("ann,hw1,3,2027-01-22 10:00", "ann,hw1,1,90\nann,hw1,3,100")
+  expect changes_after_extension(rows) == [
+    "hw1 went from 80% to 100%.",
+    "hw1 took 3 days.",
+    "Your total went from 16% to 20%.",
+    "With your days left as they were, your total would be 18%.",
+  ]
+}
+
 test "everyone hears of a new allowance" {
   notes = next_notes(given(), course_json.replace(`"students"`, `"free_days": 4, "students"`))
   expect notes.size == 2 and what_changed(notes) == ["Your allowance went from 5 days to 4."]
