@@ -134,7 +134,11 @@ fn changes(course: Course, student: Student, found: Review) -> Text {
   if can_keep and kept != found.allocation.plan {
     unmoved = totals.total(found.works, kept).percent()
     shown = if unmoved == now.total { "a little less" } else { percent(unmoved) }
-    text.add("  With your days left as they were, your total would be {shown}.\n")
+
+    // Days over a lowered cap have gone from `kept`, although they may have been saving something.
+    is_capped = List.filled_by(kept.size, at => found.previous[at] > found.works[at].cap).has(true)
+    which = if is_capped { "other days" } else { "days" }
+    text.add("  With your {which} left as they were, your total would be {shown}.\n")
   }
 
   text

@@ -92,6 +92,15 @@ test "an assignment that ends up with more days isn't said to give any back" {
   ]
 }
 
+test "a total that's worked out under a lower cap isn't said to be that of the old days" {
+  capped = course_json.replace(`"hw1",`, `"hw1", "cap": 3,`)
+  notes = next_notes(given("ann,hw3,1,2027-03-16 10:00", "ann,hw3,1,90"), capped)
+
+  // With all four days still on homework 1, it would be 32.2%.
+  expect what_changed(notes).last()
+    == "With your other days left as they were, your total would be 30.6%."
+}
+
 test "everyone hears of a new allowance" {
   notes = next_notes(given(), course_json.replace(`"students"`, `"free_days": 4, "students"`))
   expect notes.size == 2 and what_changed(notes) == ["Your allowance went from 5 days to 4."]
