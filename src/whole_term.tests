@@ -5,6 +5,7 @@ import server/scenarios { read_file, run_command, write_file }
 import ./main
 import ./model { Piece, Plan, Standing }
 import ./terms { Term, decimal }
+import ./truths { Facts, check_text }
 
 const runs_per_term = 20
 
@@ -28,8 +29,8 @@ fn update(folder: Str, term: Term, earlier: Term) -> Map<Text, Text> {
   notes
 }
 
-// Checks a student's row of `grades` against their plan, and returns that plan.
-fn plan_in(row: Str, student: Str, pieces: [Piece], allowance: Int) -> Plan {
+// Checks a student's row of `grades` against their plan, and returns that plan and their drop.
+fn plan_in(row: Str, student: Str, pieces: [Piece], allowance: Int) -> (Plan, Int?) {
   cells = row.split(',').list()
   plan = List.filled_by(pieces.size, at => cells[5 + 2 * at].to_int() else panic("that's the days"))
   total = model.total(pieces, plan)
@@ -45,7 +46,7 @@ fn plan_in(row: Str, student: Str, pieces: [Piece], allowance: Int) -> Plan {
   }
 
   expect row == expected
-  plan
+  (plan, dropped)
 }
 
 fn days_taken(before: Plan, after: Plan) -> Int {
@@ -67,9 +68,10 @@ fn check_plan(pieces: [Piece], allowance: Int, previous: Plan, plan: Plan) {
     == (days_taken(kept, plan), plan.sum())
 }
 
-fn check_term(seed: u64) {
+// Returns all the notes of the term.
+fn check_term(seed: u64) -> List<Text> {
   var rng = random.new(seed)
-  var term = Term.start(edit rng), standings = Map<Text, Standing>()
+  var term = Term.start(edit rng), latest = Map<Text, Facts>(), written = List<Text>()
   for _ in 0..runs_per_term {
     earlier = copy term
     term.advance(edit rng)
@@ -81,19 +83,67 @@ fn check_term(seed: u64) {
     allowance = term.rules.allowance
     for at, student in term.enrolled {
       pieces = model.pieces_of(term.rules, term.records_of(student))
-      plan = plan_in(rows[1 + at], student, pieces, allowance)
-      before = standings.get(student) else Standing { allowance }
+      (plan, dropped) = plan_in(rows[1 + at], student, pieces, allowance)
+      before = latest.get(student)?.now else Standing { allowance }
       check_plan(pieces, allowance, before.plan(pieces), plan)
 
       now = model.standing(pieces, allowance, plan)
+      known = latest.get(student)?.pieces else []
+      was_late = Map.of(known, piece => (piece.task.name, piece.most_days_late()))
+      facts = Facts { student, pieces, plan, dropped, before, now, was_late }
       expect notes.has(student) == (now != before)
-      standings[student] = now
+      if notes.get(student) is some(note) {
+        check_text(note, facts.note())
+        written.push(note)
+      }
+
+      check_text(run_command("show cs {student}").stdout, facts.statement())
+      latest[student] = facts
     }
   }
 
   expect update("cs", term, term).is_empty()
+  written
 }
 
 test "every run of a term agrees with the model" (seed: u64) with scenarios {
-  scenarios.run(main.main, autostart: false, () => check_term(seed))
+  scenarios.run(main.main, autostart: false, () => { _ = check_term(seed) })
+}
+
+// Some of these are rare. If a change to the drawing loses one, try more seeds.
+const phrases: List<Text> = [
+  "has been marked",
+  "took",
+  "can now take at most",
+  "extension leaves less",
+  "less late than",
+  "would now save nothing",
+  "save more elsewhere",
+  "a smaller allowance",
+  "Your allowance went",
+  "With your days left",
+  "With your other days left",
+  "a little less",
+  "no mark yet",
+  "Your extension to",
+  "This one counts",
+  "until it's marked",
+  "For now, this is",
+  "pulls your total",
+  "no weight",
+  "Without free days",
+  "save nothing here",
+  "Reaching",
+  "can't be spent",
+  "It can take at most",
+  "than the course gives",
+]
+
+test "the drawn terms reach everything that a note can say" with scenarios {
+  var written = List<Text>()
+  for seed in 0..30 {
+    scenarios.run(main.main, autostart: false, () => written.append(check_term(u64(seed))))
+  }
+
+  expect phrases.filter(phrase => not written.any(note => note.contains(phrase))) == []
 }
