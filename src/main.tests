@@ -73,6 +73,17 @@ test "a damaged gradebook is left as it is" with scenarios {
   })
 }
 
+test "a mistake in course.json leaves the gradebook as it is" with scenarios {
+  with_course(() => {
+    _ = run_command(first_update)
+    saved = read_file("cs/gradebook.json")
+    write_file("cs/course.json", course_json.replace("hw3", "hw1"))
+    expect run_command("update cs -e e.csv")
+      == refusal(`course.json: the assignment "hw1" is listed twice`)
+    expect saved is not none and read_file("cs/gradebook.json") == saved
+  })
+}
+
 test "an older gradebook doesn't overwrite newer notes" with scenarios {
   with_course(() => {
     _ = run_command(first_update)

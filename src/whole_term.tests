@@ -3,7 +3,7 @@
 import random
 import server/scenarios { read_file, run_command, write_file }
 import ./main
-import ./model { Piece, Plan, Standing }
+import ./model { Piece, Plan, Record, Standing, Try }
 import ./terms { Term, decimal }
 import ./truths { Facts, check_text }
 
@@ -146,4 +146,68 @@ test "the drawn terms reach everything that a note can say" with scenarios {
   }
 
   expect phrases.filter(phrase => not written.any(note => note.contains(phrase))) == []
+}
+
+test "a student's notes are those that they'd get alone in the course" (seed: u64) with scenarios {
+  scenarios.run(main.main, autostart: false, () => {
+    var rng = random.new(seed)
+    var term = Term.start(edit rng)
+    student = if rng.below(2) == 0 { "ann" } else { "bob" }
+    for _ in 0..runs_per_term {
+      earlier = copy term
+      term.advance(edit rng)
+      alone = Term { ..term, enrolled: term.enrolled.filter(id => id == student) }
+      expect update("cs", term, earlier).get(student)
+        == update("alone", alone, earlier).get(student)
+      expect run_command("show cs {student}") == run_command("show alone {student}")
+    }
+  })
+}
+
+// The total and the days on one task, from the first row of `grades`.
+fn total_and_days(at: Int) -> (F64, Int) {
+  row = "{run_command("grades cs").stdout.lines()[1]}"
+  cells = row.split(',').list()
+  (
+    cells[1].to_float() else panic("that's the total"),
+    cells[5 + 2 * at].to_int() else panic("that's the days"),
+  )
+}
+
+type GoodNews = longer_extension | full_extension | better_marks | another_attempt
+
+fn GoodNews.apply(self, edit record: Record, due: Int) {
+  match self {
+    :longer_extension => record.extension = max(due, record.extension else 0) + 1
+    :full_extension => record.extension = 40
+    :better_marks => for _, edit one in record.tries {
+      one.mark = min((one.mark else 0) + 1000, 10_000)
+    }
+    :another_attempt => record.tries[9] = Try { time: 10, mark: 9000 }
+  }
+}
+
+// This doesn't ask the model, which could share a mistake in the rules.
+test "good news never costs a student anything" (seed: u64, news: GoodNews) with scenarios {
+  scenarios.run(main.main, autostart: false, () => {
+    var rng = random.new(seed)
+    var term = Term.start(edit rng)
+    for _ in 0..runs_per_term {
+      earlier = copy term
+      term.advance(edit rng)
+      _ = update("cs", term, earlier)
+    }
+
+    for at, task in copy term.rules.tasks {
+      earlier = copy term
+      (total_before, _) = total_and_days(at)
+      edit records = term.records.get_or_insert(earlier.enrolled[0], Map())
+      news.apply(edit records.get_or_insert(task.name, Record {}), task.due)
+      _ = update("cs", term, earlier)
+
+      (total, days) = total_and_days(at)
+      expect total >= total_before
+      if news is :full_extension { expect days == 0 }
+    }
+  })
 }
