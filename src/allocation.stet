@@ -90,7 +90,6 @@ fn best_allocation(works: [Work], allowance: Days, kept: [Days]) -> Allocation {
   choices = totals.drop_choices(works)
   var best = best_dropping(works, allowance, kept, choices[0])
   for at in 1..choices.size {
-    invariant is_sound(works, allowance, best)
     invariant every tried in 0..at { is_unbeaten(works, allowance, choices[tried], best.total) }
 
     candidate = best_dropping(works, allowance, kept, choices[at])

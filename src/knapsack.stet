@@ -33,8 +33,10 @@ fn best_cell(earlier: [Cell], menu: Menu, budget: Size) -> Cell {
 
   var best = Cell { merit: earlier[budget].merit.plus(menu[0]), days: 0 }
   for days in 1..min(menu.size, budget + 1) {
-    // `best` is the best of the choices so far.
+    // `best` is one of the choices.
     invariant is_reachable(earlier, menu, budget, best)
+
+    // None of the choices so far earns more.
     invariant every fewer in 0..days {
       credit_by(earlier, menu, budget, fewer) <= best.merit.credit
     }

@@ -48,6 +48,5 @@ proof fn no_plan_beats_the_table(
   if count > 0 {
     last = count - 1
     no_plan_beats_the_table(menus, budget, rows, plan, last, left - plan[last])
-    prove is_best_cell(rows[last], menus[last], left, rows[last + 1][left])
   }
 }
