@@ -110,8 +110,11 @@ fn changes(course: Course, student: Student, found: Review) -> Text {
   for at, assignment in course.assignments {
     score = now.places.get(assignment.name)?.score else continue
     if before.places.get(assignment.name)?.score is some(was) {
-      if was != score {
-        text.add("  {assignment.name} went from {score_text(was)} to {score_text(score)}.\n")
+      (from, to) = (score_text(was), score_text(score))
+      if from != to {
+        text.add("  {assignment.name} went from {from} to {to}.\n")
+      } else if was != score {
+        text.add("  {assignment.name} changed a little, and still rounds to {to}.\n")
       }
     } else {
       text.add("  {assignment.name} has been marked.\n")

@@ -101,6 +101,15 @@ test "a total that's worked out under a lower cap isn't said to be that of the o
     == "With your other days left as they were, your total would be 30.6%."
 }
 
+test "a score that changes by too little to show isn't said to go from a figure to itself" {
+  course = Course.parse(course_json.replace("10, 25, 50, 100", "90"))
+  var book = book_with("ann,hw1,1,2027-01-30 10:00", "ann,hw1,1,80")
+  _ = reallocate_all(edit book, course)
+  book = sheets.read_into(book, course, given(marks: "ann,hw1,1,80.01")).book
+  expect what_changed(reallocate_all(edit book, course))
+    == ["hw1 changed a little, and still rounds to 8%."]
+}
+
 test "everyone hears of a new allowance" {
   notes = next_notes(given(), course_json.replace(`"students"`, `"free_days": 4, "students"`))
   expect notes.size == 2 and what_changed(notes) == ["Your allowance went from 5 days to 4."]

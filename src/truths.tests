@@ -72,7 +72,13 @@ fn Facts.changes(self) -> List<Part> {
     score = @now.scores.get(name) else continue
     parts.push(
       if @before.scores.get(name) is some(was) {
-        exactly_if(was != score, "  {name} went from {shown(was)} to {shown(score)}.\n")
+        (from, to) = (shown(was), shown(score))
+        only_if(was == score, "")
+          + only_if(from != to, "  {name} went from {from} to {to}.\n")
+          + only_if(
+            was != score and from == to,
+            "  {name} changed a little, and still rounds to {to}.\n",
+          )
       } else {
         ["  {name} has been marked.\n"]
       }

@@ -113,6 +113,7 @@ test "every run of a term agrees with the model" (seed: u64) with scenarios {
 // Some of these are rare. If a change to the drawing loses one, try more seeds.
 const phrases: List<Text> = [
   "has been marked",
+  "still rounds to",
   "took",
   "can now take at most",
   "extension leaves less",
