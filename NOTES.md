@@ -24,6 +24,8 @@ SPEC.md is a brief, so these are decisions that the owner may want to change.
 4. An approved extension never uses up one of my free days.
 5. I get a note when my standing changes, and only then. It says nothing about anyone else.
 6. A run that's refused or cut short never loses a record or a note, and never saves half its input.
+7. Every figure and reason in my note is true.
+8. An extension, a better mark or another attempt never lowers my total.
 
 ## Other rules that a user would notice
 - Seconds are ignored, so 23:59:30 meets a deadline of 23:59. A date with no time is refused.
@@ -32,6 +34,11 @@ SPEC.md is a brief, so these are decisions that the owner may want to change.
 - A day is only spent if it gains something. Once spent, it stays even where it has stopped saving
   anything, as on a dropped score, until it's needed elsewhere or has no lateness left to cover.
 - When days must move, as few as possible are taken from where they were.
+- When days go back to a student, the note gives the cause: a lower cap, an extension, less lateness
+  than was recorded, or, after an extension, that they would save nothing. If an assignment ends up
+  with more days, the note only says how many more.
+- When days move for a gain, the note says what the total would have been had they stayed, leaving
+  out any that are over a lowered cap.
 - Nothing is dropped if that would lower the total, or leave no assignment with any weight.
 - Totals are compared exactly, and shown rounded half up to two places.
 - A penalty step can't be smaller than the one before it.

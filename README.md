@@ -64,26 +64,50 @@ them.
 
 ## What's proved, and what's tested
 
-Given a student's marks and days late, it's proved that a reallocation:
+**Proved.** Whenever `update` saves the gradebook, each student in the course has a standing that:
 
+- is scored from all of their marked attempts, with the course's weights, penalties, caps and drop,
+  and with lateness counted exactly from the due date or the end of their extension;
 - spends no more than the allowance, or than any assignment's cap;
-- gives the highest total that any placing of days within those limits could, with any drop that's
-  allowed, and so never less than keeping the previous choice;
-- leaves the days where they were on a tie, as long as they're within the limits and still have
+- has the highest total that any placing of days within those limits could give, with any drop that's
+  allowed, and so never less than leaving the saved days where they were, if the limits still allow
+  that;
+- leaves the saved days where they were on a tie, as long as they're within the limits and still have
   lateness to cover;
 - only spends a day where some attempt is late by that day, and after an extension, only where the
   attempt that counts is.
 
-It's also proved that no time before the due date or the end of an extension is counted as late,
-that a note is composed for a student if and only if their saved standing changes, and that no note's
-file is written before the gradebook has been saved. The proofs are about runs that finish.
+It's also proved that:
 
-The rest is only tested: reading the files, dates and time zones, passing every marked attempt and
-the course's policy to the reallocation, turning its answer into a saved standing, moving as few days
-as possible when some must move, a student's first note, getting each note into its file, what the
-notes and reports say, and that a note tells nothing of other students. Simulations check that a
-crash, a power cut, a failing disk or a second run at the same time loses no record and no note.
+- no submission, mark or extension goes missing from the gradebook that was loaded, though a row may
+  correct one;
+- a student in the course gets one note if their standing changed, and none otherwise;
+- a note is worded from the course and that student's own records, and from nobody else's;
+- a note is saved before it's written, and stays saved until writing it has succeeded;
+- a run that's refused has saved nothing.
 
-A class of 5,000 with 30 assignments takes about two seconds.
+**Where the proofs stop.** They begin once course.json and gradebook.json have been read, and end
+where the gradebook and the notes are handed over to be written. They take dates and time zones on
+trust, and don't show that a run finishes or that valid input is accepted.
+
+**Checked as it runs.** The ranges of marks, weights and days, the order of penalty steps and the form
+of ids and names are checked whenever they're read.
+
+**Only tested.**
+
+- Reading and writing the files, including putting each row in the right record and each note in the
+  right file, and dates and time zones.
+- What the notes, `show` and `grades` say. Random terms of 20 runs, with the course edited between
+  them, are compared with a separate model that tries every placing of days. Each figure has to be
+  the model's, and each reason has to be true. These terms have two students and up to four
+  assignments.
+- That a note tells nothing of the class list: it has to be the note that the student would get alone
+  in the course.
+- That as few days as possible move when some must, and that an extension, a better mark or another
+  attempt never lowers a total.
+- That a crash, a power cut, a failing disk or a second run at the same time loses no record and no
+  note. These are simulated.
+
+A class of 5,000 with 30 assignments takes a few seconds.
 
 [NOTES.md](NOTES.md) has the decisions that the spec left open.
