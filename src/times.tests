@@ -15,6 +15,10 @@ test "part of a day counts as a day, to the minute" {
   expect lateness("9999-12-31 23:59", "0000-01-01 00:00") == 3_652_425
 }
 
+test "a leap second is still in its minute" {
+  expect lateness("2027-01-15 23:59:60", "2027-01-15 23:59") == 0
+}
+
 test "a time with an offset is moved to the course's clock" {
   expect lateness("2027-01-16T04:59:59Z", "2027-01-15 23:59") == 0
   expect lateness("2027-01-16T05:00:00Z", "2027-01-15 23:59") == 1
