@@ -19,6 +19,21 @@ test "a leap second is still in its minute" {
   expect lateness("2027-01-15 23:59:60", "2027-01-15 23:59") == 0
 }
 
+test "the seconds never change a time, however it's written" {
+  (minute, colon) = each(
+    ("2027-01-15 23:59", ":"),
+    ("2027-12-31T00:00", ":"),
+    ("2027-W02-5t17:06", ":"),
+    ("20270115T2359", ""),
+  )
+
+  seconds = "{each(0..=60).zero_pad(2)}{each("", ".60", ",999999999")}"
+  offset = if colon == "" { "+01:00" } else { each("", "Z", " -05:00") }
+  stamp = Stamp.read("{minute}{offset}") else panic("that's a time")
+  expect Stamp.read("{minute}{colon}{seconds}{offset}") == stamp
+  expect WallTime.read("{minute}{colon}{seconds}{offset}") == WallTime.read("{minute}{offset}")
+}
+
 test "a time with an offset is moved to the course's clock" {
   expect lateness("2027-01-16T04:59:59Z", "2027-01-15 23:59") == 0
   expect lateness("2027-01-16T05:00:00Z", "2027-01-15 23:59") == 1
@@ -37,6 +52,7 @@ test "unclear times are refused" {
 }
 
 expect WallTime.read("2027-01-15T23:59:00Z") is none
+expect WallTime.read("2027-01-15 23:60") is none and WallTime.read("2027-01-15 23:59:61") is none
 
 test "a time reads back as it was written" (stamp: Stamp, at: WallTime) {
   expect Stamp.read("{stamp}") == stamp
