@@ -4,6 +4,8 @@ import time
 import zone
 
 const minutes_per_day = 24 * 60
+const date_end = ascii_set("Tt ")
+const clock_chars = ascii_set("0123456789:")
 
 // A time on the course's wall clock. Seconds are dropped, so 23:59:30 meets a deadline of 23:59.
 pub type WallTime { date: time.Date, minute: Int } where 0 <= minute < minutes_per_day
@@ -45,7 +47,16 @@ pub Stamp is Shown, FromText {
 
 // A date by itself is refused, since it could mean the start of that day or the end.
 fn parse(text: Str) -> zone.ParsedTime? {
-  if text.has(':') { zone.parse_iso8601(text) } else { none }
+  if text.has(':') { zone.parse_iso8601(without_leap_second(text)) } else { none }
+}
+
+// The library would take second 60 for the start of the next minute.
+fn without_leap_second(text: Str) -> Text {
+  start = 1 + (text.find_in(date_end) else return text)
+  end = text.skip(start, clock_chars)
+  digits = text[start..end].replace(":", "")
+  if digits.size != 6 or not text[..end].ends_with("60") { return text }
+  "{text[..end - 2]}59{text[end..]}"
 }
 
 fn wall_time(local: zone.LocalTime) -> WallTime {
