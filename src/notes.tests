@@ -82,6 +82,11 @@ test "an extension isn't given as the reason when it isn't one" {
     == ["hw1 gave back 2 days, as it's less late than was recorded."]
 }
 
+test "a corrected time isn't put down to an extension from an earlier run" {
+  expect changes_after_extension(given("ann,hw1,2,2027-01-18 10:00"))
+    == ["hw1 gave back 1 day, as it's less late than was recorded."]
+}
+
 test "an assignment that ends up with more days isn't said to give any back" {
   rows = given("ann,hw1,3,2027-01-22 10:00", "ann,hw1,1,90\nann,hw1,3,100")
   expect changes_after_extension(rows) == [
