@@ -20,7 +20,14 @@ pub data Try { time: Int, mark: Int? }
 pub data Record { tries: Map<Int, Try> = Map(), extension: Int? = none }
 
 // One student's record for one task, under the course's rules.
-pub data Piece { task: Task, record: Record, cap: Int, penalties: List<Int>, can_drop: Bool }
+pub data Piece {
+  task: Task,
+  record: Record,
+  earlier_extension: Int?,  // The one that they had before this run.
+  cap: Int,
+  penalties: List<Int>,
+  can_drop: Bool,
+}
 
 // The days for each task, in order.
 pub type Plan = List<Int>
@@ -28,10 +35,11 @@ pub type Plan = List<Int>
 // Totals are multiplied by this, which any sum of four weights divides.
 const total_scale = 27_720
 
-pub fn pieces_of(rules: Rules, records: Map<Text, Record>) -> List<Piece> {
+pub fn pieces_of(rules: Rules, records: Map<Text, Record>, earlier: Map<Text, Record>) -> List<Piece> {
   rules.tasks.map(task => Piece {
     task,
     record: records.get(task.name) else Record {},
+    earlier_extension: earlier.get(task.name)?.extension,
     cap: task.cap else rules.allowance,
     penalties: task.penalties else rules.penalties,
     can_drop: rules.drops and task.can_drop,

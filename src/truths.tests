@@ -119,8 +119,10 @@ fn Facts.reasons_to_lose(self, at: Int, from: Int, to: Int) -> Part {
   (piece, previous) = (@pieces[at], @before.plan(@pieces))
   (back, up) = ("gave back {count(from - to, "day")}", "gave up {count(from - to, "day")}")
   is_less_late = piece.most_days_late() == to and to < @was_late[piece.task.name]
-  unextended = Piece { ..piece, record: Record { ..piece.record, extension: none } }
-  is_excused = unextended.most_days_late() > to
+
+  // Only something that has changed can be the cause of a change.
+  unchanged = Record { ..piece.record, extension: piece.earlier_extension }
+  is_excused = Piece { ..piece, record: unchanged }.most_days_late() > to
   went_elsewhere = List.filled_by(@plan.size, other => @plan[other] > previous[other]).has(true)
   has_gained = @total() > model.total(@pieces, model.kept(@pieces, previous))
   is_over =

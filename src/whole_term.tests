@@ -82,7 +82,7 @@ fn check_term(seed: u64) -> List<Text> {
     expect rows.size == 1 + term.enrolled.size
     allowance = term.rules.allowance
     for at, student in term.enrolled {
-      pieces = model.pieces_of(term.rules, term.records_of(student))
+      pieces = model.pieces_of(term.rules, term.records_of(student), earlier.records_of(student))
       (plan, dropped) = plan_in(rows[1 + at], student, pieces, allowance)
       before = latest.get(student)?.now else Standing { allowance }
       check_plan(pieces, allowance, before.plan(pieces), plan)
