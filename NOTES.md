@@ -34,9 +34,9 @@ SPEC.md is a brief, so these are decisions that the owner may want to change.
 - A day is only spent if it gains something. Once spent, it stays even where it has stopped saving
   anything, as on a dropped score, until it's needed elsewhere or has no lateness left to cover.
 - When days must move, as few as possible are taken from where they were.
-- When days go back to a student, the note gives the cause: a lower cap, an extension, less lateness
-  than was recorded, or, after an extension, that they would save nothing. If an assignment ends up
-  with more days, the note only says how many more.
+- When days go back to a student, the note gives the cause: a lower cap, a new extension, less
+  lateness than was recorded, or, after an extension, that they would save nothing. If an assignment
+  ends up with more days, the note only says how many more.
 - When days move for a gain, the note says what the total would have been had they stayed, leaving
   out any that are over a lowered cap.
 - Nothing is dropped if that would lower the total, or leave no assignment with any weight.

@@ -16,11 +16,11 @@ claim before folder.save_gradebook(_, book) {
   last folder.load returned (course, saved)
     and last sheets.read_into returned imported
     and sheets.only_adds_records(imported.book, saved)
-    and notes.are_updated(book, imported.book, course)
-    and (notes.are_all_notes(book.outbox, imported.book, course)
+    and notes.are_updated(book, imported.book, saved, course)
+    and (notes.are_all_notes(book.outbox, imported.book, saved, course)
       or (book.outbox.is_empty()
         and last folder.write_notes(_, written) returned _
-        and notes.are_all_notes(written, imported.book, course)))
+        and notes.are_all_notes(written, imported.book, saved, course)))
 }
 
 // No note is written until it has been saved, with the standing that it reports.
@@ -78,7 +78,7 @@ fn update(course_folder: Path, inputs: Inputs) -> Text {
   _lock = io.lock("{course_folder}/")
   (course, saved) = folder.load(course_folder)
   var imported = sheets.read_into(saved, course, rows)
-  if not notes.reallocate_all(edit imported.book, course).is_empty() {
+  if not notes.reallocate_all(edit imported.book, saved, course).is_empty() {
     folder.check_batch_is_new(course_folder, imported.book.last_batch)
   }
 

@@ -35,7 +35,11 @@ pub type Plan = List<Int>
 // Totals are multiplied by this, which any sum of four weights divides.
 const total_scale = 27_720
 
-pub fn pieces_of(rules: Rules, records: Map<Text, Record>, earlier: Map<Text, Record>) -> List<Piece> {
+pub fn pieces_of(
+  rules: Rules,
+  records: Map<Text, Record>,
+  earlier: Map<Text, Record>,
+) -> List<Piece> {
   rules.tasks.map(task => Piece {
     task,
     record: records.get(task.name) else Record {},

@@ -10,27 +10,33 @@ import ./totals
 pub data Outcome { standing: Standing, note: Text? }
 
 // Whether the student has kept their records, and has the standing that those and their days lead
-// to.
-spec fn is_updated(now: Student, was: Student, course: Course, id: Str) -> Bool {
-  identical(now.entries, was.entries) and now.standing == outcome(course, id, was).standing
+// to. Here and below, `was` has this run's rows in it, and `earlier` is from before they were read.
+spec fn is_updated(now: Student, was: Student, earlier: Student, course: Course, id: Str) -> Bool {
+  identical(now.entries, was.entries) and now.standing == outcome(course, id, was, earlier).standing
 }
 
 // Whether it's the note that its student's own record leads to.
-spec fn is_own_note(note: Note, was: Gradebook, course: Course) -> Bool {
+spec fn is_own_note(note: Note, was: Gradebook, earlier: Gradebook, course: Course) -> Bool {
   course.students.has(note.student)
     and note.batch == was.last_batch + 1
-    and outcome(course, note.student, was.student(note.student)).note == note.text
+    and outcome(course, note.student, was.student(note.student), earlier.student(note.student)).note
+      == note.text
 }
 
-spec fn notes_owed(id: Str, was: Gradebook, course: Course) -> Int {
-  if outcome(course, id, was.student(id)).note is none { 0 } else { 1 }
+spec fn notes_owed(id: Str, was: Gradebook, earlier: Gradebook, course: Course) -> Int {
+  if outcome(course, id, was.student(id), earlier.student(id)).note is none { 0 } else { 1 }
 }
 
 // Whether everyone in the course is up to date, and anyone else is as they were.
-pub spec fn are_updated(now: Gradebook, was: Gradebook, course: Course) -> Bool {
+pub spec fn are_updated(
+  now: Gradebook,
+  was: Gradebook,
+  earlier: Gradebook,
+  course: Course,
+) -> Bool {
   every id: Text {
     if course.students.has(id) {
-      is_updated(now.student(id), was.student(id), course, id)
+      is_updated(now.student(id), was.student(id), earlier.student(id), course, id)
     } else {
       identical(now.student(id), was.student(id))
     }
@@ -38,17 +44,24 @@ pub spec fn are_updated(now: Gradebook, was: Gradebook, course: Course) -> Bool 
 }
 
 // Whether the notes are those that were waiting, and then one for each student who's owed one.
-pub spec fn are_all_notes(notes: [Note], was: Gradebook, course: Course) -> Bool {
+pub spec fn are_all_notes(
+  notes: [Note],
+  was: Gradebook,
+  earlier: Gradebook,
+  course: Course,
+) -> Bool {
   if not was.outbox.is_prefix_of(notes) { return false }
   added = notes[was.outbox.size..]
-  (every note in added { is_own_note(note, was, course) }) and every id in course.students {
-    added.count(note => note.student == id) == notes_owed(id, was, course)
-  }
+  (every note in added { is_own_note(note, was, earlier, course) })
+    and every id in course.students {
+      added.count(note => note.student == id) == notes_owed(id, was, earlier, course)
+    }
 }
 
 // Returns the new notes, which it has also put in the outbox.
-pub fn reallocate_all(edit book: Gradebook, course: Course) -> List<Note> {
-  claim are_updated(book, old book, course) and are_all_notes(book.outbox, old book, course)
+pub fn reallocate_all(edit book: Gradebook, earlier: Gradebook, course: Course) -> List<Note> {
+  claim are_updated(book, old book, earlier, course)
+  claim are_all_notes(book.outbox, old book, earlier, course)
   claim book.outbox == old book.outbox + result
   claim book.last_batch == old book.last_batch + if result.is_empty() { 0 } else { 1 }
 
@@ -58,22 +71,22 @@ pub fn reallocate_all(edit book: Gradebook, course: Course) -> List<Note> {
   for id in course.students {
     invariant every other: Text {
       if course.students.has(other) and not _rest.has(other) {
-        is_updated(book.student(other), was.student(other), course, other)
+        is_updated(book.student(other), was.student(other), earlier.student(other), course, other)
       } else {
         identical(book.student(other), was.student(other))
       }
     }
 
-    invariant every note in notes { is_own_note(note, was, course) }
+    invariant every note in notes { is_own_note(note, was, earlier, course) }
     invariant every other in course.students {
       notes.count(note => note.student == other)
-        == if _rest.has(other) { 0 } else { notes_owed(other, was, course) }
+        == if _rest.has(other) { 0 } else { notes_owed(other, was, earlier, course) }
     }
 
     prove identical(book.student(id), was.student(id))
     edit student = book.students.get_or_insert(id, Student {})
     prove identical(student, was.student(id))
-    Outcome { standing, note } = outcome(course, id, student)
+    Outcome { standing, note } = outcome(course, id, student, earlier.student(id))
     student.standing = standing
     if note is some(text) {
       notes.push(Note { batch: book.last_batch + 1, student: id, text })
@@ -86,7 +99,7 @@ pub fn reallocate_all(edit book: Gradebook, course: Course) -> List<Note> {
 }
 
 // It's given nobody else's records, so a note can't tell of them.
-pub fn outcome(course: Course, id: Str, student: Student) -> Outcome {
+pub fn outcome(course: Course, id: Str, student: Student, earlier: Student) -> Outcome {
   claim identical(result.standing, review.review(course, student).now)
 
   // There's a note exactly when the standing changes. A new student starts with all their days.
@@ -97,11 +110,12 @@ pub fn outcome(course: Course, id: Str, student: Student) -> Outcome {
   if not found.has_changed() { return Outcome { standing: found.now, note: none } }
 
   summary = statement.summary(course, id, found)
-  note = "{summary}\n{changes(course, student, found)}\n{statement.details(course, student, found)}"
+  changed = changes(course, student, earlier, found)
+  note = "{summary}\n{changed}\n{statement.details(course, student, found)}"
   Outcome { standing: found.now, note }
 }
 
-fn changes(course: Course, student: Student, found: Review) -> Text {
+fn changes(course: Course, student: Student, earlier: Student, found: Review) -> Text {
   var text = "What changed\n"
   (before, now) = (found.before, found.now)
   kept = allocation.carried_over(found.works, found.previous)
@@ -120,7 +134,7 @@ fn changes(course: Course, student: Student, found: Review) -> Text {
       text.add("  {assignment.name} has been marked.\n")
     }
 
-    for line in moves(course, student, found, at, kept[at], can_keep) {
+    for line in moves(course, student, earlier, found, at, kept[at], can_keep) {
       text.add("  {assignment.name} {line}.\n")
     }
   }
@@ -152,6 +166,7 @@ fn changes(course: Course, student: Student, found: Review) -> Text {
 fn moves(
   course: Course,
   student: Student,
+  earlier: Student,
   found: Review,
   at: Int,
   kept: Int,
@@ -164,10 +179,11 @@ fn moves(
   usable = min(previous, min(work.cap, work.most_days_late()))
   if usable < previous {
     assignment = course.assignments[at]
-    unextended = Entry { ..student.entry(assignment.name), extension: none }
+    extension = earlier.entry(assignment.name).extension
+    as_before = Entry { ..student.entry(assignment.name), extension }
     reason = if usable == work.cap {
       "it can now take at most {work.cap}"
-    } else if unextended.work(course, assignment).most_days_late() > usable {
+    } else if as_before.work(course, assignment).most_days_late() > usable {
       "your extension leaves less to cover"
     } else {
       "it's less late than was recorded"

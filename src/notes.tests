@@ -1,6 +1,13 @@
 import ./samples { book_with, course_json, given, sample_course }
 import ./sheets { Sheets }
 
+// Does what `update` does between loading the gradebook and saving it.
+fn run(edit book: Gradebook, course: Course, rows: Sheets = Sheets {}) -> List<Note> {
+  earlier = copy book
+  book = sheets.read_into(book, course, rows).book
+  reallocate_all(edit book, earlier, course)
+}
+
 // Ann has four days on homework 1, and Bob was on time.
 fn settled_book() -> Gradebook {
   var book = book_with(
@@ -8,14 +15,13 @@ fn settled_book() -> Gradebook {
     "ann,hw1,1,80\nbob,hw1,1,63",
   )
 
-  _ = reallocate_all(edit book, sample_course())
+  _ = run(edit book, sample_course())
   book
 }
 
 fn next_notes(rows: Sheets, course_text: Str = course_json) -> List<Note> {
-  course = Course.parse(course_text)
-  var book = sheets.read_into(settled_book(), course, rows).book
-  reallocate_all(edit book, course)
+  var book = settled_book()
+  run(edit book, Course.parse(course_text), rows)
 }
 
 fn what_changed(notes: [Note]) -> List<Text> {
@@ -26,7 +32,7 @@ fn what_changed(notes: [Note]) -> List<Text> {
 test "a run that changes nothing writes no note, and starts no batch" {
   var book = settled_book()
   expect book.outbox.map(note => (note.batch, note.student)) == [(1, "ann"), (1, "bob")]
-  expect reallocate_all(edit book, sample_course()).is_empty()
+  expect run(edit book, sample_course()).is_empty()
   expect book == settled_book()
 }
 
@@ -70,9 +76,8 @@ fn changes_after_extension(rows: Sheets) -> List<Text> {
     "ann,hw1,2027-01-17 23:59",
   )
 
-  _ = reallocate_all(edit book, sample_course())
-  book = sheets.read_into(book, sample_course(), rows).book
-  what_changed(reallocate_all(edit book, sample_course()))
+  _ = run(edit book, sample_course())
+  what_changed(run(edit book, sample_course(), rows))
 }
 
 test "an extension isn't given as the reason when it isn't one" {
@@ -109,9 +114,8 @@ test "a total that's worked out under a lower cap isn't said to be that of the o
 test "a score that changes by too little to show isn't said to go from a figure to itself" {
   course = Course.parse(course_json.replace("10, 25, 50, 100", "90"))
   var book = book_with("ann,hw1,1,2027-01-30 10:00", "ann,hw1,1,80")
-  _ = reallocate_all(edit book, course)
-  book = sheets.read_into(book, course, given(marks: "ann,hw1,1,80.01")).book
-  expect what_changed(reallocate_all(edit book, course))
+  _ = run(edit book, course)
+  expect what_changed(run(edit book, course, given(marks: "ann,hw1,1,80.01")))
     == ["hw1 changed a little, and still rounds to 8%."]
 }
 
@@ -123,7 +127,7 @@ test "everyone hears of a new allowance" {
 test "a student who has left the course keeps their records, and gets no note" {
   course = Course.parse(course_json.replace(`"ann", `, "").replace("60", "50"))
   var book = settled_book()
-  expect reallocate_all(edit book, course).map(note => note.student) == ["bob"]
+  expect run(edit book, course).map(note => note.student) == ["bob"]
   expect book.student("ann") == settled_book().student("ann")
 }
 
@@ -155,7 +159,7 @@ fn days_after_due(task: Task, days: Lateness) -> Text {
 test "the saved standings keep the rules through a whole term" (events: List<Event>) {
   course = sample_course()
   var book = Gradebook {}
-  _ = reallocate_all(edit book, course)
+  _ = run(edit book, course)
 
   // The latest that each student has been with each assignment, and their extension, in days.
   var latest = Map<(Who, Int), Int>(), granted = Map<(Who, Int), Int>()
@@ -167,8 +171,7 @@ test "the saved standings keep the rules through a whole term" (events: List<Eve
     }
 
     earlier = copy book
-    book = sheets.read_into(book, course, event.rows(course)).book
-    notes = reallocate_all(edit book, course)
+    notes = run(edit book, course, event.rows(course))
     for who in Who.all {
       before = earlier.student(who.name).standing else panic("every run saves a standing")
       now = book.student(who.name).standing else panic("every run saves a standing")
@@ -185,6 +188,6 @@ test "the saved standings keep the rules through a whole term" (events: List<Eve
       expect now.total >= totals.total(works, unmoved).percent()
     }
 
-    expect reallocate_all(edit book, course).is_empty()
+    expect run(edit book, course).is_empty()
   }
 }
