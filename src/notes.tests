@@ -67,9 +67,9 @@ test "days that come back have their reason" {
     .has("hw1 gave back 1 day, as it can now take at most 3.")
 }
 
-// What Ann's note says has changed, after a run in which she had two days on homework 1. She was
-// four days late with it, but had an extension of two, and a worse attempt that was on time.
-fn changes_after_extension(rows: Sheets) -> List<Text> {
+// Ann has two days on homework 1. She was four days late with it, but had an extension of two, and
+// a worse attempt that was on time.
+fn extended_book() -> Gradebook {
   var book = book_with(
     "ann,hw1,1,2027-01-15 10:00\nann,hw1,2,2027-01-19 10:00",
     "ann,hw1,1,50\nann,hw1,2,80",
@@ -77,7 +77,19 @@ fn changes_after_extension(rows: Sheets) -> List<Text> {
   )
 
   _ = run(edit book, sample_course())
+  book
+}
+
+fn changes_after_extension(rows: Sheets) -> List<Text> {
+  var book = extended_book()
   what_changed(run(edit book, sample_course(), rows))
+}
+
+test "a tie leaves the days where they were, under an extension from an earlier run" {
+  var book = extended_book()
+  notes = run(edit book, sample_course(), given(marks: "ann,hw1,1,80"))
+  expect book.student("ann").standing?.days_on("hw1") == 2
+  expect notes.is_empty()
 }
 
 test "an extension isn't given as the reason when it isn't one" {
