@@ -54,6 +54,8 @@ pub fn Piece.deadline(self) -> Int { max(@task.due, @record.extension else 0) }
 
 pub fn Piece.is_extended(self) -> Bool { @deadline() > @task.due }
 
+fn Piece.is_newly_extended(self) -> Bool { @deadline() > max(@task.due, @earlier_extension else 0) }
+
 pub fn Piece.marked(self) -> List<Try> {
   @record.tries.values().filter(one => one.mark is not none)
 }
@@ -84,11 +86,11 @@ pub fn Piece.score(self, days: Int) -> Int {
   @marked().map(one => @score_of(one, days)).max() else 0
 }
 
-// Whether each day covers a late day, and after an extension, one that the best score needs.
+// Whether each day covers a late day, and after a new extension, one that the best score needs.
 pub fn Piece.can_hold(self, days: Int) -> Bool {
   if days == 0 { return true }
   if days > @cap or days > @most_days_late() { return false }
-  not @is_extended()
+  not @is_newly_extended()
     or @marked().all(one => @days_late(one) >= days or @score_of(one, days) < @score(days))
 }
 

@@ -70,6 +70,13 @@ fn Term.edit_record(edit self, edit rng: Rng) {
   }
 }
 
+// Gives a new mark to each of the first student's attempts.
+pub fn Term.mark_again(edit self, edit rng: Rng) {
+  for _, edit record in @records.get_or_insert(@enrolled[0], Map()) {
+    for _, edit one in record.tries { one.mark = pick(edit rng, marks) }
+  }
+}
+
 pub fn Term.records_of(self, student: Str) -> Map<Text, Record> { @records.get(student) else Map() }
 
 pub fn time_text(time: Int) -> Text {

@@ -175,6 +175,11 @@ fn total_and_days(at: Int) -> (F64, Int) {
   )
 }
 
+fn days_left() -> Int {
+  row = "{run_command("grades cs").stdout.lines()[1]}"
+  row.split(',').get(2)?.to_int() else panic("that's the days left")
+}
+
 type GoodNews = longer_extension | full_extension | better_marks | another_attempt
 
 fn GoodNews.apply(self, edit record: Record, due: Int) {
@@ -209,6 +214,24 @@ test "good news never costs a student anything" (seed: u64, news: GoodNews) with
       (total, days) = total_and_days(at)
       expect total >= total_before
       if news is :full_extension { expect days == 0 }
+    }
+  })
+}
+
+// Nor does this. Marks change no lateness and no limit, so a day only leaves to be spent elsewhere.
+test "marks alone never hand a day back" (seed: u64) with scenarios {
+  scenarios.run(main.main, autostart: false, () => {
+    var rng = random.new(seed)
+    var term = Term.start(edit rng)
+    for _ in 0..runs_per_term {
+      earlier = copy term
+      term.advance(edit rng)
+      _ = update("cs", term, earlier)
+
+      (unmarked, left_before) = (copy term, days_left())
+      term.mark_again(edit rng)
+      _ = update("cs", term, unmarked)
+      expect days_left() <= left_before
     }
   })
 }
