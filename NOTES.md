@@ -14,7 +14,7 @@ SPEC.md is a brief, so these are decisions that the owner may want to change.
    and how many are left. So a new mark brings a note even if no day moves, and a submission with
    no mark doesn't.
 5. **What if a tie says "leave the days" and an extension says "give them back"?** The extension
-   wins.
+   wins, in the run that grants or lengthens it. After that, ties leave the days alone again.
 
 ## Rules that must always hold
 1. I never spend more whole days than my allowance, or than an assignment's cap.
@@ -35,8 +35,8 @@ SPEC.md is a brief, so these are decisions that the owner may want to change.
   anything, as on a dropped score, until it's needed elsewhere or has no lateness left to cover.
 - When days must move, as few as possible are taken from where they were.
 - When days go back to a student, the note gives the cause: a lower cap, a new extension, less
-  lateness than was recorded, or, after an extension, that they would save nothing. If an assignment
-  ends up with more days, the note only says how many more.
+  lateness than was recorded, or, with a new extension, that they would save nothing. If an
+  assignment ends up with more days, the note only says how many more.
 - When days move for a gain, the note says what the total would have been had they stayed, leaving
   out any that are over a lowered cap.
 - Nothing is dropped if that would lower the total, or leave no assignment with any weight.

@@ -72,10 +72,9 @@ them.
 - has the highest total that any placing of days within those limits could give, with any drop that's
   allowed, and so never less than leaving the saved days where they were, if the limits still allow
   that;
-- leaves the saved days where they were on a tie, as long as they're within the limits and still have
-  lateness to cover;
-- only spends a day where some attempt is late by that day, and after an extension, only where the
-  attempt that counts is.
+- only spends a day where some attempt is late by that day, and in the run that grants or lengthens
+  an extension, only where the attempt that counts is;
+- leaves the saved days where they were on a tie, as long as the limits and that last rule allow it.
 
 It's also proved that:
 

@@ -35,7 +35,7 @@ test "days can rescue the lowest score so that another is dropped" {
 }
 
 test "an extension gives days back, although keeping them would tie" {
-  expect plan_for([Work { ..work(1, [(90, 1)]), is_extended: true }], 5, [3]) == [1]
+  expect plan_for([Work { ..work(1, [(90, 1)]), is_newly_extended: true }], 5, [3]) == [1]
 }
 
 // The generated courses use few marks and weights, so that ties are common.
@@ -48,7 +48,7 @@ data Drawn {
   cap: Small,
   steps: Pick,
   can_drop: Bool,
-  is_extended: Bool,
+  is_newly_extended: Bool,
   tries: Tries,
   previous: Small,
 }
@@ -63,7 +63,7 @@ fn Drawn.work(self) -> Work {
     cap: @cap,
     penalties: step_lists[@steps],
     can_drop: @can_drop,
-    is_extended: @is_extended,
+    is_newly_extended: @is_newly_extended,
     attempts: @tries.map(((mark, days_late)) => Attempt {
       number: 1,
       mark: marks[mark],
@@ -123,12 +123,12 @@ fn every_plan(works: [Work], allowance: Int) -> List<List<Days>> {
   plans
 }
 
-// Whether each day covers a late day, and after an extension, one of the work that counts.
+// Whether each day covers a late day, and after a new extension, one of the work that counts.
 fn model_can_hold(given: Work, days: Int) -> Bool {
   if days == 0 { return true }
   without = Work { ..given, attempts: given.attempts.filter(attempt => attempt.days_late < days) }
   if without.attempts.size == given.attempts.size { return false }
-  not given.is_extended
+  not given.is_newly_extended
     or without.attempts.is_empty()
     or model_score(without, days) < model_score(given, days)
 }

@@ -59,16 +59,14 @@ pub fn Entry.deadline(self, due: WallTime) -> WallTime {
   if @extension is some(until) and until.minutes() > due.minutes() { until } else { due }
 }
 
+spec fn last_minute(due: WallTime, extension: WallTime?) -> Int {
+  if extension is some(until) { max(due.minutes(), until.minutes()) } else { due.minutes() }
+}
+
 // Whether `days` is the fewest whole days that would put the work on time. So each of them began
 // after both the due date and any extension.
 spec fn is_late_by(handed_in: WallTime, days: Int, due: WallTime, extension: WallTime?) -> Bool {
-  allowed = if extension is some(until) {
-    max(due.minutes(), until.minutes())
-  } else {
-    due.minutes()
-  }
-
-  overdue = handed_in.minutes() - allowed
+  overdue = handed_in.minutes() - last_minute(due, extension)
   overdue <= days * 1440 and (days == 0 or overdue > (days - 1) * 1440)
 }
 
@@ -80,10 +78,17 @@ spec fn follows_policy(work: Work, course: Course, assignment: Assignment) -> Bo
 }
 
 // Whether the work has all of the entry's marked attempts and no others, under the course's policy.
-pub spec fn is_work_of(work: Work, entry: Entry, course: Course, assignment: Assignment) -> Bool {
+pub spec fn is_work_of(
+  work: Work,
+  entry: Entry,
+  earlier: Entry,
+  course: Course,
+  assignment: Assignment,
+) -> Bool {
   follows_policy(work, course, assignment)
-    and work.is_extended
-      == (entry.extension is some(until) and until.minutes() > assignment.due.minutes())
+    and work.is_newly_extended
+      == (last_minute(assignment.due, entry.extension)
+        > last_minute(assignment.due, earlier.extension))
     and (every number, submission in entry.submissions {
       submission.mark is none or any attempt in work.attempts { attempt.number == number }
     })
@@ -99,8 +104,9 @@ pub spec fn is_work_of(work: Work, entry: Entry, course: Course, assignment: Ass
     }
 }
 
-pub fn Entry.work(self, course: Course, assignment: Assignment) -> Work {
-  claim is_work_of(result, self, course, assignment)
+// `earlier` is the entry as it was before this run's rows were read.
+pub fn Entry.work(self, earlier: Entry, course: Course, assignment: Assignment) -> Work {
+  claim is_work_of(result, self, earlier, course, assignment)
 
   deadline = @deadline(assignment.due)
   attempts = @submissions.filter_map((number, submission) => {
@@ -113,20 +119,33 @@ pub fn Entry.work(self, course: Course, assignment: Assignment) -> Work {
     cap: assignment.cap else course.free_days,
     penalties: assignment.penalties else course.penalties,
     can_drop: course.drop_lowest and assignment.can_drop,
-    is_extended: deadline != assignment.due,
+    is_newly_extended: deadline.minutes() > earlier.deadline(assignment.due).minutes(),
     attempts: attempts.sorted_by(attempt => attempt.number),
   }
 }
 
-pub spec fn are_works_of(works: [Work], entries: Map<Text, Entry>, course: Course) -> Bool {
+pub spec fn are_works_of(
+  works: [Work],
+  student: Student,
+  earlier: Student,
+  course: Course,
+) -> Bool {
   works.size == course.assignments.size and every at, assignment in course.assignments {
-    is_work_of(works[at], entries.get(assignment.name) else Entry {}, course, assignment)
+    is_work_of(
+      works[at],
+      student.entries.get(assignment.name) else Entry {},
+      earlier.entries.get(assignment.name) else Entry {},
+      course,
+      assignment,
+    )
   }
 }
 
 // The student's work on each of the course's assignments, in order.
-pub fn Student.works(self, course: Course) -> List<Work> {
-  claim are_works_of(result, @entries, course)
+pub fn Student.works(self, earlier: Student, course: Course) -> List<Work> {
+  claim are_works_of(result, self, earlier, course)
 
-  course.assignments.map(assignment => @entry(assignment.name).work(course, assignment))
+  course.assignments.map(assignment => {
+    @entry(assignment.name).work(earlier.entry(assignment.name), course, assignment)
+  })
 }

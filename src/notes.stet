@@ -100,13 +100,13 @@ pub fn reallocate_all(edit book: Gradebook, earlier: Gradebook, course: Course) 
 
 // It's given nobody else's records, so a note can't tell of them.
 pub fn outcome(course: Course, id: Str, student: Student, earlier: Student) -> Outcome {
-  claim identical(result.standing, review.review(course, student).now)
+  claim identical(result.standing, review.review(course, student, earlier).now)
 
   // There's a note exactly when the standing changes. A new student starts with all their days.
   claim (result.note is none)
     == (result.standing == (student.standing else Standing { days_left: course.free_days }))
 
-  found = review.review(course, student)
+  found = review.review(course, student, earlier)
   if not found.has_changed() { return Outcome { standing: found.now, note: none } }
 
   summary = statement.summary(course, id, found)
@@ -179,11 +179,11 @@ fn moves(
   usable = min(previous, min(work.cap, work.most_days_late()))
   if usable < previous {
     assignment = course.assignments[at]
-    extension = earlier.entry(assignment.name).extension
-    as_before = Entry { ..student.entry(assignment.name), extension }
+    was = earlier.entry(assignment.name)
+    as_before = Entry { ..student.entry(assignment.name), extension: was.extension }
     reason = if usable == work.cap {
       "it can now take at most {work.cap}"
-    } else if as_before.work(course, assignment).most_days_late() > usable {
+    } else if as_before.work(was, course, assignment).most_days_late() > usable {
       "your extension leaves less to cover"
     } else {
       "it's less late than was recorded"
@@ -192,7 +192,7 @@ fn moves(
     lines.push("gave back {day_count(previous - usable)}, as {reason}")
   }
 
-  // After an extension, an attempt that doesn't count holds no days.
+  // After a new extension, an attempt that doesn't count holds no days.
   if kept < usable {
     lines.push("gave back {day_count(usable - kept)}, which would now save nothing there")
   }

@@ -92,8 +92,11 @@ test "a tie leaves the days where they were, under an extension from an earlier 
   expect notes.is_empty()
 }
 
+// This extension is new, but leaves as many days to cover.
+const hour_longer = "ann,hw1,2027-01-18 00:59"
+
 test "an extension isn't given as the reason when it isn't one" {
-  expect changes_after_extension(given(marks: "ann,hw1,1,80"))
+  expect changes_after_extension(given(marks: "ann,hw1,1,80", extensions: hour_longer))
     == ["hw1 gave back 2 days, which would now save nothing there."]
   expect changes_after_extension(given("ann,hw1,2,2027-01-15 11:00"))
     == ["hw1 gave back 2 days, as it's less late than was recorded."]
@@ -105,7 +108,7 @@ test "a corrected time isn't put down to an extension from an earlier run" {
 }
 
 test "an assignment that ends up with more days isn't said to give any back" {
-  rows = given("ann,hw1,3,2027-01-22 10:00", "ann,hw1,1,90\nann,hw1,3,100")
+  rows = given("ann,hw1,3,2027-01-22 10:00", "ann,hw1,1,90\nann,hw1,3,100", hour_longer)
   expect changes_after_extension(rows) == [
     "hw1 went from 80% to 100%.",
     "hw1 took 3 days.",
@@ -195,7 +198,7 @@ test "the saved standings keep the rules through a whole term" (events: List<Eve
         expect days <= max((latest.get((who, task)) else 0) - (granted.get((who, task)) else 0), 0)
       }
 
-      works = book.student(who.name).works(course)
+      works = book.student(who.name).works(earlier.student(who.name), course)
       unmoved = course.assignments.map(assignment => before.days_on(assignment.name))
       expect now.total >= totals.total(works, unmoved).percent()
     }

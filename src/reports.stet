@@ -38,7 +38,8 @@ pub fn grades(course: Course, book: Gradebook) -> Text {
 
 // A report never shows a standing that hasn't been saved, and that the student has no note of.
 fn saved_review(course: Course, book: Gradebook, id: Str) -> Review {
-  found = review.review(course, book.student(id))
+  saved = book.student(id)
+  found = review.review(course, saved, earlier: saved)
   if found.has_changed() {
     fail refused("course.json has changed since the last update. Run update")
   }

@@ -40,9 +40,10 @@ spec fn shows(standing: Standing, course: Course, works: [Work], chosen: Allocat
 
 pub fn Review.has_changed(self) -> Bool { @now != @before }
 
-pub fn review(course: Course, student: Student) -> Review {
+// `earlier` is the student as they were before this run's rows were read.
+pub fn review(course: Course, student: Student, earlier: Student) -> Review {
   // It starts from the student's own records and saved days. A new student has spent none.
-  claim gradebook.are_works_of(result.works, student.entries, course)
+  claim gradebook.are_works_of(result.works, student, earlier, course)
   claim result.before == (student.standing else Standing { days_left: course.free_days })
   claim result.previous == plan_of(course, result.before)
 
@@ -71,7 +72,7 @@ pub fn review(course: Course, student: Student) -> Review {
           }
   }
 
-  works = student.works(course)
+  works = student.works(earlier, course)
   before = student.standing else Standing { days_left: course.free_days }
   previous = course.assignments.map(assignment => before.days_on(assignment.name))
   chosen = allocation.reallocate(works, course.free_days, previous)

@@ -30,7 +30,7 @@ pub fn work(weight: Weight, attempts: [(Percent, Size)]) -> Work {
     cap: 366,
     penalties: [10, 25, 50, 100],
     can_drop: false,
-    is_extended: false,
+    is_newly_extended: false,
     attempts: List.filled_by(attempts.size, at => {
       Attempt { number: at + 1, mark: attempts[at].0, days_late: attempts[at].1 }
     }),

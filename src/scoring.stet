@@ -12,7 +12,7 @@ pub data Work {
   cap: Days,
   penalties: Penalties,
   can_drop: Bool,
-  is_extended: Bool,
+  is_newly_extended: Bool,  // Whether an extension in this run has put the deadline back.
   attempts: List<Attempt>,
 }
 
@@ -39,11 +39,11 @@ pub spec fn best_score(work: Work, days: Int) -> Int {
 }
 
 // Whether each of the days covers a day by which some attempt missed the student's own deadline.
-// After an extension, no attempt that needs fewer of them may score as much.
+// After a new extension, no attempt that needs fewer of them may score as much.
 pub spec fn covers_lateness(work: Work, days: Int) -> Bool {
   if days == 0 { return true }
   (any attempt in work.attempts { attempt.days_late >= days }) and every attempt in work.attempts {
-    if work.is_extended and attempt.days_late < days {
+    if work.is_newly_extended and attempt.days_late < days {
       penalized(work, attempt, days) < best_score(work, days)
     }
   }
@@ -92,7 +92,7 @@ pub fn Work.most_days_late(self) -> Size {
 }
 
 // How many of `days` stay spent. The rest have no lateness to cover, and go back to the student.
-// After an extension, only the attempt that counts can hold days. Otherwise those that the
+// After a new extension, only the attempt that counts can hold days. Otherwise those that the
 // extension has replaced could stay behind on a later and worse attempt.
 pub fn Work.days_held(self, days: Days) -> Days {
   claim result <= days and covers_lateness(self, result)
@@ -101,7 +101,12 @@ pub fn Work.days_held(self, days: Days) -> Days {
   // Giving the rest back costs nothing.
   claim best_score(self, result) == best_score(self, days)
 
-  late = if @is_extended { @counted_attempt(days)?.days_late else 0 } else { @most_days_late() }
+  late = if @is_newly_extended {
+    @counted_attempt(days)?.days_late else 0
+  } else {
+    @most_days_late()
+  }
+
   min(days, late)
 }
 

@@ -35,5 +35,5 @@ test "days go back when there's no lateness for them to cover" {
 test "days that an extension replaces don't stay behind on a worse attempt" {
   resubmitted = work(1, [(90, 0), (60, 3)])
   expect resubmitted.days_held(2) == 2
-  expect Work { ..resubmitted, is_extended: true }.days_held(2) == 0
+  expect Work { ..resubmitted, is_newly_extended: true }.days_held(2) == 0
 }

@@ -69,8 +69,9 @@ fn headline(entry: Entry, work: Work, days: Days) -> Text {
 
 fn attempt_lines(assignment: Assignment, entry: Entry, work: Work, days: Days) -> List<Text> {
   var lines = List<Text>()
-  if work.is_extended {
-    lines.push("Your extension to {entry.deadline(assignment.due)} uses no free days.")
+  deadline = entry.deadline(assignment.due)
+  if deadline != assignment.due {
+    lines.push("Your extension to {deadline} uses no free days.")
   }
 
   for attempt in work.attempts {
