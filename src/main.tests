@@ -116,6 +116,19 @@ test "a student with records who has gone from the course is pointed out" with s
   })
 }
 
+test "a withdrawn extension doesn't come back when the due date is brought forward" with scenarios {
+  with_course(() => {
+    _ = run_command("{first_update} -e e.csv")
+    write_file("e.csv", extensions.replace("01-18", "01-15"))
+    _ = run_command("update cs -e e.csv")
+    write_file("cs/course.json", course_json.replace("2027-01-15", "2027-01-14"))
+    _ = run_command("update cs")
+
+    shown = run_command("show cs ann").stdout
+    expect shown.contains("was 5 days late") and not shown.contains("extension")
+  })
+}
+
 test "a missing file or a wrong option exits with 2" with scenarios {
   with_course(() => {
     expect run_command("update cs -m x.csv")
