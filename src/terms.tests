@@ -26,7 +26,8 @@ pub fn Term.start(edit rng: Rng) -> Term {
 // What happens between one run and the next.
 pub fn Term.advance(edit self, edit rng: Rng) {
   for _ in 0..rng.below(3) { @edit_course(edit rng) }
-  for _ in 0..rng.below(5) { @edit_record(edit rng) }
+  earlier = copy self
+  for _ in 0..rng.below(5) { @edit_record(edit rng, earlier) }
 }
 
 fn Term.edit_course(edit self, edit rng: Rng) {
@@ -54,8 +55,8 @@ fn Term.edit_course(edit self, edit rng: Rng) {
   if @rules.tasks.all(task => task.weight == 0) { @rules.tasks[at].weight = 1 }
 }
 
-// Adds a submission, a mark or an extension, or corrects one.
-fn Term.edit_record(edit self, edit rng: Rng) {
+// Adds a submission, a mark or an extension, corrects one, or withdraws an extension.
+fn Term.edit_record(edit self, edit rng: Rng, earlier: Term) {
   task = pick(edit rng, @rules.tasks)
   student = pick(edit rng, @enrolled)
   edit record = @records.get_or_insert(student, Map()).get_or_insert(task.name, Record {})
@@ -63,7 +64,11 @@ fn Term.edit_record(edit self, edit rng: Rng) {
   saved = record.tries.get(number)
   (time, mark) = (2 + rng.below(13), pick(edit rng, marks))
   match rng.below(6) {
-    0 => record.extension = task.due + rng.below(6)
+    0 => {
+      until = task.due + rng.below(6)
+      is_repeat = earlier.records_of(student).get(task.name)?.extension == until
+      record.extension = if until == task.due and not is_repeat { none } else { until }
+    }
     1 => record.tries[number] = Try { time, mark: saved?.mark }
     2 => record.tries[number] = Try { time: saved?.time else time, mark }
     else => record.tries[number] = Try { time, mark }
@@ -120,7 +125,9 @@ pub fn Term.rows_since(self, earlier: Term) -> (Text, Text) {
         tries.add("{student},{name},{number},{time_text(one.time)},{percent}\n")
       }
 
-      if record.extension is some(until) and was.extension != until {
+      if record.extension != was.extension {
+        due = @rules.tasks.first_where(task => task.name == name)?.due else panic("tasks stay")
+        until = record.extension else due
         extensions.add("{student},{name},{time_text(until)}\n")
       }
     }
