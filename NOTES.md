@@ -46,7 +46,8 @@ SPEC.md is a brief, so these are decisions that the owner may want to change.
 - A mark needs its submission, from the same run or an earlier one. A blank mark erases nothing.
   Records can't be deleted, so to cancel an attempt, mark it 0.
 - A new extension that ends before the due date is refused. One that ends at the due date withdraws
-  the saved extension.
+  the saved extension, unless that ends then too. If the due date is later brought forward, reading
+  the withdrawal's row again grants its time, and is reported as a correction.
 - A row for a student or an assignment that isn't in course.json is refused. Names match exactly, and
   two that differ only in case can't both be listed.
 - A student who's taken out of course.json keeps their records but gets no notes or grades. Each

@@ -79,7 +79,7 @@ them.
 It's also proved that:
 
 - no submission, mark or extension goes missing from the gradebook that was loaded, though a row may
-  correct one;
+  correct one or withdraw an extension;
 - a student in the course gets one note if their standing changed, and none otherwise;
 - a note is worded from the course and that student's own records, and from nobody else's;
 - a note is saved before it's written, and stays saved until writing it has succeeded;

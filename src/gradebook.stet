@@ -7,7 +7,11 @@ import ./times { Stamp, WallTime }
 pub data Submission { handed_in: Stamp, mark: Percent? = none }
 
 // One student's record for one assignment. Submissions are found by their attempt's number.
-pub data Entry { submissions: Map<Int, Submission> = Map(), extension: WallTime? = none }
+pub data Entry {
+  submissions: Map<Int, Submission> = Map(),
+  extension: WallTime? = none,
+  withdrawal: WallTime? = none,  // The time in the row that withdrew it, which may be read again.
+}
 
 pub data Place { days: Days, score: Score }
 

@@ -31,11 +31,15 @@ data BadRow { reason: Text }
 // `seen` has the subject of each row so far.
 type Importer { course: read Course, imported: Imported, seen: Set<Text> = Set() }
 
-// Whether every submission, mark and extension is still there, though it may have been corrected.
+spec fn extension_row(entry: Entry) -> WallTime? { entry.extension else entry.withdrawal }
+
+// Whether every submission, mark and extension is still there, though it may have been corrected or
+// withdrawn.
 spec fn keeps_records(now: Entry, was: Entry) -> Bool {
-  (was.extension is none or now.extension is not none) and every number, saved in was.submissions {
-    now.submissions.get(number) is some(kept) and (saved.mark is none or kept.mark is not none)
-  }
+  (extension_row(was) is none or extension_row(now) is not none)
+    and every number, saved in was.submissions {
+      now.submissions.get(number) is some(kept) and (saved.mark is none or kept.mark is not none)
+    }
 }
 
 // Whether no record has gone, and the standings and the waiting notes are as they were.
@@ -136,17 +140,25 @@ fn Importer.add_mark(edit self, row: MarkRow) {
 fn Importer.add_extension(edit self, row: ExtensionRow) {
   claim only_adds_records(@imported.book, old @imported.book)
 
-  saved = @entry(row.student, row.assignment).extension
+  saved = @entry(row.student, row.assignment)
   due = @course.assignment(row.assignment)?.due else panic("entry has checked the name")
 
   // Such a date is a slip, unless it was saved before the due date moved.
-  if row.until.minutes() < due.minutes() and saved != row.until {
+  if row.until.minutes() < due.minutes() and (saved.extension else saved.withdrawal) != row.until {
     fail BadRow { reason: "{row.until} is before {row.assignment} is due, at {due}" }
   }
 
-  subject = "{row.student}'s extension for {row.assignment}"
-  @record(subject, saved.map(until => "{until}"), "{row.until}")
-  @imported.book.entry(row.student, row.assignment).extension = row.until
+  // A row that gives no more time withdraws the extension, unless it's that extension's own row.
+  is_granted = row.until.minutes() > due.minutes() or saved.extension == row.until
+  @record(
+    "{row.student}'s extension for {row.assignment}",
+    saved.extension.map(until => "{until}") else saved.withdrawal.map(_ => "none"),
+    if is_granted { "{row.until}" } else { "none" },
+  )
+
+  edit entry = @imported.book.entry(row.student, row.assignment)
+  entry.extension = if is_granted { row.until } else { none }
+  entry.withdrawal = if is_granted { none } else { row.until }
 }
 
 // What the gradebook has so far. It fails for a name that isn't in the course.

@@ -32,7 +32,7 @@ test "a later run corrects a record, and a new time keeps its mark" {
   expect second_run(given(marks: "ann,hw1,1,70")).corrections
     == ["the mark for ann's attempt 1 at hw1, from 88.50 to 70.00"]
   expect second_run(given(extensions: "ann,hw1,2027-01-15 23:59")).corrections
-    == ["ann's extension for hw1, from 2027-01-16 23:59 to 2027-01-15 23:59"]
+    == ["ann's extension for hw1, from 2027-01-16 23:59 to none"]
 
   moved = second_run(given("ann,hw1,1,2027-01-15 10:00"))
   expect moved.corrections.size == 1 and anns_entry(moved).submissions[1].mark == 88.5
@@ -78,8 +78,24 @@ test "a spreadsheet's export is read" {
   expect anns_entry(imported).submissions[1].mark == 70
 }
 
-test "a saved extension can be read again after the due date has moved past it" {
-  moved = Course.parse(course_json.replace("2027-01-15", "2027-01-20"))
-  expect read_into(first_run().book, moved, given(extensions: "ann,hw1,2027-01-16 23:59")).added
-    == 0
+test "a saved extension can be read again after the due date has moved up to it or past it" {
+  moved = Course.parse(course_json.replace("2027-01-15", each("2027-01-16", "2027-01-20")))
+  expect read_into(first_run().book, moved, given(extensions: "ann,hw1,2027-01-16 23:59"))
+    == Imported { book: first_run().book }
+}
+
+test "a withdrawal can be read again, and grants its time if the due date is now earlier" {
+  rows = given(extensions: "ann,hw1,2027-01-15 23:59")
+  book = second_run(rows).book
+  not_earlier = Course.parse(course_json.replace("2027-01-15", each("2027-01-15", "2027-01-20")))
+  expect read_into(book, not_earlier, rows) == Imported { book }
+
+  earlier = Course.parse(course_json.replace("2027-01-15", "2027-01-14"))
+  expect read_into(book, earlier, rows).corrections
+    == ["ann's extension for hw1, from none to 2027-01-15 23:59"]
+}
+
+test "one run can't both grant an extension and withdraw it" {
+  expect problems(given(extensions: "ann,hw1,2027-01-15 23:59\nann,hw1,2027-01-17 23:59"))
+    == ["e.csv: line 3: ann's extension for hw1 is given as both none and 2027-01-17 23:59"]
 }
