@@ -211,3 +211,22 @@ test "notes that couldn't be written are written by the next run, beside its own
     expect read_file("cs/notes/001/bob.txt")?.contains("hw1: 63%") == true
   })
 }
+
+test "a correction that was saved by a run that couldn't finish is still reported" with scenarios {
+  with_course(() => {
+    _ = run_command(first_update)
+    write_file("m.csv", marks.replace("63", "6.3"))
+    scenarios.main_host().edit_disk(disk => disk.denied = ["cs/notes/002/bob.txt"])
+    expect run_command(first_update).exit_code == 3
+
+    scenarios.main_host().edit_disk(disk => disk.denied = [])
+    expect run_command(first_update).stdout.lines() == [
+      "Read 0 new records.",
+      "Corrected the mark for bob's attempt 1 at hw1, from 63.00 to 6.30.",
+      "Wrote 1 note:",
+      "  notes/002/bob.txt",
+    ]
+
+    expect run_command(first_update).stdout == "Read 0 new records.\nNobody's standing changed.\n"
+  })
+}
