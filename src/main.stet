@@ -23,6 +23,14 @@ claim before folder.save_gradebook(_, book) {
         and notes.are_all_notes(written, imported.book, saved, course)))
 }
 
+// Nor do they leave it until they've been listed, since nobody would know to send them.
+claim before folder.save_gradebook(_, book) {
+  last folder.load returned (course, saved)
+    and last sheets.read_into returned imported
+    and (notes.are_all_notes(book.outbox, imported.book, saved, course)
+      or io.write_stdout returned _)
+}
+
 // No note is written until it has been saved, with the standing that it reports.
 claim before folder.write_notes(_, written) {
   last folder.save_gradebook(_, book) returned _ and written == book.outbox

@@ -230,3 +230,18 @@ test "a correction that was saved by a run that couldn't finish is still reporte
     expect run_command(first_update).stdout == "Read 0 new records.\nNobody's standing changed.\n"
   })
 }
+
+test "whatever stops a run, it or the next one reports its corrections and notes" with scenarios {
+  with_course(() => {
+    _ = run_command(first_update)
+    write_file("m.csv", marks.replace("63", "6.3"))
+
+    var printed = ""
+    simulate(() => printed.add(run_command(first_update).stdout))
+    finished = run_command(first_update)
+    expect finished.exit_code == 0
+
+    printed.add(finished.stdout)
+    expect printed.contains("from 63.00 to 6.30") and printed.contains("notes/002/bob.txt")
+  })
+}
