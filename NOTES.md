@@ -23,7 +23,8 @@ SPEC.md is a brief, so these are decisions that the owner may want to change.
 3. If moving my days gains nothing, they stay where they were.
 4. An approved extension never uses up one of my free days.
 5. I get a note when my standing changes, and only then. It says nothing about anyone else.
-6. A run that's refused or cut short never loses a record or a note, and never saves half its input.
+6. A run that's refused or cut short never loses a record, a note or the news of a correction, and
+   never saves half its input.
 7. Every figure and reason in my note is true.
 8. An extension, a better mark or another attempt never lowers my total.
 
@@ -57,4 +58,5 @@ SPEC.md is a brief, so these are decisions that the owner may want to change.
   print, until `update` has run.
 - `update` refuses to reuse a numbered folder in notes/, which it would only need to if the gradebook
   had been lost or replaced by an older one.
-- After a crash, the next `update` may write that run's notes again, under the same names.
+- After a run that didn't finish, the next `update` may write and list its notes again, under the
+  same names, and report its corrections again.

@@ -59,8 +59,8 @@ Reading a row again changes nothing. A row that differs from the saved one repla
 reported as a correction. If any row is wrong, all such rows are listed and nothing is saved.
 
 The exit code is 1 for input that was refused, 2 for a wrong option or a file that can't be read or
-written, and 3 if the gradebook was saved but its notes weren't finished. The next `update` finishes
-them.
+written, and 3 if the gradebook was saved but its notes or its report weren't finished. The next
+`update` finishes them.
 
 ## What's proved, and what's tested
 
@@ -83,6 +83,7 @@ It's also proved that:
 - a student in the course gets one note if their standing changed, and none otherwise;
 - a note is worded from the course and that student's own records, and from nobody else's;
 - a note is saved before it's written, and stays saved until writing it has succeeded;
+- notes and corrections stay saved until a report that was made from them has been printed;
 - a run that's refused has saved nothing.
 
 **Where the proofs stop.** They begin once course.json and gradebook.json have been read, and end
@@ -96,7 +97,7 @@ of ids and names are checked whenever they're read.
 
 - Reading and writing the files, including putting each row in the right record and each note in the
   right file, and dates and time zones.
-- What the notes, `show` and `grades` say. Random terms of 20 runs, with the course edited between
+- What the notes and the three commands say. Random terms of 20 runs, with the course edited between
   them, are compared with a separate model that tries every placing of days. Each figure has to be
   the model's, and each reason has to be true. These terms have two students and up to four
   assignments.

@@ -25,12 +25,13 @@ pub data Student { entries: Map<Text, Entry> = Map(), standing: Standing? = none
 pub data Note { batch: Int, student: Text, text: Text }
 
 // A note is saved in `outbox` together with the standing that it reports, and stays there until it
-// has a file of its own. So a crash can't lose it, or leave a note about a change that wasn't
-// saved.
+// has a file of its own and has been listed. So a crash can't lose it, or leave a note about a
+// change that wasn't saved. Corrections wait in `unreported` in the same way.
 pub data Gradebook {
   students: Map<Text, Student> = Map(),
   last_batch: Int = 0,
   outbox: List<Note> = [],
+  unreported: List<Text> = [],
 }
 
 pub Gradebook is Json { is_saved = true }

@@ -4,7 +4,7 @@ import io
 import system
 import ./course { Course }
 import ./folder
-import ./gradebook { Note }
+import ./gradebook { Gradebook }
 import ./notes
 import ./reports
 import ./refusal { Refused }
@@ -23,12 +23,23 @@ claim before folder.save_gradebook(_, book) {
         and notes.are_all_notes(written, imported.book, saved, course)))
 }
 
-// Nor do they leave it until they've been listed, since nobody would know to send them.
+// Notes and corrections stay saved until they've been reported, or nobody would know of them.
 claim before folder.save_gradebook(_, book) {
   last folder.load returned (course, saved)
     and last sheets.read_into returned imported
-    and (notes.are_all_notes(book.outbox, imported.book, saved, course)
-      or io.write_stdout returned _)
+    and (has_all_news(book, imported, saved, course)
+      or (last print_report(_, reported, _) returned _
+        and has_all_news(reported, imported, saved, course)))
+}
+
+spec fn has_all_news(
+  book: Gradebook,
+  imported: Imported,
+  saved: Gradebook,
+  course: Course,
+) -> Bool {
+  notes.are_all_notes(book.outbox, imported.book, saved, course)
+    and book.unreported == saved.unreported + imported.corrections
 }
 
 // No note is written until it has been saved, with the standing that it reports.
@@ -68,10 +79,12 @@ fn read_sheets(files: [cli.File]) -> List<Sheet> {
   files.map(file => Sheet { name: file.text(), text: io.read_text(file.path()) })
 }
 
-fn update(course_folder: Path, inputs: Inputs) -> Text {
-  // A run that succeeds has saved its work, and has no note left to write.
+fn update(course_folder: Path, inputs: Inputs) {
+  // A run that succeeds has saved its work, and has nothing left to write or report.
   claim if succeeds {
-    last folder.save_gradebook(_, book) returned _ and book.outbox.is_empty()
+    last folder.save_gradebook(_, book) returned _
+      and book.outbox.is_empty()
+      and book.unreported.is_empty()
   }
 
   // A run that's refused has saved nothing.
@@ -90,50 +103,58 @@ fn update(course_folder: Path, inputs: Inputs) -> Text {
     folder.check_batch_is_new(course_folder, imported.book.last_batch)
   }
 
+  imported.book.unreported.extend(imported.corrections)
   folder.save_gradebook(course_folder, imported.book)
 
-  // The outbox may also have notes from a run that was cut short.
-  outbox = imported.book.outbox.take()
-  if not outbox.is_empty() {
-    {
-      folder.write_notes(course_folder, outbox)
+  // There may also be notes and corrections from a run that was cut short.
+  {
+    folder.write_notes(course_folder, imported.book.outbox)
+    print_report(course, imported.book, imported.added)
+    if not imported.book.outbox.is_empty() or not imported.book.unreported.is_empty() {
+      imported.book.outbox.clear()
+      imported.book.unreported.clear()
       folder.save_gradebook(course_folder, imported.book)
-    } catch cause {
-      fail Unfinished { cause }
     }
+  } catch cause {
+    fail Unfinished { cause }
   }
-
-  update_report(course, imported, outbox)
 }
 
-fn update_report(course: Course, imported: Imported, written: [Note]) -> Text {
-  var report = "Read {imported.added.with_noun("new record", "new records")}.\n"
-  for correction in imported.corrections { report.add("Corrected {correction}.\n") }
+fn print_report(course: Course, book: Gradebook, added: Int) {
+  claim if succeeds { io.write_stdout returned _ }
+
+  var report = "Read {added.with_noun("new record", "new records")}.\n"
+  for correction in book.unreported { report.add("Corrected {correction}.\n") }
 
   // They may have left, but their id may also have been changed by mistake.
-  for id, student in imported.book.students {
+  for id, student in book.students {
     if not course.students.has(id) and not student.entries.is_empty() {
       report.add("Left out {id}, who has records but isn't in course.json.\n")
     }
   }
 
-  if written.is_empty() { return report + "Nobody's standing changed.\n" }
+  if book.outbox.is_empty() {
+    report.add("Nobody's standing changed.\n")
+  } else {
+    report.add("Wrote {book.outbox.size.with_noun("note", "notes")}:\n")
+    for note in book.outbox { report.add("  {folder.note_name(note)}\n") }
+  }
 
-  report.add("Wrote {written.size.with_noun("note", "notes")}:\n")
-  for note in written { report.add("  {folder.note_name(note)}\n") }
-  report
+  io.write_stdout(report)
 }
 
-fn run(command: Command) -> Text {
+fn run(command: Command) {
   match command {
     :update(course, inputs) => update(course.path(), inputs)
     :show(course, id) => {
       (policy, book) = folder.load(course.path())
-      reports.student(policy, book, id)
+      text = reports.student(policy, book, id)
+      io.with_stdout(print => print(text))
     }
     :grades(course) => {
       (policy, book) = folder.load(course.path())
-      reports.grades(policy, book)
+      text = reports.grades(policy, book)
+      io.with_stdout(print => print(text))
     }
   }
 }
@@ -144,7 +165,7 @@ fn report_error(exit_code: u8, message: Str) -> u8 {
 
 fn main() -> u8 {
   options = cli.read<Options>("latedays") catch e { return cli.report(e) }
-  output = run(options.command) catch e {
+  run(options.command) catch e {
     return match e {
       Refused(refused) => {
         for problem in refused.problems { _ = report_error(1, problem) }
@@ -153,11 +174,13 @@ fn main() -> u8 {
       io.Error(cause) => report_error(2, "{cause}")
       Unfinished(unfinished) => {
         _ = report_error(3, "{unfinished.cause}")
-        report_error(3, "the gradebook was saved. Run update again to finish writing its notes")
+        report_error(
+          3,
+          "the gradebook was saved. Run update again to finish its notes and its report",
+        )
       }
     }
   }
 
-  io.with_stdout(print => print(output)) catch e { return report_error(2, "output was lost: {e}") }
   0
 }

@@ -42,13 +42,16 @@ spec fn keeps_records(now: Entry, was: Entry) -> Bool {
     }
 }
 
-// Whether no record has gone, and the standings and the waiting notes are as they were.
+// Whether no record has gone, and the standings and all that's waiting are as they were.
 pub spec fn only_adds_records(now: Gradebook, was: Gradebook) -> Bool {
-  now.last_batch == was.last_batch and now.outbox == was.outbox and every id: Text {
-    identical(now.student(id).standing, was.student(id).standing) and every name: Text {
-      keeps_records(now.student(id).entry(name), was.student(id).entry(name))
+  now.last_batch == was.last_batch
+    and now.outbox == was.outbox
+    and now.unreported == was.unreported
+    and every id: Text {
+      identical(now.student(id).standing, was.student(id).standing) and every name: Text {
+        keeps_records(now.student(id).entry(name), was.student(id).entry(name))
+      }
     }
-  }
 }
 
 // Returns the gradebook with every row in it, or fails with all the problems that it found.
