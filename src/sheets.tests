@@ -67,6 +67,13 @@ test "a cell that doesn't fit, or a broken row, is refused" {
   expect found.size == 1 and found[0].starts_with("m.csv: line 2")
 }
 
+test "a row with a missing cell doesn't hide the bad rows after it" {
+  expect problems(given(marks: "ann,hw1,1\nanne,hw1,1,70")) == [
+    "m.csv: line 2: a row has a different number of cells than the header",
+    `m.csv: line 3: the course has no student "anne"`,
+  ]
+}
+
 test "a file with no header isn't taken for an empty one" {
   expect problems(Sheets { marks: [Sheet { name: "m.csv", text: each("", "ann,hw1,1,70\n") }] })
     == ["m.csv: the first line has no column named student"]
