@@ -74,6 +74,33 @@ test "a row with a missing cell doesn't hide the bad rows after it" {
   ]
 }
 
+// Lines of a file of marks that has a column of comments.
+table Line    | text: Str                   | is_bad: Bool {
+  good        | "ann,hw1,1,70,fine"         | false
+  empty       | ""                          | false
+  blank_cells | ",,,,"                      | false
+  two_lines   | "ann,hw1,1,70,\"one\ntwo\"" | false
+  unknown     | "anne,hw1,1,70,"            | true
+  misfit      | "ann,hw1,1,A,"              | true
+  short       | "ann,hw1,1"                 | true
+  long        | "ann,hw1,1,70,ok, thanks"   | true
+  stray_quote | "ann,hw1,1,70,a 6\" ruler"  | true
+  after_quote | "ann,hw1,1,70,\"so\" there" | true
+}
+
+test "exactly the bad rows are listed, each at its line" (lines: List<Line>, has_cr: Bool) {
+  var text = each("", "\n") + "student,assignment,attempt,percent," + each("note", "\"a\nnote\"")
+  var expected = List<Text>()
+  for line in lines {
+    text.add(if has_cr { "\r\n" } else { "\n" })
+    if line.is_bad { expected.push(" line {text.count("\n") + 1}") }
+    text.add(line.text)
+  }
+
+  found = problems(Sheets { marks: [Sheet { name: "m.csv", text }] })
+  expect found.map(problem => "{problem.split(':').get(1) else ""}") == expected
+}
+
 test "a file with no header isn't taken for an empty one" {
   expect problems(Sheets { marks: [Sheet { name: "m.csv", text: each("", "ann,hw1,1,70\n") }] })
     == ["m.csv: the first line has no column named student"]
