@@ -85,31 +85,52 @@ pub fn read_into(take book: Gradebook, course: Course, sheets: Sheets) -> Import
 fn each_row<Row: csv.Csv + Owned>(sheets: [Sheet], add: fn(Row) fails BadRow) -> List<Text> {
   var problems = List<Text>()
   for sheet in sheets {
-    {
-      var reader = csv.named_reader(sheet.text, ',')
-      reader.rename_columns(name => name.trim().lower_ascii())
-      if csv.column_names<Row>().first_where(name => not reader.names.has(name)) is some(name) {
-        problems.push("{sheet.name}: the first line has no column named {name}")
-        continue
-      }
+    var reader = csv.named_line_reader(',')  // This kind of reader can go on after a broken row.
+    reader.max_row_bytes = max(reader.max_row_bytes, sheet.text.size)
+    header_end = read_header<Row>(sheet.text, edit reader) catch BadRow(bad) {
+      problems.push("{sheet.name}: {bad.reason}")
+      continue
+    }
 
-      while reader.next() {
+    lines = sheet.text.lines()
+    for at in header_end..=lines.size {
+      step = if at < lines.size { reader.add_line("{lines[at]}\n") } else { reader.end() }
+      if step is :need_input { continue }
+      {
+        if step is :invalid(kind) { fail BadRow { reason: "{kind.message()}" } }
         if reader.row.all(cell => cell.is_blank()) { continue }  // Spreadsheets leave such rows.
-        add(reader.decode<Row>(csv.RecordOptions { trim_cells: true })) catch e {
-          reason = match e {
-            csv.RecordError(error) => "{error.column}: {error.message}"
-            BadRow(bad) => bad.reason
-          }
-
-          problems.push("{sheet.name}: line {reader.line}: {reason}")
+        add(reader.decode<Row>(csv.RecordOptions { trim_cells: true }))
+      } catch e {
+        reason = match e {
+          csv.RecordError(error) => "{error.column}: {error.message}"
+          BadRow(bad) => bad.reason
         }
+
+        problems.push("{sheet.name}: line {header_end + reader.line - 1}: {reason}")
       }
-    } catch e {
-      problems.push("{sheet.name}: line {e.line}: {e.kind.message()}")
     }
   }
 
   problems
+}
+
+// Gives the reader a tidied copy of the header, as its first line. Returns the number of the line
+// on which the real one ends.
+fn read_header<Row: csv.Csv>(text: Str, edit reader: csv.LineReader) -> Int {
+  var header = csv.reader(text, ',')
+  _ = header.next() catch e { fail BadRow { reason: "line {e.line}: {e.kind.message()}" } }
+  names = header.row.map(name => name.trim().lower_ascii().replace("\n", " "))
+  if csv.column_names<Row>().first_where(name => not names.has(name)) is some(name) {
+    fail BadRow { reason: "the first line has no column named {name}" }
+  }
+
+  var writer = csv.Writer.for_programs(',')
+  writer.write_row(names)
+  if reader.add_line(writer.take_text()) is :invalid(kind) {
+    fail BadRow { reason: "line {header.line}: {kind.message()}" }
+  }
+
+  header.line + header.row.sum(name => name.count("\n"))
 }
 
 fn Importer.add_submission(edit self, row: SubmissionRow) {
