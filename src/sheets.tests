@@ -112,6 +112,12 @@ test "a spreadsheet's export is read" {
   expect anns_entry(imported).submissions[1].mark == 70
 }
 
+test "other columns are ignored, even if two have the same name" {
+  text = "student,assignment,attempt,comment,percent,comment\nann,hw1,1,ok,70,good\n"
+  imported = second_run(Sheets { marks: [Sheet { name: "m.csv", text }] })
+  expect anns_entry(imported).submissions[1].mark == 70
+}
+
 test "a saved extension can be read again after the due date has moved up to it or past it" {
   moved = Course.parse(course_json.replace("2027-01-15", each("2027-01-16", "2027-01-20")))
   expect read_into(first_run().book, moved, given(extensions: "ann,hw1,2027-01-16 23:59"))
