@@ -118,6 +118,29 @@ test "other columns are ignored, even if two have the same name" {
   expect anns_entry(imported).submissions[1].mark == 70
 }
 
+test "no other column changes what's read" (others: List<(u8, Text, Text)>) {
+  var header: List<Text> = ["student", "assignment", "attempt", "percent"]
+  var row: List<Text> = ["ann", "hw1", "1", "70"]
+  for (place, name, cell) in others + others {
+    if csv.column_names<MarkRow>().has(name.trim().lower_ascii()) { continue }
+    at = Int(place) % (header.size + 1)
+    header.insert(at, name)
+    row.insert(at, cell)
+  }
+
+  var writer = csv.Writer.for_programs(',')
+  writer.write_row(header)
+  writer.write_row(row)
+  expect second_run(Sheets { marks: [Sheet { name: "m.csv", text: writer.take_text() }] })
+    == second_run(given(marks: "ann,hw1,1,70"))
+}
+
+test "a column that's needed can't be given twice" {
+  text = "student,assignment,attempt,percent,Percent\nann,hw1,1,70,80\n"
+  expect problems(Sheets { marks: [Sheet { name: "m.csv", text }] })
+    == ["m.csv: line 1: two columns have the same name"]
+}
+
 test "a saved extension can be read again after the due date has moved up to it or past it" {
   moved = Course.parse(course_json.replace("2027-01-15", each("2027-01-16", "2027-01-20")))
   expect read_into(first_run().book, moved, given(extensions: "ann,hw1,2027-01-16 23:59"))
