@@ -119,14 +119,15 @@ fn each_row<Row: csv.Csv + Owned>(sheets: [Sheet], add: fn(Row) fails BadRow) ->
 fn read_header<Row: csv.Csv>(text: Str, edit reader: csv.LineReader) -> Int {
   var header = csv.reader(text, ',')
   _ = header.next() catch e { fail BadRow { reason: "line {e.line}: {e.kind.message()}" } }
-  names = header.row.map(name => name.trim().lower_ascii().replace("\n", " "))
-  if csv.column_names<Row>().first_where(name => not names.has(name)) is some(name) {
+  needed = csv.column_names<Row>()
+  names = header.row.map(name => name.trim().lower_ascii())
+  if needed.first_where(name => not names.has(name)) is some(name) {
     fail BadRow { reason: "the first line has no column named {name}" }
   }
 
-  var writer = csv.Writer.for_programs(',')
-  writer.write_row(names)
-  if reader.add_line(writer.take_text()) is :invalid(kind) {
+  // The other columns are left without names, so it doesn't matter if two had the same.
+  tidied = names.map(name => if needed.has(name) { "{name}" } else { "" }).join(",")
+  if reader.add_line("{tidied}\n") is :invalid(kind) {
     fail BadRow { reason: "line {header.line}: {kind.message()}" }
   }
 
