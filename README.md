@@ -75,6 +75,7 @@ written, and 3 if the gradebook was saved but its notes or its report weren't fi
 - only spends a day where some attempt is late by that day, and in the run that grants or lengthens
   an extension, only where the attempt that counts is;
 - leaves the saved days where they were on a tie, as long as the limits and that last rule allow it.
+  If some have to go back, a tie leaves the rest where they were, as long as they fit the allowance.
 
 It's also proved that:
 

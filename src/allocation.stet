@@ -49,6 +49,10 @@ pub fn reallocate(works: [Work], allowance: Days, previous: [Days]) -> Allocatio
     result.plan == previous
   }
 
+  // So it does for the rest of the days, when some have to go back.
+  spec rest = carried_over(works, previous)
+  claim if rest.sum() <= allowance and reaches(works, rest, result.total) { result.plan == rest }
+
   // No day is spent on time that an extension covers.
   claim only_covers_lateness(works, result.plan)
 
@@ -75,6 +79,13 @@ pub fn carried_over(works: [Work], plan: [Days]) -> List<Days> {
       and if plan[at] <= works[at].cap and covers_lateness(works[at], plan[at]) {
         result[at] == plan[at]
       }
+  }
+
+  // Each assignment keeps as many of its days as it can.
+  claim every at in 0..works.size {
+    result[at] <= plan[at] and every more in result[at] + 1..=min(plan[at], works[at].cap) {
+      not covers_lateness(works[at], more)
+    }
   }
 
   List.filled_by(works.size, at => works[at].days_held(min(plan[at], works[at].cap)))
