@@ -15,6 +15,16 @@ SPEC.md is a brief, so these are decisions that the owner may want to change.
    no mark doesn't.
 5. **What if a tie says "leave the days" and an extension says "give them back"?** The extension
    wins, in the run that grants or lengthens it. After that, ties leave the days alone again.
+6. **What does a withdrawal's row mean if it's read again after the due date is brought forward?** It
+   can't be told from a new extension to the old date, so it's granted, and reported as a
+   correction. That's the one row that can change something when it's read again. Ignoring it
+   instead could lose an approved extension.
+7. **What about a deadline in the hour that's repeated when the clocks go back?** Only the wall clock
+   counts. So with a deadline of 01:30, work at the first 01:45 is late, and work at the second
+   01:15 is on time. The alternative is to take the deadline as the later of the two.
+8. **Should a saved row be refused once its student has left the course?** It is, like any unknown
+   name, so an export of the whole term has to have their rows taken out. The alternative is to skip
+   the rows of a student who has records.
 
 ## Rules that must always hold
 1. I never spend more whole days than my allowance, or than an assignment's cap.
@@ -47,8 +57,7 @@ SPEC.md is a brief, so these are decisions that the owner may want to change.
 - A mark needs its submission, from the same run or an earlier one. A blank mark erases nothing.
   Records can't be deleted, so to cancel an attempt, mark it 0.
 - A new extension that ends before the due date is refused. One that ends at the due date withdraws
-  the saved extension, unless that ends then too. If the due date is later brought forward, reading
-  the withdrawal's row again grants its time, and is reported as a correction.
+  the saved extension, unless that ends then too.
 - A row for a student or an assignment that isn't in course.json is refused. Names match exactly, and
   two that differ only in case can't both be listed.
 - A student who's taken out of course.json keeps their records but gets no notes or grades. Each

@@ -55,8 +55,9 @@ Times look like `2027-01-29 23:59`, in the course's zone. `submitted` may also h
 `2027-01-30T04:58:00Z`. Any part of a day late counts as a day, and a student's best marked attempt
 after its penalty is the one that counts.
 
-Reading a row again changes nothing. A row that differs from the saved one replaces it, and is
-reported as a correction. If any row is wrong, all such rows are listed and nothing is saved.
+Reading a row again changes nothing (NOTES.md has one exception, for a withdrawn extension). A row
+that differs from the saved one replaces it, and is reported as a correction. If any row is wrong, all
+such rows are listed and nothing is saved.
 
 The exit code is 1 for input that was refused, 2 for a wrong option or a file that can't be read or
 written, and 3 if the gradebook was saved but its notes or its report weren't finished. The next
@@ -96,9 +97,10 @@ of ids and names are checked whenever they're read.
 
 **Only tested.**
 
-- Reading and writing the files, including putting each row in the right record and each note in the
-  right file, and dates and time zones.
-- What the notes and the three commands say. Random terms of 20 runs, with the course edited between
+- Reading and writing the files, including putting each row in the right record, changing no other
+  record and putting each note in the right file, and dates and time zones.
+- What `update`'s report says, and that it includes every correction.
+- What the notes, `show` and `grades` say. Random terms of 20 runs, with the course edited between
   them, are compared with a separate model that tries every placing of days. Each figure has to be
   the model's, and each reason has to be true. These terms have two students and up to four
   assignments.
