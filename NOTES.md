@@ -1,28 +1,10 @@
 # Notes
 
 ## Open questions about the spec
-SPEC.md is a brief, so these are decisions that the owner may want to change.
-
-1. **Which score is "the lowest" when weights differ?** The one whose removal leaves the highest
-   total. With equal weights that's the lowest. Always dropping the lowest percentage would let a
-   better mark, or an extension, lower a student's total.
-2. **Which resubmission counts?** The best marked attempt after its penalty, and not the latest, so
-   resubmitting never costs anything.
-3. **What is the total in the middle of term?** The credit earned so far out of the whole course.
-   Work with no mark counts as 0, whether it's missing or not yet due, and can be the dropped score.
-4. **What is a student's "standing"?** Their total, each assignment's score, where their days sit
-   and how many are left. So a new mark brings a note even if no day moves, and a submission with
-   no mark doesn't.
-5. **What if a tie says "leave the days" and an extension says "give them back"?** The extension
-   wins, in the run that grants or lengthens it. After that, ties leave the days alone again.
-6. **What does a withdrawal's row mean if it's read again after the due date is brought forward?** It
-   can't be told from a new extension to the old date, so it's granted, and reported as a
-   correction. That's the one row that can change something when it's read again. Ignoring it
-   instead could lose an approved extension.
-7. **What about a deadline in the hour that's repeated when the clocks go back?** Only the wall clock
+1. **What about a deadline in the hour that's repeated when the clocks go back?** Only the wall clock
    counts. So with a deadline of 01:30, work at the first 01:45 is late, and work at the second
    01:15 is on time. The alternative is to take the deadline as the later of the two.
-8. **Should a saved row be refused once its student has left the course?** It is, like any unknown
+2. **Should a saved row be refused once its student has left the course?** It is, like any unknown
    name, so an export of the whole term has to have their rows taken out. The alternative is to skip
    the rows of a student who has records.
 
@@ -39,6 +21,15 @@ SPEC.md is a brief, so these are decisions that the owner may want to change.
 8. An extension, a better mark or another attempt never lowers my total.
 
 ## Other rules that a user would notice
+- The "lowest" score, which is dropped, is the one whose removal leaves the highest total. With equal
+  weights that's the lowest percentage.
+- Of several attempts, the best marked one after its penalty counts, and not the latest.
+- A total is the credit earned so far out of the whole course. Work with no mark counts as 0, whether
+  it's missing or not yet due, and can be the dropped score.
+- A student's "standing" is their total, each assignment's score, where their days sit and how many
+  are left. So a new mark brings a note even if no day moves, and a submission with no mark doesn't.
+- If a tie would leave days where they are and an extension would give them back, the extension wins,
+  but only in the run that grants or lengthens it. After that, ties leave the days alone again.
 - Seconds are ignored, so 23:59:30 meets a deadline of 23:59. A date with no time is refused.
 - A late day ends at the deadline's time of day, even if the clocks change in between.
 - Free days only go to marked work, and can cover part of its lateness.
@@ -58,6 +49,8 @@ SPEC.md is a brief, so these are decisions that the owner may want to change.
   Records can't be deleted, so to cancel an attempt, mark it 0.
 - A new extension that ends before the due date is refused. One that ends at the due date withdraws
   the saved extension, unless that ends then too.
+- If a withdrawal's row is read again after the due date is brought forward, it grants an extension to
+  the old date, and is reported as a correction. No other row changes anything when it's read again.
 - A row for a student or an assignment that isn't in course.json is refused. Names match exactly, and
   two that differ only in case can't both be listed.
 - A student who's taken out of course.json keeps their records but gets no notes or grades. Each
