@@ -1,0 +1,135 @@
+// Takes one small class through several weeks, as its professor would, with the real main.
+import server/scenarios { CommandResult, read_file, run_command, write_file }
+import ./main
+
+const everyone = `"ann", "bob", "cy", "dee", "eve"`
+
+fn enroll(students: Str) {
+  write_file(
+    "c/course.json",
+    """
+      \{
+        "name": "CS 101",
+        "time_zone": "America/New_York",
+        "free_days": 2,
+        "penalties": [10, 25, 50, 100],
+        "drop_lowest": false,
+        "students": [{students}],
+        "assignments": [
+          \{ "name": "hw1", "due": "2027-02-01 23:59", "weight": 1 },
+          \{ "name": "hw2", "due": "2027-02-15 23:59", "weight": 1 }
+        ]
+      }
+      """,
+  )
+}
+
+const submissions = "student,assignment,attempt,submitted"
+const marks = "student,assignment,attempt,percent"
+const extensions = "student,assignment,until"
+
+fn write_rows(name: Str, header: Str, rows: [Str]) {
+  write_file(name, "{header}\n{rows.join("\n")}\n")
+}
+
+fn printed(lines: [Str]) -> CommandResult { CommandResult { stdout: "{lines.join("\n")}\n" } }
+
+// There are two files of each kind.
+fn first_week() -> CommandResult {
+  enroll(everyone)
+  write_rows("s1.csv", submissions, [
+    "ann,hw1,1,2027-02-01 20:00",
+    "bob,hw1,1,2027-02-03 10:00",
+    "cy,hw1,1,2027-02-04 10:00",
+    "dee,hw1,1,2027-02-01 09:00",
+    "eve,hw1,1,2027-02-02 09:00",
+  ])
+  write_rows("s2.csv", submissions, ["ann,hw2,1,2027-02-16 10:00", "bob,hw2,1,2027-02-17 10:00"])
+  write_rows("m1.csv", marks, [
+    "ann,hw1,1,90", "bob,hw1,1,80", "cy,hw1,1,70", "dee,hw1,1,60", "eve,hw1,1,100",
+  ])
+  write_rows("m2.csv", marks, ["ann,hw2,1,80", "bob,hw2,1,100"])
+  write_rows("e1.csv", extensions, ["cy,hw1,2027-02-03 23:59"])
+  write_rows("e2.csv", extensions, ["bob,hw2,2027-02-17 23:59"])
+  run_command("update c -s s1.csv -s s2.csv -m m1.csv -m m2.csv -e e1.csv -e e2.csv")
+}
+
+// Every row is a correction.
+fn second_week() -> CommandResult {
+  _ = first_week()
+  write_rows("s3.csv", submissions, ["ann,hw2,1,2027-02-15 22:00"])
+  write_rows("m3.csv", marks, ["bob,hw1,1,85", "dee,hw1,1,65"])
+  write_rows("e3.csv", extensions, ["cy,hw1,2027-02-04 23:59"])
+  run_command("update c -s s3.csv -m m3.csv -e e3.csv")
+}
+
+// Dee and Eve have left. The whole term's export has new and differing rows for Dee.
+fn third_week() -> CommandResult {
+  _ = second_week()
+  enroll(`"ann", "bob", "cy"`)
+  write_rows("term.csv", "{submissions},percent", [
+    "ann,hw1,1,2027-02-01 20:00,90",
+    "bob,hw1,1,2027-02-03 10:00,85",
+    "cy,hw1,1,2027-02-04 10:00,70",
+    "dee,hw1,1,2027-02-01 09:00,99",
+    "ann,hw2,1,2027-02-15 22:00,80",
+    "bob,hw2,1,2027-02-17 10:00,100",
+    "dee,hw2,1,2027-02-15 12:00,75",
+    "cy,hw2,1,2027-02-15 12:00,90",
+  ])
+  write_rows("e4.csv", extensions, ["dee,hw2,2027-02-20 23:59"])
+  run_command("update c -s term.csv -m term.csv -e e4.csv")
+}
+
+test "a student who has left has their rows skipped, and their records kept" with scenarios {
+  scenarios.run(main.main, autostart: false, () => {
+    expect third_week() == printed([
+      "Read 2 new records.",
+      "Left out dee, who has records but isn't in course.json.",
+      "Skipped dee's rows.",
+      "Left out eve, who has records but isn't in course.json.",
+      "Wrote 1 note:",
+      "  notes/003/cy.txt",
+    ])
+
+    enroll(everyone)
+    expect run_command("grades c") == printed([
+      "student,total,days left,dropped,hw1 score,hw1 days,hw2 score,hw2 days",
+      "ann,85.00,2,,90.00,0,80.00,0",
+      "bob,92.50,0,,85.00,2,100.00,0",
+      "cy,80.00,2,,70.00,0,90.00,0",
+      "dee,32.50,2,,65.00,0,,0",
+      "eve,50.00,1,,100.00,1,,0",
+    ])
+  })
+}
+
+test "a row of theirs with a cell that can't be read is still refused" with scenarios {
+  scenarios.run(main.main, autostart: false, () => {
+    _ = third_week()
+    (option, header, row, column) = each(
+      ("-s", submissions, "dee,hw1,1,soon", "submitted"),
+      ("-s", submissions, "dee,hw1,0,2027-02-01 09:00", "attempt"),
+      ("-m", marks, "dee,hw1,1,101", "percent"),
+      ("-e", extensions, "dee,hw1,2027-02-20", "until"),
+    )
+
+    write_rows("bad.csv", header, [row])
+    ran = run_command("update c {option} bad.csv")
+    expect ran.exit_code == 1 and ran.stderr.starts_with("latedays: bad.csv: line 2: {column}: ")
+  })
+}
+
+test "an id with no records is refused, even if it was once in the course" with scenarios {
+  scenarios.run(main.main, autostart: false, () => {
+    _ = first_week()
+    enroll(`"ann", "fay"`)
+    expect run_command("update c").exit_code == 0
+
+    enroll(`"ann"`)
+    id = each("fay", "Dee", "zed")
+    write_rows("new.csv", submissions, ["{id},hw1,1,2027-02-01 09:00"])
+    ran = run_command("update c -s new.csv")
+    expect ran.exit_code == 1 and ran.stderr.contains("the course has no student \"{id}\"")
+  })
+}
