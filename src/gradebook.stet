@@ -47,6 +47,13 @@ pub fn Gradebook.entry(edit self, student: Str, assignment: Str) -> edit Entry {
   @students.get_or_insert(student, Student {}).entries.get_or_insert(assignment, Entry {})
 }
 
+// Whether the student has records, but isn't in the course.
+pub fn Gradebook.has_left(self, id: Str, course: Course) -> Bool {
+  not course.students.has(id)
+    and @students.get(id) is some(student)
+    and not student.entries.is_empty()
+}
+
 // An assignment that has records but is no longer in the course. It has probably been renamed, and
 // going on would give everyone 0 for it.
 pub fn Gradebook.lost_assignment(self, course: Course) -> Text? {

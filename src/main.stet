@@ -16,6 +16,7 @@ claim before folder.save_gradebook(_, book) {
   last folder.load returned (course, saved)
     and last sheets.read_into returned imported
     and sheets.only_adds_records(imported.book, saved)
+    and sheets.only_changes_class(imported.book, saved, course)
     and notes.are_updated(book, imported.book, saved, course)
     and (notes.are_all_notes(book.outbox, imported.book, saved, course)
       or (book.outbox.is_empty()
@@ -127,8 +128,8 @@ fn print_report(course: Course, book: Gradebook, added: Int) {
   for correction in book.unreported { report.add("Corrected {correction}.\n") }
 
   // They may have left, but their id may also have been changed by mistake.
-  for id, student in book.students {
-    if not course.students.has(id) and not student.entries.is_empty() {
+  for id, _ in book.students {
+    if book.has_left(id, course) {
       report.add("Left out {id}, who has records but isn't in course.json.\n")
     }
   }

@@ -54,25 +54,40 @@ pub spec fn only_adds_records(now: Gradebook, was: Gradebook) -> Bool {
     }
 }
 
+// Whether everyone who isn't in the course is exactly as they were.
+pub spec fn only_changes_class(now: Gradebook, was: Gradebook, course: Course) -> Bool {
+  every id: Text {
+    course.students.has(id) or identical(now.student(id), was.student(id))
+  }
+}
+
+spec fn changes_nothing(now: Imported, was: Imported) -> Bool {
+  identical(now.book, was.book) and now.added == was.added and now.corrections == was.corrections
+}
+
 // Returns the gradebook with every row in it, or fails with all the problems that it found.
 pub fn read_into(take book: Gradebook, course: Course, sheets: Sheets) -> Imported {
   claim if succeeds { only_adds_records(result.book, old book) }
+  claim if succeeds { only_changes_class(result.book, old book, course) }
 
   var importer = Importer { course, imported: Imported { book } }
 
   // A mark needs its submission, so those are read first.
   problems = each_row<SubmissionRow>(sheets.submissions, row => {
     invariant only_adds_records(importer.imported.book, old book)
+    invariant only_changes_class(importer.imported.book, old book, course)
 
     importer.add_submission(row)
   })
     + each_row<MarkRow>(sheets.marks, row => {
       invariant only_adds_records(importer.imported.book, old book)
+      invariant only_changes_class(importer.imported.book, old book, course)
 
       importer.add_mark(row)
     })
     + each_row<ExtensionRow>(sheets.extensions, row => {
       invariant only_adds_records(importer.imported.book, old book)
+      invariant only_changes_class(importer.imported.book, old book, course)
 
       importer.add_extension(row)
     })
@@ -136,6 +151,10 @@ fn read_header<Row: csv.Csv>(text: Str, edit reader: csv.LineReader) -> Int {
 
 fn Importer.add_submission(edit self, row: SubmissionRow) {
   claim only_adds_records(@imported.book, old @imported.book)
+  claim only_changes_class(@imported.book, old @imported.book, @course)
+  claim if (old @imported.book).has_left(row.student, @course) {
+    succeeds and changes_nothing(@imported, old @imported)
+  }
 
   saved = @entry(row.student, row.assignment).submissions.get(row.attempt)
   @record(
@@ -150,6 +169,10 @@ fn Importer.add_submission(edit self, row: SubmissionRow) {
 
 fn Importer.add_mark(edit self, row: MarkRow) {
   claim only_adds_records(@imported.book, old @imported.book)
+  claim only_changes_class(@imported.book, old @imported.book, @course)
+  claim if (old @imported.book).has_left(row.student, @course) {
+    succeeds and changes_nothing(@imported, old @imported)
+  }
 
   entry = @entry(row.student, row.assignment)
   mark = row.percent else return  // It hasn't been marked yet.
@@ -164,6 +187,10 @@ fn Importer.add_mark(edit self, row: MarkRow) {
 
 fn Importer.add_extension(edit self, row: ExtensionRow) {
   claim only_adds_records(@imported.book, old @imported.book)
+  claim only_changes_class(@imported.book, old @imported.book, @course)
+  claim if (old @imported.book).has_left(row.student, @course) {
+    succeeds and changes_nothing(@imported, old @imported)
+  }
 
   saved = @entry(row.student, row.assignment)
   due = @course.assignment(row.assignment)?.due else panic("entry has checked the name")

@@ -135,3 +135,25 @@ pub fn Term.rows_since(self, earlier: Term) -> (Text, Text) {
 
   (tries, extensions)
 }
+
+// Puts a few rows for the student among those of `rows_since`. Each cell can be read, but a row may
+// be new, differ from a saved one or from another row, end before the due date or name no
+// assignment.
+pub fn add_stray_rows(edit rows: (Text, Text), student: Str, edit rng: Rng) {
+  for _ in 0..1 + rng.below(4) {
+    start = "{student},{pick(edit rng, ["essay", "lab", "quiz", "no such task"])}"
+    time = time_text(rng.below(15))
+    if rng.below(2) == 0 {
+      percent = if rng.below(3) == 0 { "" } else { decimal(pick(edit rng, marks)) }
+      insert_row(edit rows.0, "{start},{1 + rng.below(4)},{time},{percent}", edit rng)
+    } else {
+      insert_row(edit rows.1, "{start},{time}", edit rng)
+    }
+  }
+}
+
+fn insert_row(edit file: Text, row: Str, edit rng: Rng) {
+  var lines: List<Text> = file.lines().map(line => "{line}\n")
+  lines.insert(1 + rng.below(lines.size), "{row}\n")
+  file = lines.join("")
+}

@@ -1,7 +1,7 @@
 // Runs the real main through whole terms, in which the course is edited between runs, and judges
 // what it prints and writes by the model alone.
 import random
-import server/scenarios { read_file, run_command, write_file }
+import server/scenarios { CommandResult, read_file, run_command, write_file }
 import ./main
 import ./model { Piece, Plan, Record, Standing, Try }
 import ./terms { Term, decimal }
@@ -11,11 +11,17 @@ const runs_per_term = 20
 
 // Runs `update` on the course in `folder`, and returns the notes that it wrote, by student.
 fn update(folder: Str, term: Term, earlier: Term) -> Map<Text, Text> {
-  (tries, extensions) = term.rows_since(earlier)
+  notes_of(folder, run_update(folder, term, term.rows_since(earlier)))
+}
+
+fn run_update(folder: Str, term: Term, rows: (Text, Text)) -> CommandResult {
   write_file("{folder}/course.json", term.course_json())
-  write_file("tries.csv", tries)
-  write_file("extensions.csv", extensions)
-  ran = run_command("update {folder} -s tries.csv -m tries.csv -e extensions.csv")
+  write_file("tries.csv", rows.0)
+  write_file("extensions.csv", rows.1)
+  run_command("update {folder} -s tries.csv -m tries.csv -e extensions.csv")
+}
+
+fn notes_of(folder: Str, ran: CommandResult) -> Map<Text, Text> {
   expect ran.exit_code == 0 and ran.stderr == ""
 
   var notes = Map<Text, Text>()
@@ -161,6 +167,34 @@ test "a student's notes are those that they'd get alone in the course" (seed: u6
       expect update("cs", term, earlier).get(student)
         == update("alone", alone, earlier).get(student)
       expect run_command("show cs {student}") == run_command("show alone {student}")
+    }
+  })
+}
+
+test "the rows of a student who has left only add a line to the report" (seed: u64) with scenarios {
+  scenarios.run(main.main, autostart: false, () => {
+    var rng = random.new(seed)
+    var term = Term.start(edit rng), with_records = Set<Text>()
+    for _ in 0..runs_per_term {
+      earlier = copy term
+      term.advance(edit rng)
+      var rows = term.rows_since(earlier)
+      cut = run_update("cut", term, rows)
+
+      var expected = copy cut.stdout
+      for student in with_records {
+        if term.enrolled.has(student) or rng.below(4) == 0 { continue }
+        terms.add_stray_rows(edit rows, student, edit rng)
+        left_out = "Left out {student}, who has records but isn't in course.json.\n"
+        expect expected.contains(left_out)
+        expected = expected.replace(left_out, "{left_out}Skipped {student}'s rows.\n")
+      }
+
+      whole = run_update("whole", term, rows)
+      expect whole == CommandResult { stdout: expected }
+      expect notes_of("whole", whole) == notes_of("cut", cut)
+      expect read_file("whole/gradebook.json") == read_file("cut/gradebook.json")
+      with_records.extend(term.enrolled.filter(id => "{rows.0}{rows.1}".contains("\n{id},")))
     }
   })
 }
