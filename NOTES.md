@@ -4,9 +4,6 @@
 1. **What about a deadline in the hour that's repeated when the clocks go back?** Only the wall clock
    counts. So with a deadline of 01:30, work at the first 01:45 is late, and work at the second
    01:15 is on time. The alternative is to take the deadline as the later of the two.
-2. **Should a saved row be refused once its student has left the course?** It is, like any unknown
-   name, so an export of the whole term has to have their rows taken out. The alternative is to skip
-   the rows of a student who has records.
 
 ## Rules that must always hold
 1. I never spend more whole days than my allowance, or than an assignment's cap.
@@ -19,6 +16,7 @@
    never saves half its input.
 7. Every figure and reason in my note is true.
 8. An extension, a better mark or another attempt never lowers my total.
+9. The rows of a student who has left change nothing in the gradebook, and nothing in anyone's note.
 
 ## Other rules that a user would notice
 - The "lowest" score, which is dropped, is the one whose removal leaves the highest total. With equal
@@ -51,10 +49,10 @@
   the saved extension, unless that ends then too.
 - If a withdrawal's row is read again after the due date is brought forward, it grants an extension to
   the old date, and is reported as a correction. No other row changes anything when it's read again.
-- A row for a student or an assignment that isn't in course.json is refused. Names match exactly, and
-  two that differ only in case can't both be listed.
+- A row for an assignment that isn't in course.json is refused, unless it's skipped because its student
+  has left. Names match exactly, and two that differ only in case can't both be listed.
 - A student who's taken out of course.json keeps their records but gets no notes or grades. Each
-  `update` names them.
+  `update` names them. Only the run that skips their rows says so, even if its report is lost.
 - An assignment with records can't be renamed or removed. A weight of 0 cancels it.
 - `show` and `grades` refuse to run if an edit to course.json would change a standing that they
   print, until `update` has run.

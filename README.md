@@ -59,6 +59,13 @@ Reading a row again changes nothing (NOTES.md has one exception, for a withdrawn
 that differs from the saved one replaces it, and is reported as a correction. If any row is wrong, all
 such rows are listed and nothing is saved.
 
+When a student leaves, take them out of course.json. Their records stay as they were, in case you put
+them back, and their rows are skipped, even new or differing ones. The report then says
+`Skipped dee's rows.` A cell that can't be read is still refused, but nothing else in such a row is
+checked. This only works for a student who has saved records. An id that has none and isn't in
+course.json may be a typing slip, so it's refused, and you have to cut out the rows of someone who
+left before any were read.
+
 The exit code is 1 for input that was refused, 2 for a wrong option or a file that can't be read or
 written, and 3 if the gradebook was saved but its notes or its report weren't finished. The next
 `update` finishes them.
@@ -82,6 +89,8 @@ It's also proved that:
 
 - no submission, mark or extension goes missing from the gradebook that was loaded, though a row may
   correct one or withdraw an extension;
+- a student who isn't in the course keeps exactly the records and the standing that they had, and gets
+  no new note;
 - a student in the course gets one note if their standing changed, and none otherwise;
 - a note is worded from the course and that student's own records, and from nobody else's;
 - a note is saved before it's written, and stays saved until writing it has succeeded;

@@ -29,7 +29,7 @@ claim before folder.save_gradebook(_, book) {
   last folder.load returned (course, saved)
     and last sheets.read_into returned imported
     and (has_all_news(book, imported, saved, course)
-      or (last print_report(_, reported, _) returned _
+      or (last print_report(_, reported, _, _) returned _
         and has_all_news(reported, imported, saved, course)))
 }
 
@@ -110,7 +110,7 @@ fn update(course_folder: Path, inputs: Inputs) {
   // There may also be notes and corrections from a run that was cut short.
   {
     folder.write_notes(course_folder, imported.book.outbox)
-    print_report(course, imported.book, imported.added)
+    print_report(course, imported.book, imported.added, imported.skipped)
     if not imported.book.outbox.is_empty() or not imported.book.unreported.is_empty() {
       imported.book.outbox.clear()
       imported.book.unreported.clear()
@@ -121,7 +121,7 @@ fn update(course_folder: Path, inputs: Inputs) {
   }
 }
 
-fn print_report(course: Course, book: Gradebook, added: Int) {
+fn print_report(course: Course, book: Gradebook, added: Int, skipped: Set<Text>) {
   claim if succeeds { io.write_stdout returned _ }
 
   var report = "Read {added.with_noun("new record", "new records")}.\n"
@@ -131,6 +131,7 @@ fn print_report(course: Course, book: Gradebook, added: Int) {
   for id, _ in book.students {
     if book.has_left(id, course) {
       report.add("Left out {id}, who has records but isn't in course.json.\n")
+      if skipped.has(id) { report.add("Skipped {id}'s rows.\n") }
     }
   }
 

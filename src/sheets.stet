@@ -13,8 +13,12 @@ pub data Sheets {
   extensions: List<Sheet> = [],
 }
 
-// `corrections` describes each saved record that a row replaced.
-pub data Imported { book: Gradebook, added: Int = 0, corrections: List<Text> = [] }
+pub data Imported {
+  book: Gradebook,
+  added: Int = 0,
+  corrections: List<Text> = [],  // It describes each saved record that a row replaced.
+  skipped: Set<Text> = Set(),    // The students who have left, but had rows.
+}
 
 type AttemptNumber = Int where it >= 1
 
@@ -65,7 +69,8 @@ spec fn changes_nothing(now: Imported, was: Imported) -> Bool {
   identical(now.book, was.book) and now.added == was.added and now.corrections == was.corrections
 }
 
-// Returns the gradebook with every row in it, or fails with all the problems that it found.
+// Returns the gradebook with every row in it but those of students who have left, or fails with all
+// the problems that it found.
 pub fn read_into(take book: Gradebook, course: Course, sheets: Sheets) -> Imported {
   claim if succeeds { only_adds_records(result.book, old book) }
   claim if succeeds { only_changes_class(result.book, old book, course) }
@@ -156,6 +161,7 @@ fn Importer.add_submission(edit self, row: SubmissionRow) {
     succeeds and changes_nothing(@imported, old @imported)
   }
 
+  if @skip_if_left(row.student) { return }
   saved = @entry(row.student, row.assignment).submissions.get(row.attempt)
   @record(
     "the time of {row.student}'s attempt {row.attempt} at {row.assignment}",
@@ -174,6 +180,7 @@ fn Importer.add_mark(edit self, row: MarkRow) {
     succeeds and changes_nothing(@imported, old @imported)
   }
 
+  if @skip_if_left(row.student) { return }
   entry = @entry(row.student, row.assignment)
   mark = row.percent else return  // It hasn't been marked yet.
   attempt = "{row.student}'s attempt {row.attempt} at {row.assignment}"
@@ -192,6 +199,7 @@ fn Importer.add_extension(edit self, row: ExtensionRow) {
     succeeds and changes_nothing(@imported, old @imported)
   }
 
+  if @skip_if_left(row.student) { return }
   saved = @entry(row.student, row.assignment)
   due = @course.assignment(row.assignment)?.due else panic("entry has checked the name")
 
@@ -211,6 +219,14 @@ fn Importer.add_extension(edit self, row: ExtensionRow) {
   edit entry = @imported.book.entry(row.student, row.assignment)
   entry.extension = if is_granted { row.until } else { none }
   entry.withdrawal = if is_granted { none } else { row.until }
+}
+
+// Returns true if the student's row is to be skipped. An export of the whole term still has the
+// rows of those who have left, and their records are kept as they were in case they come back.
+fn Importer.skip_if_left(edit self, student: Str) -> Bool {
+  has_left = @imported.book.has_left(student, @course)
+  if has_left { @imported.skipped.add(student) }
+  has_left
 }
 
 // What the gradebook has so far. It fails for a name that isn't in the course.
