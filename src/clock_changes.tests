@@ -1,6 +1,12 @@
 // Deadlines and submissions on the nights that the clocks change.
+import tzdata
+import zone
 import server/scenarios { read_file, run_command, write_file }
+import ./course { Course }
+import ./gradebook { Gradebook, Student }
 import ./main
+import ./samples { given }
+import ./sheets
 
 // In New York, 01:00 to 01:59 on November 7 begins at 05:00 UTC, and again at 06:00.
 const course_json = """
@@ -95,4 +101,109 @@ test "one run can't give both 01:45s for a submission" with scenarios {
     ran = run_command(update)
     expect ran.exit_code == 1 and ran.stderr.contains("attempt 1 at hw1 is given as both")
   })
+}
+
+const day = 24 * 60
+
+// A zone's offset goes from `before` to `after` at the moment `at`. Here and below, offsets,
+// moments and what the clock shows are all in minutes.
+data Change { zone_name: Text, at: Int, before: Int, after: Int }
+
+// One of each kind that any zone has from 2010 to 2030, by its offsets and its time of day. They
+// include steps of half an hour, of three hours and of a whole day, and some that cross midnight.
+fn every_kind_of_change() -> List<Change> {
+  var kinds = Map<(Int, Int, Int), Change>()
+  for zone_name in tzdata.names() {
+    found = tzdata.load(zone_name) else panic("it's listed")
+    var last = Moment.from_seconds(1_262_304_000)
+    while found.next_change(last) is some(next) and next.seconds() < 1_893_456_000 {
+      (before, after) = (found.offset_at(last).seconds / 60, found.offset_at(next).seconds / 60)
+      at = next.seconds() / 60
+      kinds[(before, after, at % day)] = Change { zone_name, at, before, after }
+      last = next
+    }
+  }
+
+  kinds.values()
+}
+
+fn Change.clock(self, moment: Int) -> Int {
+  moment + if moment < @at { @before } else { @after }
+}
+
+// The last moment at which the clock shows this time or an earlier one.
+fn Change.last_moment(self, shown: Int) -> Int {
+  if shown - @after >= @at { shown - @after } else { min(shown - @before, @at - 1) }
+}
+
+fn Change.days_late(self, moment: Int, deadline: Int) -> Int {
+  var days = 0
+  while moment > @last_moment(deadline + days * day) { days += 1 }
+  days
+}
+
+// In order, the moments at the ends and in the middle of the step, on each side of the change.
+fn Change.moments(self) -> List<Int> {
+  step = (@after - @before).abs()
+  [-step - 1, -step, -step / 2, -1, 0, step / 2, step - 1, step].map(gap => @at + gap).sorted()
+}
+
+fn time_text(minutes: Int) -> Text { zone.format("%F %R", Moment.from_seconds(minutes * 60)) }
+
+// Each moment with an offset, and then without one if that means the same.
+fn Change.stamps(self) -> List<(Int, Text)> {
+  var stamps = List<(Int, Text)>()
+  for moment in @moments() {
+    stamps.push((moment, "{time_text(moment)}Z"))
+    if @last_moment(@clock(moment)) == moment { stamps.push((moment, time_text(@clock(moment)))) }
+  }
+
+  stamps
+}
+
+fn Change.course(self, due: Int) -> Course {
+  source = course_json.replace("America/New_York", @zone_name)
+  Course.parse(source.replace("2027-11-06 01:30", time_text(due)))
+}
+
+// How late the program finds Ann's quiz, if she hands it in at each of the stamps.
+fn Change.found_lateness(self, due: Int, until: Int) -> List<Int> {
+  var submissions = "", marks = ""
+  for at, (_, stamp) in @stamps() {
+    submissions.add("ann,quiz,{at + 1},{stamp}\n")
+    marks.add("ann,quiz,{at + 1},100\n")
+  }
+
+  course = @course(due)
+  files = given(submissions, marks, "ann,quiz,{time_text(until)}")
+  ann = sheets.read_into(Gradebook {}, course, files).book.student("ann")
+  ann.works(Student {}, course)[0].attempts.map(attempt => attempt.days_late)
+}
+
+test "in any zone, earlier work is never more days late, and a deadline is its last moment" {
+  set_time_limit(120s)
+  (days_before, is_extended) = (each(0, 1), each(false, true))
+  for change in every_kind_of_change() {
+    for moment in change.moments() {
+      deadline = moment + change.after - days_before * day  // The clock may never show it.
+      due = if is_extended { deadline - 5 * day } else { deadline }
+      found = change.found_lateness(due, until: deadline)
+      expect found.is_sorted()
+      expect found == change.stamps().map(((handed_in, _)) => change.days_late(handed_in, deadline))
+    }
+  }
+}
+
+test "in any zone, a new time is a correction exactly if it's another moment" {
+  set_time_limit(120s)
+  for change in every_kind_of_change() {
+    course = change.course(due: change.at)
+    for (saved_moment, saved) in change.stamps() {
+      book = sheets.read_into(Gradebook {}, course, given("ann,quiz,1,{saved}")).book
+      for (moment, stamp) in change.stamps() {
+        corrections = sheets.read_into(book, course, given("ann,quiz,1,{stamp}")).corrections
+        expect corrections.size == if moment == saved_moment { 0 } else { 1 }
+      }
+    }
+  }
 }

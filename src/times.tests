@@ -45,6 +45,12 @@ test "a late day ends at the deadline's time of day when the clocks change" {
   expect lateness("2027-03-15T04:00:00Z", "2027-03-13 23:59") == 2  // That one has 23.
 }
 
+test "a time that the clock skips keeps its place between those on either side" {
+  expect lateness("2027-03-14 02:30", "2027-03-14 01:59") == 1
+  expect lateness("2027-03-14 02:30", "2027-03-14 02:29") == 1
+  expect lateness("2027-03-14 02:30", each("2027-03-14 02:30", "2027-03-14 03:00")) == 0
+}
+
 test "unclear times are refused" {
   text = each("", "2027-01-15", "15/01/2027 10:00", "2027-02-30 10:00", "23:59")
   expect WallTime.read(text) is none
