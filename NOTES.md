@@ -1,9 +1,7 @@
 # Notes
 
 ## Open questions about the spec
-1. **What about a deadline in the hour that's repeated when the clocks go back?** Only the wall clock
-   counts. So with a deadline of 01:30, work at the first 01:45 is late, and work at the second
-   01:15 is on time. The alternative is to take the deadline as the later of the two.
+None.
 
 ## Rules that must always hold
 1. I never spend more whole days than my allowance, or than an assignment's cap.
@@ -17,6 +15,8 @@
 7. Every figure and reason in my note is true.
 8. An extension, a better mark or another attempt never lowers my total.
 9. The rows of a student who has left change nothing in the gradebook, and nothing in anyone's note.
+10. Against the same deadline, work that was handed in earlier is never more days late than work that
+    was handed in later.
 
 ## Other rules that a user would notice
 - The "lowest" score, which is dropped, is the one whose removal leaves the highest total. With equal
@@ -30,6 +30,9 @@
   but only in the run that grants or lengthens it. After that, ties leave the days alone again.
 - Seconds are ignored, so 23:59:30 meets a deadline of 23:59. A date with no time is refused.
 - A late day ends at the deadline's time of day, even if the clocks change in between.
+- A time that the clock skips is accepted, and falls between the times on either side of the jump.
+- The report writes the first of two 01:45s as `01:45 (before the clocks went back)`, and the second
+  as `01:45`. A row that moves a submission from one to the other is a correction.
 - Free days only go to marked work, and can cover part of its lateness.
 - A day is only spent if it gains something. Once spent, it stays even where it has stopped saving
   anything, as on a dropped score, until it's needed elsewhere or has no lateness left to cover.

@@ -52,8 +52,9 @@ They're CSV with a header line. Other columns are ignored, and each option can b
 | `-e`, `--extensions` | `student`, `assignment`, `until` (the student's new deadline) |
 
 Times look like `2027-01-29 23:59`, in the course's zone. `submitted` may also have an offset, as in
-`2027-01-30T04:58:00Z`. Any part of a day late counts as a day, and a student's best marked attempt
-after its penalty is the one that counts.
+`2027-01-30T04:58:00Z`. Where the clock shows a time twice, a time with no offset means the later of
+the two, and so does the end of a late day. Any part of a day late counts as a day, and a student's
+best marked attempt after its penalty is the one that counts.
 
 Reading a row again changes nothing (NOTES.md has one exception, for a withdrawn extension). A row
 that differs from the saved one replaces it, and is reported as a correction. If any row is wrong, all
@@ -108,6 +109,8 @@ of ids and names are checked whenever they're read.
 
 - Reading and writing the files, including putting each row in the right record, changing no other
   record and putting each note in the right file, and dates and time zones.
+- That earlier work is never more days late than later work, even as the clocks change. It's tried at
+  each kind of change that any zone has from 2010 to 2030.
 - What `update`'s report says, and that it includes every correction.
 - What the notes, `show` and `grades` say. Random terms of 20 runs, with the course edited between
   them, are compared with a separate model that tries every placing of days. Each figure has to be

@@ -108,7 +108,7 @@ pub spec fn is_work_of(
       entry.submissions.get(attempt.number) is some(submission)
         and submission.mark == attempt.mark
         and is_late_by(
-          submission.handed_in.in_zone(course.zone),
+          submission.handed_in.counts_as(course.zone),
           attempt.days_late,
           assignment.due,
           entry.extension,
@@ -122,7 +122,7 @@ pub fn Entry.work(self, earlier: Entry, course: Course, assignment: Assignment) 
 
   deadline = @deadline(assignment.due)
   attempts = @submissions.filter_map((number, submission) => {
-    days_late = times.days_late(submission.handed_in.in_zone(course.zone), deadline)
+    days_late = times.days_late(submission.handed_in.counts_as(course.zone), deadline)
     Attempt { number, mark: try submission.mark, days_late }
   })
 

@@ -165,8 +165,8 @@ fn Importer.add_submission(edit self, row: SubmissionRow) {
   saved = @entry(row.student, row.assignment).submissions.get(row.attempt)
   @record(
     "the time of {row.student}'s attempt {row.attempt} at {row.assignment}",
-    saved.map(submission => "{submission.handed_in.in_zone(@course.zone)}"),
-    "{row.submitted.in_zone(@course.zone)}",
+    saved.map(submission => submission.handed_in.text_in(@course.zone)),
+    row.submitted.text_in(@course.zone),
   )
 
   submission = Submission { handed_in: row.submitted, mark: saved?.mark }

@@ -8,6 +8,7 @@ const date_end = ascii_set("Tt ")
 const clock_chars = ascii_set("0123456789:")
 
 // A time on the course's wall clock. Seconds are dropped, so 23:59:30 meets a deadline of 23:59.
+// Where the clock shows a time twice, this is the later of the two.
 pub type WallTime { date: time.Date, minute: Int } where 0 <= minute < minutes_per_day
 
 pub WallTime is Shown, FromText {
@@ -63,10 +64,35 @@ fn wall_time(local: zone.LocalTime) -> WallTime {
   WallTime { date: local.date, minute: local.time.hour * 60 + local.time.minute }
 }
 
-pub fn Stamp.in_zone(self, course_zone: zone.Zone) -> WallTime {
+fn utc_moment(at: WallTime) -> Moment { at.date.start_of_day() + 1m * at.minute }
+
+// If the clock is going to show this moment's time again, it returns when the clocks go back.
+fn step_back_after(moment: Moment, course_zone: zone.Zone) -> Moment? {
+  :ambiguous(_, later) = course_zone.to_moment(course_zone.to_local(moment)) else return none
+  if moment < later { course_zone.next_change(moment) } else { none }
+}
+
+// The earliest deadline that the work meets. The first 01:45 comes before the second 01:00, so it
+// counts as that.
+pub fn Stamp.counts_as(self, course_zone: zone.Zone) -> WallTime {
   match self {
     :local(at) => at
-    :utc(at) => wall_time(course_zone.to_local(at.date.start_of_day() + 1m * at.minute))
+    :utc(at) => {
+      moment = utc_moment(at)
+      wall_time(course_zone.to_local(step_back_after(moment, course_zone) else moment))
+    }
+  }
+}
+
+// The time on the course's clock. Two stamps only have the same text if they're the same moment.
+pub fn Stamp.text_in(self, course_zone: zone.Zone) -> Text {
+  :utc(at) = self else return "{self}"
+  moment = utc_moment(at)
+  shown = "{wall_time(course_zone.to_local(moment))}"
+  if step_back_after(moment, course_zone) is none {
+    shown
+  } else {
+    "{shown} (before the clocks went back)"
   }
 }
 

@@ -3,7 +3,7 @@ import tzdata
 fn lateness(handed_in: Str, deadline: Str) -> Int {
   new_york = tzdata.load("America/New_York") else panic("that's a zone")
   stamp = Stamp.read(handed_in) else panic("that's a time")
-  days_late(stamp.in_zone(new_york), WallTime.read(deadline) else panic("that's a time"))
+  days_late(stamp.counts_as(new_york), WallTime.read(deadline) else panic("that's a time"))
 }
 
 test "part of a day counts as a day, to the minute" {
