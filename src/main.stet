@@ -48,6 +48,19 @@ claim before folder.write_notes(_, written) {
   last folder.save_gradebook(_, book) returned _ and written == book.outbox
 }
 
+// The rows that are read are those of every file that the command line names.
+claim before sheets.read_into(_, _, rows) {
+  last cli.read<Options>(_, _, _, _, _) returned options
+    and options.command is :update(_, inputs)
+    and (any read_sheets(files) returned found {
+      files == inputs.submissions and found == rows.submissions
+    })
+    and (any read_sheets(files) returned found { files == inputs.marks and found == rows.marks })
+    and any read_sheets(files) returned found {
+      files == inputs.extensions and found == rows.extensions
+    }
+}
+
 claim never uses files except [files.read, io.lock, folder.save_gradebook, folder.write_notes]
 
 // Keeps each student's free late days where they save the most credit.
@@ -77,6 +90,12 @@ Inputs is cli.Cli {
 data Unfinished { cause: io.Error }
 
 fn read_sheets(files: [cli.File]) -> List<Sheet> {
+  claim if succeeds {
+    result.size == files.size and every at, file in files {
+      any io.read_text(path, _) returned text { path == file.path() and text == result[at].text }
+    }
+  }
+
   files.map(file => Sheet { name: file.text(), text: io.read_text(file.path()) })
 }
 

@@ -81,6 +81,20 @@ fn third_week() -> CommandResult {
   run_command("update c -s term.csv -m term.csv -e e4.csv")
 }
 
+test "both files of each kind are read, and all five notes are listed" with scenarios {
+  scenarios.run(main.main, autostart: false, () => {
+    expect first_week() == printed([
+      "Read 16 new records.",
+      "Wrote 5 notes:",
+      "  notes/001/ann.txt",
+      "  notes/001/bob.txt",
+      "  notes/001/cy.txt",
+      "  notes/001/dee.txt",
+      "  notes/001/eve.txt",
+    ])
+  })
+}
+
 test "a student who has left has their rows skipped, and their records kept" with scenarios {
   scenarios.run(main.main, autostart: false, () => {
     expect third_week() == printed([

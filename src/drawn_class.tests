@@ -1,0 +1,84 @@
+// Gives the real main a drawn class, whose rows are dealt among many files, and checks that nothing
+// goes unread or untold. The students are s0, s1 and so on, and there's one assignment.
+import server/scenarios { CommandResult, run_command, write_file }
+import ./main
+
+table Kind   | option: Str | header: Str {
+  submission | "-s"        | "student,assignment,attempt,submitted"
+  mark       | "-m"        | "student,assignment,attempt,percent"
+  extension  | "-e"        | "student,assignment,until"
+}
+
+type FileNumber = Int where 0 <= it < 12
+
+data Row { kind: Kind, file: FileNumber, text: Text }
+
+fn Row.file_name(self) -> Text { "{@kind.name}{@file}.csv" }
+
+// Returns the rows in the order in which they're read.
+fn in_order(rows: [Row]) -> List<Row> { rows.sorted_by(row => (Int(row.kind), row.file)) }
+
+fn update(students: [Int], rows: [Row]) -> CommandResult {
+  write_file(
+    "c/course.json",
+    """
+      \{
+        "name": "CS 101",
+        "time_zone": "UTC",
+        "free_days": 0,
+        "penalties": [10, 20, 30, 40],
+        "students": [{students.map(at => "\"s{at}\"").join(", ")}],
+        "assignments": [\{ "name": "hw", "due": "2027-02-01 12:00", "weight": 1 }]
+      }
+      """,
+  )
+
+  var command = "update c"
+  for file in in_order(rows).chunks_by(row => (row.kind, row.file)) {
+    (kind, name) = (file[0].kind, file[0].file_name())
+    write_file(name, "{kind.header}\n{file.map(row => row.text).join("\n")}\n")
+    command.add(" {kind.option} {name}")
+  }
+
+  run_command(command)
+}
+
+// The files that one student's rows go in.
+data Files { submission: FileNumber, mark: FileNumber, extension: FileNumber }
+
+// Each student is marked 80, and is three days late with an extension of one. So they score 64.
+fn first_rows(class: [Files]) -> List<Row> {
+  var rows = List<Row>()
+  for at, files in class {
+    rows.push(Row {
+      kind: :submission,
+      file: files.submission,
+      text: "s{at},hw,1,2027-02-04 12:00",
+    })
+
+    rows.push(Row { kind: :mark, file: files.mark, text: "s{at},hw,1,80" })
+    rows.push(Row { kind: :extension, file: files.extension, text: "s{at},hw,2027-02-02 12:00" })
+  }
+
+  rows
+}
+
+fn numbers(size: Int) -> List<Int> { List.filled_by(size, at => at) }
+
+fn note_list(batch: Str, students: [Int]) -> Text {
+  if students.is_empty() { return "Nobody's standing changed.\n" }
+  names = students.map(at => "  notes/{batch}/s{at}.txt\n")
+  "Wrote {students.size.with_noun("note", "notes")}:\n{names.join("")}"
+}
+
+test "every file is read, however the rows are dealt" (class: List<Files>) with scenarios {
+  scenarios.run(main.main, autostart: false, () => {
+    everyone = numbers(class.size)
+    expect update(everyone, first_rows(class)) == CommandResult {
+      stdout: "Read {3 * class.size} new records.\n{note_list("001", everyone)}",
+    }
+
+    expect run_command("grades c").stdout.cut('\n').1
+      == everyone.map(at => "s{at},64.00,0,,64.00,0\n").join("")
+  })
+}
