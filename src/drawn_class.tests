@@ -82,3 +82,51 @@ test "every file is read, however the rows are dealt" (class: List<Files>) with 
       == everyone.map(at => "s{at},64.00,0,,64.00,0\n").join("")
   })
 }
+
+// What becomes of a student in the second run. Any of the corrections raises their score.
+data Fate { files: Files, corrected: Set<Kind>, leaves: Bool }
+
+fn corrected_row(kind: Kind, files: Files, at: Int) -> Row {
+  match kind {
+    :submission => Row { kind, file: files.submission, text: "s{at},hw,1,2027-02-03 12:00" }
+    :mark => Row { kind, file: files.mark, text: "s{at},hw,1,90" }
+    :extension => Row { kind, file: files.extension, text: "s{at},hw,2027-02-03 12:00" }
+  }
+}
+
+fn correction(kind: Kind, id: Str) -> Text {
+  match kind {
+    :submission => "the time of {id}'s attempt 1 at hw, from 2027-02-04 12:00 to 2027-02-03 12:00"
+    :mark => "the mark for {id}'s attempt 1 at hw, from 80.00 to 90.00"
+    :extension => "{id}'s extension for hw, from 2027-02-02 12:00 to 2027-02-03 12:00"
+  }
+}
+
+test "the report has every correction, leaver and note" (class: List<Fate>) with scenarios {
+  scenarios.run(main.main, autostart: false, () => {
+    everyone = numbers(class.size)
+    _ = update(everyone, first_rows(class.map(fate => fate.files)))
+
+    var rows = List<Row>(), expected = List<Text>()
+    for at, fate in class {
+      for kind in fate.corrected {
+        rows.push(corrected_row(kind, fate.files, at))
+        if not fate.leaves { expected.push("Corrected {correction(kind, "s{at}")}.\n") }
+      }
+
+      if fate.leaves {
+        skipped = if fate.corrected.is_empty() { "" } else { "Skipped s{at}'s rows.\n" }
+        expected.push("Left out s{at}, who has records but isn't in course.json.\n{skipped}")
+      }
+    }
+
+    staying = everyone.filter(at => not class[at].leaves)
+    expected.push("Read 0 new records.\n")
+    expected.push(note_list("002", staying.filter(at => not class[at].corrected.is_empty())))
+
+    // The report has those parts, in some order, and nothing else.
+    report = update(staying, rows).stdout
+    expect expected.filter(part => not report.contains(part)) == []
+    expect report.size == expected.sum(part => part.size)
+  })
+}

@@ -141,27 +141,44 @@ fn update(course_folder: Path, inputs: Inputs) {
 }
 
 fn print_report(course: Course, book: Gradebook, added: Int, skipped: Set<Text>) {
-  claim if succeeds { io.write_stdout returned _ }
+  claim if succeeds {
+    any io.write_stdout(text) returned _ {
+      text == "{report_lines(course, book, added, skipped).join("\n")}\n".bytes
+    }
+  }
 
-  var report = "Read {added.with_noun("new record", "new records")}.\n"
-  for correction in book.unreported { report.add("Corrected {correction}.\n") }
+  io.write_stdout("{report_lines(course, book, added, skipped).join("\n")}\n")
+}
+
+fn report_lines(course: Course, book: Gradebook, added: Int, skipped: Set<Text>) -> List<Text> {
+  // It leaves nothing out.
+  claim every correction in book.unreported { result.has("Corrected {correction}.") }
+  claim every note in book.outbox { result.has("  {folder.note_name(note)}") }
+  claim every id, _ in book.students {
+    if book.has_left(id, course) {
+      result.has("Left out {id}, who has records but isn't in course.json.")
+    }
+  }
+
+  var lines: List<Text> = ["Read {added.with_noun("new record", "new records")}."]
+  for correction in book.unreported { lines.push("Corrected {correction}.") }
 
   // They may have left, but their id may also have been changed by mistake.
   for id, _ in book.students {
     if book.has_left(id, course) {
-      report.add("Left out {id}, who has records but isn't in course.json.\n")
-      if skipped.has(id) { report.add("Skipped {id}'s rows.\n") }
+      lines.push("Left out {id}, who has records but isn't in course.json.")
+      if skipped.has(id) { lines.push("Skipped {id}'s rows.") }
     }
   }
 
   if book.outbox.is_empty() {
-    report.add("Nobody's standing changed.\n")
+    lines.push("Nobody's standing changed.")
   } else {
-    report.add("Wrote {book.outbox.size.with_noun("note", "notes")}:\n")
-    for note in book.outbox { report.add("  {folder.note_name(note)}\n") }
+    lines.push("Wrote {book.outbox.size.with_noun("note", "notes")}:")
+    for note in book.outbox { lines.push("  {folder.note_name(note)}") }
   }
 
-  io.write_stdout(report)
+  lines
 }
 
 fn run(command: Command) {

@@ -245,6 +245,12 @@ fn Importer.entry(self, student: Str, assignment: Str) -> Entry {
 // Counts a row as new or as a correction. Rows of one run can't correct each other, since nothing
 // says which of them is right.
 fn Importer.record(edit self, subject: Str, before: Text?, now: Str) {
+  claim if succeeds and before is some(was) and was != now {
+    @imported.corrections == old @imported.corrections + ["{subject}, from {was} to {now}"]
+  } else {
+    @imported.corrections == old @imported.corrections
+  }
+
   if before is some(was) {
     if was != now {
       if @seen.has(subject) {

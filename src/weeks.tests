@@ -95,6 +95,23 @@ test "both files of each kind are read, and all five notes are listed" with scen
   })
 }
 
+test "all four corrections are reported" with scenarios {
+  scenarios.run(main.main, autostart: false, () => {
+    expect second_week() == printed([
+      "Read 0 new records.",
+      "Corrected the time of ann's attempt 1 at hw2, from 2027-02-16 10:00 to 2027-02-15 22:00.",
+      "Corrected the mark for bob's attempt 1 at hw1, from 80.00 to 85.00.",
+      "Corrected the mark for dee's attempt 1 at hw1, from 60.00 to 65.00.",
+      "Corrected cy's extension for hw1, from 2027-02-03 23:59 to 2027-02-04 23:59.",
+      "Wrote 4 notes:",
+      "  notes/002/ann.txt",
+      "  notes/002/bob.txt",
+      "  notes/002/cy.txt",
+      "  notes/002/dee.txt",
+    ])
+  })
+}
+
 test "a student who has left has their rows skipped, and their records kept" with scenarios {
   scenarios.run(main.main, autostart: false, () => {
     expect third_week() == printed([
