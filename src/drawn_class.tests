@@ -34,7 +34,7 @@ fn update(students: [Int], rows: [Row]) -> CommandResult {
   )
 
   var command = "update c"
-  for file in in_order(rows).chunks_by(row => (row.kind, row.file)) {
+  for file in in_order(rows).chunks_by(row => row.file_name()) {
     (kind, name) = (file[0].kind, file[0].file_name())
     write_file(name, "{kind.header}\n{file.map(row => row.text).join("\n")}\n")
     command.add(" {kind.option} {name}")
@@ -128,5 +128,32 @@ test "the report has every correction, leaver and note" (class: List<Fate>) with
     report = update(staying, rows).stdout
     expect expected.filter(part => not report.contains(part)) == []
     expect report.size == expected.sum(part => part.size)
+  })
+}
+
+test "every wrong row is listed, in whichever file" (
+  class: List<Files>,
+  slips: List<(Kind, FileNumber)>,
+) with scenarios {
+  scenarios.run(main.main, autostart: false, () => {
+    wrong = slips.map(((kind, file)) => {
+      row = corrected_row(kind, Files { submission: file, mark: file, extension: file }, 0)
+      Row { ..row, text: row.text.replace("s0", "zed") }
+    })
+
+    rows = wrong + first_rows(class) + wrong
+    var expected = ""
+    for file in in_order(rows).chunks_by(row => row.file_name()) {
+      for at, row in file {
+        if row.text.starts_with("zed") {
+          expected.add(
+            "latedays: {row.file_name()}: line {at + 2}: the course has no student \"zed\"\n"
+          )
+        }
+      }
+    }
+
+    if not wrong.is_empty() { expected.add("latedays: nothing was changed\n") }
+    expect update(numbers(class.size), rows).stderr == expected
   })
 }

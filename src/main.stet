@@ -202,6 +202,13 @@ fn report_error(exit_code: u8, message: Str) -> u8 {
 }
 
 fn main() -> u8 {
+  // All of a refusal's problems are listed.
+  claim after run(_) failed Refused(refused) {
+    every problem in refused.problems {
+      any report_error(_, message) returned _ { message == problem }
+    }
+  }
+
   options = cli.read<Options>("latedays") catch e { return cli.report(e) }
   run(options.command) catch e {
     return match e {

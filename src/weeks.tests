@@ -164,3 +164,25 @@ test "an id with no records is refused, even if it was once in the course" with 
     expect ran.exit_code == 1 and ran.stderr.contains("the course has no student \"{id}\"")
   })
 }
+
+test "all three wrong rows are listed" with scenarios {
+  scenarios.run(main.main, autostart: false, () => {
+    _ = third_week()
+    enroll(everyone)
+    write_rows("bad.csv", submissions, [
+      "ann,hw9,1,2027-02-15 12:00",
+      "bob,hw2,2,soon",
+      "eve,hw2,1,2027-02-15 12:00",
+      "zed,hw2,1,2027-02-15 12:00",
+    ])
+
+    ran = run_command("update c -s bad.csv")
+    expect ran.exit_code == 1 and ran.stdout == ""
+    expect ran.stderr.lines() == [
+      `latedays: bad.csv: line 2: the course has no assignment "hw9"`,
+      "latedays: bad.csv: line 3: submitted: must be a date and a time, such as 2027-01-15 23:59 or 2027-01-16T04:59:00Z",
+      `latedays: bad.csv: line 5: the course has no student "zed"`,
+      "latedays: nothing was changed",
+    ]
+  })
+}
