@@ -39,5 +39,27 @@ try_course() {
     END { exit right != students }' printed
 }
 
+# Takes the numbers of students and assignments of a course that's been tried. However much there is
+# to tell, all of it is told.
+try_reports() {
+  folder="course-$1"
+  sed 's/^s/x/; 1s/^x/s/' rows.csv > wrong.csv
+  code=0
+  "$PROGRAM" update "$folder" -s wrong.csv 2> printed || code=$?
+  [ "$code" = 1 ]
+  [ "$(grep -c 'the course has no student' printed)" = $(($1 * $2 * 2)) ]
+
+  # Those with odd numbers leave, and every mark changes.
+  sed 's/, "s[0-9]*[13579]"//g' "$folder/course.json" > course.json
+  mv course.json "$folder"
+  sed '2,$s/[0-9]*$/50/' rows.csv > remarked.csv
+  "$PROGRAM" update "$folder" -s rows.csv -m remarked.csv > printed
+  [ "$(grep -c '^Corrected ' printed)" = $(($1 * $2)) ]
+  for start in 'Left out ' 'Skipped ' '  notes/002/'; do
+    [ "$(grep -c "^$start" printed)" = $(($1 / 2)) ]
+  done
+}
+
 try_course 2000 30 5
+try_reports 2000 30
 try_course 10 20 366
