@@ -17,6 +17,8 @@ None.
 9. The rows of a student who has left change nothing in the gradebook, and nothing in anyone's note.
 10. Against the same deadline, work that was handed in earlier is never more days late than work that
     was handed in later.
+11. Every file that the professor gives is read, and they're told of every correction, every note and
+    every wrong row.
 
 ## Other rules that a user would notice
 - The "lowest" score, which is dropped, is the one whose removal leaves the highest total. With equal

@@ -88,6 +88,7 @@ written, and 3 if the gradebook was saved but its notes or its report weren't fi
 
 It's also proved that:
 
+- the whole text of every file on the command line is handed to the code that reads rows;
 - no submission, mark or extension goes missing from the gradebook that was loaded, though a row may
   correct one or withdraw an extension;
 - a student who isn't in the course keeps exactly the records and the standing that they had, and gets
@@ -95,8 +96,9 @@ It's also proved that:
 - a student in the course gets one note if their standing changed, and none otherwise;
 - a note is worded from the course and that student's own records, and from nobody else's;
 - a note is saved before it's written, and stays saved until writing it has succeeded;
-- notes and corrections stay saved until a report that was made from them has been printed;
-- a run that's refused has saved nothing.
+- notes and corrections stay saved until a report with a line for each of them has been printed;
+- a run that's refused has saved nothing, and every problem that it's refused for is handed over to
+  be printed.
 
 **Where the proofs stop.** They begin once course.json and gradebook.json have been read, and end
 where the gradebook and the notes are handed over to be written. They take dates and time zones on
@@ -107,11 +109,13 @@ of ids and names are checked whenever they're read.
 
 **Only tested.**
 
-- Reading and writing the files, including putting each row in the right record, changing no other
-  record and putting each note in the right file, and dates and time zones.
+- Reading and writing the files, including reaching every row of every file, finding every wrong row
+  and every correction, putting each row in the right record, changing no other record and putting
+  each note in the right file, and dates and time zones.
+- That a run with the rows of a student who has left gives the same gradebook and notes as one without.
 - That earlier work is never more days late than later work, even as the clocks change. It's tried at
   each kind of change that any zone has from 2010 to 2030.
-- What `update`'s report says, and that it includes every correction.
+- The rest of what `update`'s report says, including who was left out and whose rows were skipped.
 - What the notes, `show` and `grades` say. Random terms of 20 runs, with the course edited between
   them, are compared with a separate model that tries every placing of days. Each figure has to be
   the model's, and each reason has to be true. These terms have two students and up to four
@@ -125,4 +129,4 @@ of ids and names are checked whenever they're read.
 
 A class of 5,000 with 30 assignments takes a few seconds.
 
-[NOTES.md](NOTES.md) has the decisions that the spec left open.
+[NOTES.md](NOTES.md) has the rules that must always hold, and those that the spec doesn't give.
