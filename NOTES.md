@@ -53,11 +53,11 @@ None.
 - A new extension that ends before the due date is refused. One that ends at the due date withdraws
   the saved extension, unless that ends then too.
 - If a withdrawal's row is read again after the due date is brought forward, it grants an extension to
-  the old date, and is reported as a correction. No other row changes anything when it's read again.
+  the old date, and is reported as a correction.
 - A row for an assignment that isn't in course.json is refused, unless it's skipped because its student
   has left. Names match exactly, and two that differ only in case can't both be listed.
 - A student who's taken out of course.json keeps their records but gets no notes or grades. Each
-  `update` names them. Only the run that skips their rows says so, even if its report is lost.
+  `update` names them. If a report is lost, the next run doesn't repeat its `Skipped` lines.
 - An assignment with records can't be renamed or removed. A weight of 0 cancels it.
 - `show` and `grades` refuse to run if an edit to course.json would change a standing that they
   print, until `update` has run.

@@ -92,7 +92,7 @@ pub fn read_into(take book: Gradebook, course: Course, sheets: Sheets) -> Import
     })
     + each_row<ExtensionRow>(sheets.extensions, row => {
       invariant only_adds_records(importer.imported.book, old book)
-      invariant only_changes_class(importer.imported.book, old book, course)
+      invariant only_changes_class(importer.imported.book, old book, course)  // As for the others.
 
       importer.add_extension(row)
     })
