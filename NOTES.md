@@ -6,28 +6,42 @@ None.
 ## Rules that must always hold
 1. I never spend more whole days than my allowance, or than an assignment's cap.
 2. No other way to place my days gives me a higher total, so moving them never leaves me worse off
-   than keeping them where they were.
+   than keeping them where they were. If the course has a date, that's my total at that date.
 3. If moving my days gains nothing, they stay where they were.
 4. An approved extension never uses up one of my free days.
 5. I get a note when my standing changes, and only then. It says nothing about anyone else.
 6. A run that's refused or cut short never loses a record, a note or the news of a correction, and
    never saves half its input.
 7. Every figure and reason in my note is true.
-8. An extension, a better mark or another attempt never lowers my total.
+8. At the same date, an extension, a better mark or another attempt never lowers my total. An
+   assignment's first mark can, but only in a course that has a date.
 9. The rows of a student who has left change nothing in the gradebook, and nothing in anyone's note.
 10. Against the same deadline, work that was handed in earlier is never more days late than work that
     was handed in later.
 11. Every file that the professor gives is read, and they're told of every correction, every note and
     every wrong row.
+12. Work that's open or waiting never affects my total, and is never my dropped score.
+13. Once all my work is marked or missing, my total is exactly what it would be without a date.
 
 ## Other rules that a user would notice
 - The "lowest" score, which is dropped, is the one whose removal leaves the highest total. With equal
   weights that's the lowest percentage.
 - Of several attempts, the best marked one after its penalty counts, and not the latest.
-- A total is the credit earned so far out of the whole course. Work with no mark counts as 0, whether
-  it's missing or not yet due, and can be the dropped score.
-- A student's "standing" is their total, each assignment's score, where their days sit and how many
-  are left. So a new mark brings a note even if no day moves, and a submission with no mark doesn't.
+- Until a course has a date, a total is the credit earned so far out of the whole course. Work with no
+  mark counts as 0, whether it's missing or not yet due, and can be the dropped score.
+- Once it has one, a total is the weighted average of the marked and the missing work, after the drop.
+  If none of that has any weight, there's no total. A date can be replaced, but not taken away.
+- Work is missing if nothing is handed in, and at the date it would be more days late than its cap or
+  the whole allowance, however many days the student has left. This goes for a weight of 0 too.
+- A student's "standing" is their total, each assignment's score, which assignments are missing, where
+  their days sit and how many are left. So a new mark brings a note even if no day moves, and a
+  submission with no mark only does if the work was missing.
+- These alone bring no note: a new date, a change in how much is counted or in the days waiting, and
+  going between a total of 0 and none. A note that's written for another reason does mention the last.
+- If a missing assignment is renamed or taken out of course.json, the note says that it's no longer
+  missing, as it's no longer in the course.
+- The days waiting can be more than the days left, or than the allowance, since each assignment's are
+  limited by themselves.
 - If a tie would leave days where they are and an extension would give them back, the extension wins,
   but only in the run that grants or lengthens it. After that, ties leave the days alone again.
 - Seconds are ignored, so 23:59:30 meets a deadline of 23:59. A date with no time is refused.
@@ -44,7 +58,7 @@ None.
   assignment ends up with more days, the note only says how many more.
 - When days move for a gain, the note says what the total would have been had they stayed, leaving
   out any that are over a lowered cap.
-- Nothing is dropped if that would lower the total, or leave no assignment with any weight.
+- Nothing is dropped if that would lower the total, or leave no weight that counts.
 - Totals are compared exactly, and shown rounded half up to two places.
 - A penalty step can't be smaller than the one before it.
 - Two rows in one run that disagree about the same record are refused.
