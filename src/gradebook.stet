@@ -32,6 +32,7 @@ pub data Gradebook {
   last_batch: Int = 0,
   outbox: List<Note> = [],
   unreported: List<Text> = [],
+  as_of: WallTime? = none,  // The course's date: the last that the professor gave.
 }
 
 pub Gradebook is Json { is_saved = true }

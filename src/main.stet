@@ -9,6 +9,7 @@ import ./notes
 import ./reports
 import ./refusal { Refused }
 import ./sheets { Imported, Sheet, Sheets }
+import ./times { WallTime }
 
 // What's saved is the reallocation of the gradebook that was loaded, once the rows have been read.
 // Its notes only leave the outbox once they've been written.
@@ -48,10 +49,11 @@ claim before folder.write_notes(_, written) {
   last folder.save_gradebook(_, book) returned _ and written == book.outbox
 }
 
-// The rows that are read are those of every file that the command line names.
+// The rows that are read are those of every file that the command line names, with its date.
 claim before sheets.read_into(_, _, rows) {
   last cli.read<Options>(_, _, _, _, _) returned options
     and options.command is :update(_, inputs)
+    and rows.as_of == inputs.as_of
     and (any read_sheets(files) returned found {
       files == inputs.submissions and found == rows.submissions
     })
@@ -76,6 +78,7 @@ data Inputs {
   submissions: List<cli.File>,  // CSV of student, assignment, attempt, submitted
   marks: List<cli.File>,        // CSV of student, assignment, attempt, percent
   extensions: List<cli.File>,   // CSV of student, assignment, until
+  as_of: WallTime?,             // when the export was taken, such as "2027-02-10 23:59"
 }
 
 Options is cli.Cli { command as "COMMAND" }
@@ -84,6 +87,7 @@ Inputs is cli.Cli {
   submissions as "-s --submissions FILE"
   marks as "-m --marks FILE"
   extensions as "-e --extensions FILE"
+  as_of as "--as-of TIME"
 }
 
 // A failure that came after the gradebook was saved.
@@ -114,6 +118,7 @@ fn update(course_folder: Path, inputs: Inputs) {
     submissions: read_sheets(inputs.submissions),
     marks: read_sheets(inputs.marks),
     extensions: read_sheets(inputs.extensions),
+    as_of: inputs.as_of,
   }
 
   _lock = io.lock("{course_folder}/")
@@ -152,6 +157,7 @@ fn print_report(course: Course, book: Gradebook, added: Int, skipped: Set<Text>)
 
 fn report_lines(course: Course, book: Gradebook, added: Int, skipped: Set<Text>) -> List<Text> {
   // It leaves nothing out.
+  claim if book.as_of is some(date) { result.has("As of {date}.") }
   claim every correction in book.unreported { result.has("Corrected {correction}.") }
   claim every note in book.outbox { result.has("  {folder.note_name(note)}") }
   claim every id, _ in book.students {
@@ -160,7 +166,9 @@ fn report_lines(course: Course, book: Gradebook, added: Int, skipped: Set<Text>)
     }
   }
 
-  var lines: List<Text> = ["Read {added.with_noun("new record", "new records")}."]
+  var lines = List<Text>()
+  if book.as_of is some(date) { lines.push("As of {date}.") }
+  lines.push("Read {added.with_noun("new record", "new records")}.")
   for correction in book.unreported { lines.push("Corrected {correction}.") }
 
   // They may have left, but their id may also have been changed by mistake.

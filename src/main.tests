@@ -47,6 +47,38 @@ test "each run writes notes only for those whose standing changed" with scenario
   })
 }
 
+const february = "--as-of 2027-02-10T23:59"
+
+fn first_line(command: Str) -> Text { run_command(command).stdout.cut('\n').0 }
+
+test "a date begins each report until another is given, which may be earlier" with scenarios {
+  with_course(() => {
+    expect first_line(first_update) == "Read 4 new records."
+    expect first_line(`update cs --as-of "2027-02-10 23:59"`) == "As of 2027-02-10 23:59."
+    expect first_line("update cs -e e.csv") == "As of 2027-02-10 23:59."
+    expect first_line(`update --as-of "2027-01-02 08:00:30" cs`) == "As of 2027-01-02 08:00."
+    expect first_line("update cs") == "As of 2027-01-02 08:00."
+  })
+}
+
+test "a date that isn't written like a due time is a wrong option" with scenarios {
+  with_course(() => {
+    date = each("2027-03-05", "2027-02-30 10:00", "2027-03-05T10:00Z", "soon", "")
+    ran = run_command("{first_update} --as-of \"{date}\"")
+    expect ran.exit_code == 2 and ran.stdout == "" and ran.stderr.contains("--as-of")
+    expect read_file("cs/gradebook.json") is none
+  })
+}
+
+test "a run that's refused doesn't save its date" with scenarios {
+  with_course(() => {
+    _ = run_command("{first_update} {february}")
+    write_file("m.csv", marks + "cy,hw1,1,50\n")
+    expect run_command("{first_update} --as-of 2027-05-01T00:00").exit_code == 1
+    expect first_line("update cs") == "As of 2027-02-10 23:59."
+  })
+}
+
 test "a correction is reported" with scenarios {
   with_course(() => {
     _ = run_command(first_update)

@@ -27,14 +27,14 @@ spec fn notes_owed(id: Str, was: Gradebook, earlier: Gradebook, course: Course) 
   if outcome(course, id, was.student(id), earlier.student(id)).note is none { 0 } else { 1 }
 }
 
-// Whether everyone in the course is up to date, and anyone else is as they were.
+// Whether everyone in the course is up to date, and the date and anyone else are as they were.
 pub spec fn are_updated(
   now: Gradebook,
   was: Gradebook,
   earlier: Gradebook,
   course: Course,
 ) -> Bool {
-  every id: Text {
+  now.as_of == was.as_of and every id: Text {
     if course.students.has(id) {
       is_updated(now.student(id), was.student(id), earlier.student(id), course, id)
     } else {

@@ -11,6 +11,7 @@ pub data Sheets {
   submissions: List<Sheet> = [],
   marks: List<Sheet> = [],
   extensions: List<Sheet> = [],
+  as_of: WallTime? = none,  // When they were exported, if the professor said.
 }
 
 pub data Imported {
@@ -74,7 +75,9 @@ spec fn changes_nothing(now: Imported, was: Imported) -> Bool {
 pub fn read_into(take book: Gradebook, course: Course, sheets: Sheets) -> Imported {
   claim if succeeds { only_adds_records(result.book, old book) }
   claim if succeeds { only_changes_class(result.book, old book, course) }
+  claim if succeeds { result.book.as_of == (sheets.as_of else old book.as_of) }
 
+  as_of = sheets.as_of else book.as_of
   var importer = Importer { course, imported: Imported { book } }
 
   // A mark needs its submission, so those are read first.
@@ -98,6 +101,7 @@ pub fn read_into(take book: Gradebook, course: Course, sheets: Sheets) -> Import
     })
 
   if not problems.is_empty() { fail Refused { problems } }
+  importer.imported.book.as_of = as_of
   importer.imported
 }
 
