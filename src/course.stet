@@ -126,3 +126,8 @@ pub fn Course.parse(source: [u8]) -> Course {
 pub fn Course.assignment(self, name: Str) -> read Assignment? {
   @assignments.first_where(assignment => assignment.name == name)
 }
+
+// The most free days that one student could spend on the assignment.
+pub fn Course.most_days_on(self, assignment: Assignment) -> Days {
+  min(assignment.cap else @free_days, @free_days)
+}

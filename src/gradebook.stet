@@ -13,6 +13,13 @@ pub data Entry {
   withdrawal: WallTime? = none,  // The time in the row that withdrew it, which may be read again.
 }
 
+// How far a student has got with an assignment, at the course's date.
+pub type Status =
+  | marked   // Some attempt has a mark.
+  | waiting  // It's handed in, but no attempt has a mark.
+  | missing  // Nothing is handed in, and free days could no longer cover it.
+  | open     // Nothing is handed in, but it isn't missing yet.
+
 pub data Place { days: Days, score: Score }
 
 // Where a student stood after a run. It has a place for each assignment with a mark, by name.
@@ -81,6 +88,34 @@ spec fn last_minute(due: WallTime, extension: WallTime?) -> Int {
 spec fn is_late_by(handed_in: WallTime, days: Int, due: WallTime, extension: WallTime?) -> Bool {
   overdue = handed_in.minutes() - last_minute(due, extension)
   overdue <= days * 1440 and (days == 0 or overdue > (days - 1) * 1440)
+}
+
+pub spec fn is_marked(entry: Entry) -> Bool {
+  any _, submission in entry.submissions { submission.mark is not none }
+}
+
+// Whether nothing is handed in, and the date is past the last day that free days could cover.
+pub spec fn is_missing(
+  entry: Entry,
+  course: Course,
+  assignment: Assignment,
+  date: WallTime,
+) -> Bool {
+  overdue = date.minutes() - last_minute(assignment.due, entry.extension)
+  entry.submissions.size == 0
+    and (overdue > course.free_days * 1440
+      or (assignment.cap is some(cap) and overdue > cap * 1440))
+}
+
+pub fn Entry.status(self, course: Course, assignment: Assignment, date: WallTime) -> Status {
+  claim (result is :marked) == is_marked(self)
+  claim (result is :waiting) == (@submissions.size > 0 and not is_marked(self))
+  claim (result is :missing) == is_missing(self, course, assignment, date)
+
+  if @submissions.any((_, submission) => submission.mark is not none) { return :marked }
+  if not @submissions.is_empty() { return :waiting }
+  days_late = times.days_late(date, @deadline(assignment.due))
+  if days_late > course.most_days_on(assignment) { :missing } else { :open }
 }
 
 spec fn follows_policy(work: Work, course: Course, assignment: Assignment) -> Bool {

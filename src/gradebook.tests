@@ -55,6 +55,39 @@ test "a course can drop nothing" {
   expect Student {}.works(Student {}, course).all(work => not work.can_drop)
 }
 
+fn hw2_status(entry: Entry, date: Str, course: Course = sample_course()) -> Status {
+  entry.status(course, course.assignments[1], at(date))
+}
+
+test "work that's handed in is marked or waiting, whatever the date" {
+  date = each("2027-01-01 00:00", "2027-02-19 12:00", "9999-12-31 23:59")
+  var entry = student_with(none).entry("hw2")
+  expect hw2_status(entry, date) == :marked
+
+  _ = entry.submissions.swap_remove(1)
+  expect hw2_status(entry, date) == :waiting
+}
+
+test "work is open until the cap or the allowance, whichever is smaller, has run out" {
+  (allowance, last_open, first_missing) = each(
+    (5, "2027-02-17 23:59", "2027-02-18 00:00"),
+    (1, "2027-02-16 23:59", "2027-02-17 00:00"),
+    (0, "2027-02-15 23:59", "2027-02-16 00:00"),
+  )
+
+  course =
+    Course.parse(course_json.replace(`"students"`, "\"free_days\": {allowance}, \"students\""))
+  expect hw2_status(Entry {}, each("0001-01-01 00:00", last_open), course) == :open
+  expect hw2_status(Entry {}, each(first_missing, "9999-12-31 23:59"), course) == :missing
+}
+
+test "an extension keeps work open for longer, and never for less" {
+  extended = Entry { extension: at("2027-02-20 12:00") }
+  expect hw2_status(extended, "2027-02-22 12:00") == :open
+  expect hw2_status(extended, "2027-02-22 12:01") == :missing
+  expect hw2_status(Entry { extension: at("2027-02-10 23:59") }, "2027-02-17 23:59") == :open
+}
+
 test "a renamed assignment is noticed" {
   book = Gradebook { students: Map.of_pairs([("ann", student_with(none))]) }
   expect book.lost_assignment(sample_course()) is none
