@@ -38,6 +38,13 @@ test "an extension gives days back, although keeping them would tie" {
   expect plan_for([Work { ..work(1, [(90, 1)]), is_newly_extended: true }], 5, [3]) == [1]
 }
 
+test "with no weight, no day is spent, and days only go back to fit the allowance" {
+  weightless = [droppable(0, [(90, 2)]), droppable(0, [(90, 2)])]
+  expect plan_for(weightless, 5, [0, 0]) == [0, 0]
+  expect plan_for(weightless, 5, [1, 2]) == [1, 2]
+  expect plan_for(weightless, 2, [1, 2]).sum() == 2
+}
+
 // The generated courses use few marks and weights, so that ties are common.
 type Small = Int where 0 <= it <= 4
 type Pick = Int where 0 <= it <= 2
@@ -142,7 +149,7 @@ fn days_taken(before: [Days], after: [Days]) -> Int {
 }
 
 test "matches a search of every plan" (a: Drawn, b: Drawn, c: Drawn, d: Drawn, allowance: Small) {
-  drawn = [Drawn { ..a, weight: max(a.weight, 1) }, b, c, d]  // A course has some weight.
+  drawn = [a, b, c, d]
   works = drawn.map(one => one.work())
   previous: List<Days> = drawn.map(one => one.previous)
   found = reallocate(works, allowance, previous)

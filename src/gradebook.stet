@@ -23,7 +23,12 @@ pub type Status =
 pub data Place { days: Days, score: Score }
 
 // Where a student stood after a run. It has a place for each assignment with a mark, by name.
-pub data Standing { places: Map<Text, Place> = Map(), days_left: Days, total: Percent = 0 }
+pub data Standing {
+  places: Map<Text, Place> = Map(),
+  days_left: Days,
+  total: Percent = 0,
+  has_total: Bool = true,  // If no weight counts, this is false and `total` is 0.
+}
 
 // Entries are found by their assignment's name.
 pub data Student { entries: Map<Text, Entry> = Map(), standing: Standing? = none }
@@ -47,6 +52,10 @@ pub Gradebook is Json { is_saved = true }
 pub fn Gradebook.student(self, id: Str) -> Student { @students.get(id) else Student {} }
 
 pub fn Student.entry(self, assignment: Str) -> Entry { @entries.get(assignment) else Entry {} }
+
+pub fn Standing.shown_total(self) -> Percent? {
+  if @has_total { @total } else { none }
+}
 
 pub fn Standing.days_on(self, assignment: Str) -> Days { @places.get(assignment)?.days else 0 }
 

@@ -1,6 +1,6 @@
 // Brings everyone's standing up to date, and words a note for each student whose standing changed.
 import ./allocation
-import ./course { Course }
+import ./course { Course, Percent }
 import ./gradebook { Entry, Gradebook, Note, Standing, Student }
 import ./review { Review }
 import ./statement { day_count, percent, score_text }
@@ -103,8 +103,8 @@ pub fn outcome(course: Course, id: Str, student: Student, earlier: Student) -> O
   claim identical(result.standing, review.review(course, student, earlier).now)
 
   // There's a note exactly when the standing changes. A new student starts with all their days.
-  claim (result.note is none)
-    == (result.standing == (student.standing else Standing { days_left: course.free_days }))
+  claim (result.note is none) == review.is_same(result.standing, student.standing
+    else Standing { days_left: course.free_days })
 
   found = review.review(course, student, earlier)
   if not found.has_changed() { return Outcome { standing: found.now, note: none } }
@@ -144,12 +144,10 @@ fn changes(course: Course, student: Student, earlier: Student, found: Review) ->
     text.add("  Your allowance went from {day_count(allowance_before)} to {course.free_days}.\n")
   }
 
-  if before.total != now.total {
-    text.add("  Your total went from {percent(before.total)} to {percent(now.total)}.\n")
-  }
+  if total_change(before.shown_total(), now.shown_total()) is some(line) { text.add("  {line}\n") }
 
   if can_keep and kept != found.allocation.plan {
-    unmoved = totals.total(found.works, kept).percent()
+    unmoved = totals.total(found.works, kept).percent() else panic("a gain needs some weight")
     shown = if unmoved == now.total { "a little less" } else { percent(unmoved) }
 
     // Days over a lowered cap have gone from `kept`, although they may have been saving something.
@@ -159,6 +157,15 @@ fn changes(course: Course, student: Student, earlier: Student, found: Review) ->
   }
 
   text
+}
+
+fn total_change(before: Percent?, now: Percent?) -> Text? {
+  match (before, now) {
+    (some(from), some(to)) if from != to => "Your total went from {percent(from)} to {percent(to)}."
+    (none, some(to)) => "You now have a total, of {percent(to)}."
+    (some(from), none) => "Your total was {percent(from)}, and now you have none."
+    else => none
+  }
 }
 
 // Says how the days on one assignment went from their previous number, by way of `kept`, to the

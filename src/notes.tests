@@ -134,6 +134,12 @@ test "a score that changes by too little to show isn't said to go from a figure 
     == ["hw1 changed a little, and still rounds to 8%."]
 }
 
+test "having no total isn't called a total of 0" {
+  expect total_change(none, 0) == "You now have a total, of 0%."
+  expect total_change(16, none) == "Your total was 16%, and now you have none."
+  expect total_change(none, none) is none
+}
+
 test "everyone hears of a new allowance" {
   notes = next_notes(given(), course_json.replace(`"students"`, `"free_days": 4, "students"`))
   expect notes.size == 2 and what_changed(notes) == ["Your allowance went from 5 days to 4."]
@@ -200,7 +206,7 @@ test "the saved standings keep the rules through a whole term" (events: List<Eve
 
       works = book.student(who.name).works(earlier.student(who.name), course)
       unmoved = course.assignments.map(assignment => before.days_on(assignment.name))
-      expect now.total >= totals.total(works, unmoved).percent()
+      expect totals.total(works, unmoved).percent() is some(total) and now.total >= total
     }
 
     expect run(edit book, course).is_empty()

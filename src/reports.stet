@@ -23,7 +23,8 @@ pub fn grades(course: Course, book: Gradebook) -> Text {
   for id in course.students {
     found = saved_review(course, book, id)
     dropped = found.allocation.total.dropped.map(at => "{course.assignments[at].name}") else ""
-    var row: List<Text> = [id, "{found.now.total}", "{found.now.days_left}", dropped]
+    total = found.now.shown_total().map(percent => "{percent}") else ""
+    var row: List<Text> = [id, total, "{found.now.days_left}", dropped]
     for assignment in course.assignments {
       place = found.now.places.get(assignment.name)
       row.push(place.map(marked => "{scoring.rounded(marked.score)}") else "")

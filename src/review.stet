@@ -29,7 +29,8 @@ spec fn shows(standing: Standing, course: Course, works: [Work], chosen: Allocat
   works.size == course.assignments.size
     and chosen.plan.size == works.size
     and standing.days_left == course.free_days - chosen.plan.sum()
-    and standing.total == chosen.total.percent()
+    and standing.total == (chosen.total.percent() else 0)
+    and standing.has_total == (chosen.total.weight > 0)
     and (every name, _ in standing.places {
       any listed in course.assignments { listed.name == name }
     })
@@ -38,7 +39,16 @@ spec fn shows(standing: Standing, course: Course, works: [Work], chosen: Allocat
     }
 }
 
-pub fn Review.has_changed(self) -> Bool { @now != @before }
+// Going between a total of 0 and none isn't a change of standing.
+pub spec fn is_same(now: Standing, before: Standing) -> Bool {
+  now.places == before.places and now.days_left == before.days_left and now.total == before.total
+}
+
+pub fn Review.has_changed(self) -> Bool {
+  claim result == not is_same(@now, @before)
+
+  Standing { ..@now, has_total: @before.has_total } != @before
+}
 
 // `earlier` is the student as they were before this run's rows were read.
 pub fn review(course: Course, student: Student, earlier: Student) -> Review {
@@ -99,9 +109,11 @@ fn standing(course: Course, works: [Work], chosen: Allocation) -> Standing {
     places[course.assignments[at].name] = Place { days, score: work.score(days) }
   }
 
+  total = chosen.total.percent()
   Standing {
     places,
     days_left: course.free_days - chosen.plan.sum(),
-    total: chosen.total.percent(),
+    total: total else 0,
+    has_total: total is not none,
   }
 }

@@ -23,9 +23,14 @@ pub fn summary(course: Course, id: Str, review: Review) -> Text {
     {course.name}: late days for {id}
 
     You have spent {course.free_days - left} of your {free_days(course.free_days)}, and have {left} left.
-    Your total so far is {percent(review.now.total)} of the whole course. Work with no mark counts as 0.
+    {total_line(review)}
 
     """
+}
+
+fn total_line(review: Review) -> Text {
+  total = review.now.shown_total() else return "You have no total yet."
+  "Your total so far is {percent(total)} of the whole course. Work with no mark counts as 0."
 }
 
 pub fn details(course: Course, student: Student, review: Review) -> Text {

@@ -1,9 +1,10 @@
 // A student's total for the course: the weighted average of their scores, less the dropped one.
-import ./course { Days, Hundredths }
+import ./course { Days, Hundredths, Percent }
 import ./scoring { Work }
 
-// The average is `credit / weight`, which is kept as a fraction so that ties are exact.
-pub data Total { credit: Int, weight: Int, dropped: Int? } where weight > 0
+// The average is `credit / weight`, which is kept as a fraction so that ties are exact. If no
+// work has any weight, there's no average, and every plan ties.
+pub data Total { credit: Int, weight: Int, dropped: Int? } where weight >= 0
 
 pub spec fn earned_at(works: [Work], plan: [Days], dropped: Int?, at: Int) -> Int {
   if dropped == at or not (0 <= at < works.size and at < plan.size) { return 0 }
@@ -51,12 +52,15 @@ pub fn Total.is_above(self, other: Total) -> Bool {
   i128(@credit) * other.weight > i128(other.credit) * @weight
 }
 
-pub fn Total.percent(self) -> Hundredths {
+pub fn Total.percent(self) -> Percent? {
+  claim (result is none) == (@weight == 0)
+
   // It's the nearest hundredth of a percent, and a half is rounded up.
-  claim if @credit >= 0 {
-    result.units == (@credit + @weight * 5_000) / (@weight * 10_000)
+  claim if result is some(average) and @credit >= 0 {
+    average.units == (@credit + @weight * 5_000) / (@weight * 10_000)
   }
 
+  if @weight == 0 { return none }
   Hundredths.from_ratio(@credit, @weight * 1_000_000, :half_up) else panic("it's at most 100")
 }
 

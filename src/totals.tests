@@ -1,6 +1,6 @@
 import ./samples { droppable, work }
 
-fn outcome(works: [Work]) -> (Hundredths, Int?) {
+fn outcome(works: [Work]) -> (Percent?, Int?) {
   found = total(works, List.filled<Days>(works.size, 0))
   (found.percent(), found.dropped)
 }
@@ -27,4 +27,8 @@ test "with unequal weights, the score that costs most is dropped" {
 test "nothing is dropped if that would lower the total, or leave no weight" {
   expect outcome([droppable(1, [(90, 0)]), work(1, [(50, 0)])]) == (70, none)
   expect outcome([droppable(1, [(90, 0)]), droppable(0, [])]) == (90, none)
+}
+
+test "with no weight there's no total, and nothing is dropped" {
+  expect outcome([droppable(0, [(90, 0)]), droppable(0, [])]) == (none, none)
 }
