@@ -177,7 +177,7 @@ fn Change.found_lateness(self, due: Int, until: Int) -> List<Int> {
   course = @course(due)
   files = given(submissions, marks, "ann,quiz,{time_text(until)}")
   ann = sheets.read_into(Gradebook {}, course, files).book.student("ann")
-  ann.works(Student {}, course)[0].attempts.map(attempt => attempt.days_late)
+  ann.works(Student {}, course, as_of: none)[0].attempts.map(attempt => attempt.days_late)
 }
 
 test "in any zone, earlier work is never more days late, and a deadline is its last moment" {

@@ -127,9 +127,19 @@ pub fn Entry.status(self, course: Course, assignment: Assignment, date: WallTime
   if days_late > course.most_days_on(assignment) { :missing } else { :open }
 }
 
+// Whether the work has its weight in the total. Until the course has a date, all work does.
+pub spec fn is_counted(
+  entry: Entry,
+  course: Course,
+  assignment: Assignment,
+  as_of: WallTime?,
+) -> Bool {
+  date = as_of else return true
+  is_marked(entry) or is_missing(entry, course, assignment, date)
+}
+
 spec fn follows_policy(work: Work, course: Course, assignment: Assignment) -> Bool {
-  work.weight == assignment.weight
-    and work.cap == (assignment.cap else course.free_days)
+  work.cap == (assignment.cap else course.free_days)
     and work.penalties == (assignment.penalties else course.penalties)
     and work.can_drop == (course.drop_lowest and assignment.can_drop)
 }
@@ -141,8 +151,11 @@ pub spec fn is_work_of(
   earlier: Entry,
   course: Course,
   assignment: Assignment,
+  as_of: WallTime?,
 ) -> Bool {
   follows_policy(work, course, assignment)
+    and work.weight
+      == (if is_counted(entry, course, assignment, as_of) { assignment.weight } else { 0 })
     and work.is_newly_extended
       == (last_minute(assignment.due, entry.extension)
         > last_minute(assignment.due, earlier.extension))
@@ -162,9 +175,16 @@ pub spec fn is_work_of(
 }
 
 // `earlier` is the entry as it was before this run's rows were read.
-pub fn Entry.work(self, earlier: Entry, course: Course, assignment: Assignment) -> Work {
-  claim is_work_of(result, self, earlier, course, assignment)
+pub fn Entry.work(
+  self,
+  earlier: Entry,
+  course: Course,
+  assignment: Assignment,
+  as_of: WallTime?,
+) -> Work {
+  claim is_work_of(result, self, earlier, course, assignment, as_of)
 
+  is_left_out = as_of is some(date) and @status(course, assignment, date) is :waiting | :open
   deadline = @deadline(assignment.due)
   attempts = @submissions.filter_map((number, submission) => {
     days_late = times.days_late(submission.handed_in.counts_as(course.zone), deadline)
@@ -172,7 +192,7 @@ pub fn Entry.work(self, earlier: Entry, course: Course, assignment: Assignment) 
   })
 
   Work {
-    weight: assignment.weight,
+    weight: if is_left_out { 0 } else { assignment.weight },
     cap: assignment.cap else course.free_days,
     penalties: assignment.penalties else course.penalties,
     can_drop: course.drop_lowest and assignment.can_drop,
@@ -186,6 +206,7 @@ pub spec fn are_works_of(
   student: Student,
   earlier: Student,
   course: Course,
+  as_of: WallTime?,
 ) -> Bool {
   works.size == course.assignments.size and every at, assignment in course.assignments {
     is_work_of(
@@ -194,15 +215,16 @@ pub spec fn are_works_of(
       earlier.entries.get(assignment.name) else Entry {},
       course,
       assignment,
+      as_of,
     )
   }
 }
 
 // The student's work on each of the course's assignments, in order.
-pub fn Student.works(self, earlier: Student, course: Course) -> List<Work> {
-  claim are_works_of(result, self, earlier, course)
+pub fn Student.works(self, earlier: Student, course: Course, as_of: WallTime?) -> List<Work> {
+  claim are_works_of(result, self, earlier, course, as_of)
 
   course.assignments.map(assignment => {
-    @entry(assignment.name).work(earlier.entry(assignment.name), course, assignment)
+    @entry(assignment.name).work(earlier.entry(assignment.name), course, assignment, as_of)
   })
 }

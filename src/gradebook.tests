@@ -13,7 +13,7 @@ fn student_with(extension: WallTime?) -> Student {
 }
 
 test "only marked attempts are scored" {
-  works = student_with(none).works(Student {}, sample_course())
+  works = student_with(none).works(Student {}, sample_course(), as_of: none)
   expect works.map(work => work.attempts.size) == [0, 1, 0, 0]
   expect works[1].attempts == [Attempt { number: 1, mark: 88, days_late: 3 }]
 }
@@ -22,15 +22,17 @@ test "every marked attempt is scored, in the order of their numbers" {
   submitted = Submission { handed_in: :local(at("2027-01-16 09:00")), mark: 50 }
   entry = Entry { submissions: Map.of([1000, 3, 1, 2], number => (number, submitted)) }
   course = sample_course()
-  expect entry.work(Entry {}, course, course.assignments[0]).attempts.map(attempt => attempt.number)
+  expect entry.work(Entry {}, course, course.assignments[0], as_of: none).attempts
+      .map(attempt => attempt.number)
     == [1, 2, 3, 1000]
 }
 
 test "lateness is counted from an extension, unless that's before the due date" {
-  extended = student_with(at("2027-02-17 23:59")).works(Student {}, sample_course())[1]
+  extended = student_with(at("2027-02-17 23:59")).works(Student {}, sample_course(), as_of: none)[1]
   expect extended.is_newly_extended and extended.attempts[0].days_late == 1
 
-  overtaken = student_with(at("2027-02-10 23:59")).works(Student {}, sample_course())[1]
+  overtaken =
+    student_with(at("2027-02-10 23:59")).works(Student {}, sample_course(), as_of: none)[1]
   expect not overtaken.is_newly_extended and overtaken.attempts[0].days_late == 3
 }
 
@@ -39,12 +41,13 @@ test "an extension is only new if it's longer than the student had before" {
   (until, is_new) =
     each(("2027-02-16 23:59", false), ("2027-02-17 23:59", false), ("2027-02-18 00:00", true))
 
-  expect student_with(at(until)).works(earlier, sample_course())[1].is_newly_extended == is_new
+  expect student_with(at(until)).works(earlier, sample_course(), as_of: none)[1].is_newly_extended
+    == is_new
 }
 
 test "an assignment's own policy comes before the course's" {
   course = Course.parse(course_json.replace(`"cap": 2`, `"cap": 2, "penalties": [100]`))
-  works = Student {}.works(Student {}, course)
+  works = Student {}.works(Student {}, course, as_of: none)
   expect works.map(work => work.cap) == [5, 2, 5, 5]
   expect works.map(work => work.penalties.size) == [4, 1, 4, 4]
   expect works.map(work => work.can_drop) == [true, true, true, false]
@@ -52,7 +55,7 @@ test "an assignment's own policy comes before the course's" {
 
 test "a course can drop nothing" {
   course = Course.parse(course_json.replace(`"students"`, `"drop_lowest": false, "students"`))
-  expect Student {}.works(Student {}, course).all(work => not work.can_drop)
+  expect Student {}.works(Student {}, course, as_of: none).all(work => not work.can_drop)
 }
 
 fn hw2_status(entry: Entry, date: Str, course: Course = sample_course()) -> Status {

@@ -4,6 +4,7 @@ import ./course { Course, Percent }
 import ./gradebook { Entry, Gradebook, Note, Standing, Student }
 import ./review { Review }
 import ./statement { day_count, percent, score_text }
+import ./times { WallTime }
 import ./totals
 
 // What a run has for one student.
@@ -11,20 +12,37 @@ pub data Outcome { standing: Standing, note: Text? }
 
 // Whether the student has kept their records, and has the standing that those and their days lead
 // to. Here and below, `was` has this run's rows in it, and `earlier` is from before they were read.
-spec fn is_updated(now: Student, was: Student, earlier: Student, course: Course, id: Str) -> Bool {
-  identical(now.entries, was.entries) and now.standing == outcome(course, id, was, earlier).standing
+spec fn is_updated(
+  now: Student,
+  was: Gradebook,
+  earlier: Gradebook,
+  course: Course,
+  id: Str,
+) -> Bool {
+  identical(now.entries, was.student(id).entries)
+    and now.standing
+      == outcome(course, id, was.student(id), earlier.student(id), was.as_of).standing
 }
 
 // Whether it's the note that its student's own record leads to.
 spec fn is_own_note(note: Note, was: Gradebook, earlier: Gradebook, course: Course) -> Bool {
   course.students.has(note.student)
     and note.batch == was.last_batch + 1
-    and outcome(course, note.student, was.student(note.student), earlier.student(note.student)).note
-      == note.text
+    and outcome(
+      course,
+      note.student,
+      was.student(note.student),
+      earlier.student(note.student),
+      was.as_of,
+    ).note == note.text
 }
 
 spec fn notes_owed(id: Str, was: Gradebook, earlier: Gradebook, course: Course) -> Int {
-  if outcome(course, id, was.student(id), earlier.student(id)).note is none { 0 } else { 1 }
+  if outcome(course, id, was.student(id), earlier.student(id), was.as_of).note is none {
+    0
+  } else {
+    1
+  }
 }
 
 // Whether everyone in the course is up to date, and the date and anyone else are as they were.
@@ -36,7 +54,7 @@ pub spec fn are_updated(
 ) -> Bool {
   now.as_of == was.as_of and every id: Text {
     if course.students.has(id) {
-      is_updated(now.student(id), was.student(id), earlier.student(id), course, id)
+      is_updated(now.student(id), was, earlier, course, id)
     } else {
       identical(now.student(id), was.student(id))
     }
@@ -71,7 +89,7 @@ pub fn reallocate_all(edit book: Gradebook, earlier: Gradebook, course: Course) 
   for id in course.students {
     invariant every other: Text {
       if course.students.has(other) and not _rest.has(other) {
-        is_updated(book.student(other), was.student(other), earlier.student(other), course, other)
+        is_updated(book.student(other), was, earlier, course, other)
       } else {
         identical(book.student(other), was.student(other))
       }
@@ -86,7 +104,7 @@ pub fn reallocate_all(edit book: Gradebook, earlier: Gradebook, course: Course) 
     prove identical(book.student(id), was.student(id))
     edit student = book.students.get_or_insert(id, Student {})
     prove identical(student, was.student(id))
-    Outcome { standing, note } = outcome(course, id, student, earlier.student(id))
+    Outcome { standing, note } = outcome(course, id, student, earlier.student(id), book.as_of)
     student.standing = standing
     if note is some(text) {
       notes.push(Note { batch: book.last_batch + 1, student: id, text })
@@ -99,14 +117,20 @@ pub fn reallocate_all(edit book: Gradebook, earlier: Gradebook, course: Course) 
 }
 
 // It's given nobody else's records, so a note can't tell of them.
-pub fn outcome(course: Course, id: Str, student: Student, earlier: Student) -> Outcome {
-  claim identical(result.standing, review.review(course, student, earlier).now)
+pub fn outcome(
+  course: Course,
+  id: Str,
+  student: Student,
+  earlier: Student,
+  as_of: WallTime?,
+) -> Outcome {
+  claim identical(result.standing, review.review(course, student, earlier, as_of).now)
 
   // There's a note exactly when the standing changes. A new student starts with all their days.
   claim (result.note is none) == review.is_same(result.standing, student.standing
     else Standing { days_left: course.free_days })
 
-  found = review.review(course, student, earlier)
+  found = review.review(course, student, earlier, as_of)
   if not found.has_changed() { return Outcome { standing: found.now, note: none } }
 
   summary = statement.summary(course, id, found)
@@ -190,7 +214,7 @@ fn moves(
     as_before = Entry { ..student.entry(assignment.name), extension: was.extension }
     reason = if usable == work.cap {
       "it can now take at most {work.cap}"
-    } else if as_before.work(was, course, assignment).most_days_late() > usable {
+    } else if as_before.work(was, course, assignment, found.as_of).most_days_late() > usable {
       "your extension leaves less to cover"
     } else {
       "it's less late than was recorded"

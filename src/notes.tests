@@ -204,7 +204,7 @@ test "the saved standings keep the rules through a whole term" (events: List<Eve
         expect days <= max((latest.get((who, task)) else 0) - (granted.get((who, task)) else 0), 0)
       }
 
-      works = book.student(who.name).works(earlier.student(who.name), course)
+      works = book.student(who.name).works(earlier.student(who.name), course, as_of: none)
       unmoved = course.assignments.map(assignment => before.days_on(assignment.name))
       expect totals.total(works, unmoved).percent() is some(total) and now.total >= total
     }

@@ -40,7 +40,7 @@ pub fn grades(course: Course, book: Gradebook) -> Text {
 // A report never shows a standing that hasn't been saved, and that the student has no note of.
 fn saved_review(course: Course, book: Gradebook, id: Str) -> Review {
   saved = book.student(id)
-  found = review.review(course, saved, earlier: saved)
+  found = review.review(course, saved, earlier: saved, as_of: book.as_of)
   if found.has_changed() {
     fail refused("course.json has changed since the last update. Run update")
   }

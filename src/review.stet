@@ -3,9 +3,11 @@ import ./allocation { Allocation, only_covers_lateness, reaches, within_limits }
 import ./course { Course, Days }
 import ./gradebook { Place, Standing, Student }
 import ./scoring { Work }
+import ./times { WallTime }
 import ./totals { gives, never_beats }
 
 pub data Review {
+  as_of: WallTime?,
   works: List<Work>,
   previous: List<Days>,
   allocation: Allocation,
@@ -51,10 +53,12 @@ pub fn Review.has_changed(self) -> Bool {
 }
 
 // `earlier` is the student as they were before this run's rows were read.
-pub fn review(course: Course, student: Student, earlier: Student) -> Review {
+pub fn review(course: Course, student: Student, earlier: Student, as_of: WallTime?) -> Review {
   // It starts from the student's own records and saved days. A new student has spent none.
-  claim gradebook.are_works_of(result.works, student, earlier, course)
-  claim result.before == (student.standing else Standing { days_left: course.free_days })
+  claim gradebook.are_works_of(result.works, student, earlier, course, as_of)
+  claim result.as_of == as_of
+  claim result.before
+    == (student.standing else Standing { days_left: course.free_days, has_total: as_of is none })
   claim result.previous == plan_of(course, result.before)
 
   // The new standing is the answer for those.
@@ -82,11 +86,18 @@ pub fn review(course: Course, student: Student, earlier: Student) -> Review {
           }
   }
 
-  works = student.works(earlier, course)
-  before = student.standing else Standing { days_left: course.free_days }
+  works = student.works(earlier, course, as_of)
+  before = student.standing else Standing { days_left: course.free_days, has_total: as_of is none }
   previous = course.assignments.map(assignment => before.days_on(assignment.name))
   chosen = allocation.reallocate(works, course.free_days, previous)
-  Review { now: standing(course, works, chosen), works, previous, allocation: chosen, before }
+  Review {
+    now: standing(course, works, chosen),
+    as_of,
+    works,
+    previous,
+    allocation: chosen,
+    before,
+  }
 }
 
 fn standing(course: Course, works: [Work], chosen: Allocation) -> Standing {

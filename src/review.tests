@@ -4,19 +4,30 @@ const late_hw1 = "ann,hw1,1,2027-01-17 10:00"
 
 // Ann's review with these rows, after a run in which she had two days on homework 1.
 fn next_review(course: Course, submissions: Str, marks: Str, extensions: Str = "") -> Review {
-  first = review(sample_course(), book_with(late_hw1, "ann,hw1,1,80").student("ann"), Student {})
+  first = review(
+    sample_course(),
+    book_with(late_hw1, "ann,hw1,1,80").student("ann"),
+    Student {},
+    as_of: none,
+  )
   ann = book_with(submissions, marks, extensions).student("ann")
-  review(course, Student { ..ann, standing: first.now }, Student {})
+  review(course, Student { ..ann, standing: first.now }, Student {}, as_of: none)
 }
 
 test "a first mark changes a student's standing" {
-  found = review(sample_course(), book_with(late_hw1, "ann,hw1,1,80").student("ann"), Student {})
+  found = review(
+    sample_course(),
+    book_with(late_hw1, "ann,hw1,1,80").student("ann"),
+    Student {},
+    as_of: none,
+  )
   places: Map<Text, Place> = Map.of_pairs([("hw1", Place { days: 2, score: 80_000_000 })])
   expect found.has_changed() and found.now == Standing { places, days_left: 3, total: 16 }
 }
 
 test "a submission with no mark changes nothing" {
-  expect not review(sample_course(), book_with(late_hw1).student("ann"), Student {}).has_changed()
+  expect not review(sample_course(), book_with(late_hw1).student("ann"), Student {}, as_of: none)
+    .has_changed()
   resubmitted = "{late_hw1}\nann,hw1,2,2027-01-18 10:00"
   expect not next_review(sample_course(), resubmitted, "ann,hw1,1,80").has_changed()
 }
@@ -38,7 +49,7 @@ test "saved days stay where they are on a tie" {
   name = each("hw1", "hw3")
   places: Map<Text, Place> = Map.of_pairs([(name, Place { days: 5, score: 80_000_000 })])
   saved = Standing { places, days_left: 0 }
-  expect review(course, Student { ..ann, standing: saved }, ann).now.days_on(name) == 5
+  expect review(course, Student { ..ann, standing: saved }, ann, as_of: none).now.days_on(name) == 5
 }
 
 test "days follow their assignment's name when the course is reordered" {

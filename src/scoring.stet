@@ -8,7 +8,7 @@ pub type Score = Int where 0 <= it <= 100_000_000
 pub data Attempt { number: Int, mark: Percent, days_late: Size }
 
 pub data Work {
-  weight: Weight,
+  weight: Weight,  // This is 0 while the work is left out of the total.
   cap: Days,
   penalties: Penalties,
   can_drop: Bool,

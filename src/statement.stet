@@ -1,7 +1,7 @@
 // Explains to one student where their days sit and why. It's only ever given that student's
 // records.
 import ./course { Assignment, Course, Days, Hundredths }
-import ./gradebook { Entry, Student }
+import ./gradebook { Entry, Status, Student }
 import ./review { Review }
 import ./scoring { Attempt, Score, Work }
 
@@ -29,8 +29,11 @@ pub fn summary(course: Course, id: Str, review: Review) -> Text {
 }
 
 fn total_line(review: Review) -> Text {
-  total = review.now.shown_total() else return "You have no total yet."
-  "Your total so far is {percent(total)} of the whole course. Work with no mark counts as 0."
+  total = percent(review.now.total)
+  date = review.as_of
+    else return "Your total so far is {total} of the whole course. Work with no mark counts as 0."
+
+  "As of {date}, {if review.now.has_total { "your total is {total}" } else { "you have no total yet" }}."
 }
 
 pub fn details(course: Course, student: Student, review: Review) -> Text {
@@ -40,7 +43,8 @@ pub fn details(course: Course, student: Student, review: Review) -> Text {
     work = review.works[at]
     days = review.allocation.plan[at]
     is_dropped = review.allocation.total.dropped == at
-    text.add("  {assignment.name}: {headline(entry, work, days)}\n")
+    status = review.as_of.map(date => entry.status(course, assignment, date))
+    text.add("  {assignment.name}: {headline(assignment, entry, status, work, days)}\n")
 
     var lines = attempt_lines(assignment, entry, work, days)
     if is_dropped {
@@ -54,7 +58,12 @@ pub fn details(course: Course, student: Student, review: Review) -> Text {
     }
 
     counts = not is_dropped and work.weight > 0
-    if work.weight == 0 { lines.push("It has no weight in your total.") }
+    if assignment.weight == 0 {
+      lines.push("It has no weight in your total.")
+    } else if status is some(:waiting | :open) {
+      lines.push("For now, it's left out of your total.")
+    }
+
     if days > 0 { lines.push(why_these_days(work, days, counts)) }
     if counts and why_no_more(work, days, course.free_days, review.now.days_left) is some(reason) {
       lines.push(reason)
@@ -66,7 +75,11 @@ pub fn details(course: Course, student: Student, review: Review) -> Text {
   text
 }
 
-fn headline(entry: Entry, work: Work, days: Days) -> Text {
+// There's no status until the course has a date.
+fn headline(assignment: Assignment, entry: Entry, status: Status?, work: Work, days: Days) -> Text {
+  if status is some(:waiting) { return "waiting for a mark" }
+  if status is some(:missing) { return "missing, so it scores 0%" }
+  if status is some(:open) { return "open, due {entry.deadline(assignment.due)}" }
   if entry.submissions.is_empty() { return "nothing handed in" }
   if work.attempts.is_empty() { return "no mark yet" }
   "{score_text(work.score(days))}, with {if days == 0 { "no free days" } else { free_days(days) }}"

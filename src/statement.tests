@@ -14,7 +14,7 @@ test "a statement explains every assignment" {
     "ann,project,2027-04-18 17:00",
   ).student("ann")
 
-  expect statement(course, "ann", ann, review.review(course, ann, Student {})) == """
+  expect statement(course, "ann", ann, review.review(course, ann, Student {}, as_of: none)) == """
     CS 101: late days for ann
 
     You have spent 5 of your 5 free days, and have 0 left.
@@ -48,11 +48,12 @@ test "a dropped score isn't called the worst when one that can't be dropped is w
     "ann,hw1,1,45\nann,hw2,1,100\nann,hw3,1,100\nann,project,1,20",
   ).student("ann")
 
-  expect details(course, ann, review.review(course, ann, Student {})).lines()[1..4] == [
-    "  hw1: 45%, with no free days",
-    "    Attempt 1 was marked 45%, and was on time.",
-    "    This is your dropped score. Of those that can be dropped, it pulls your total down most.",
-  ]
+  expect details(course, ann, review.review(course, ann, Student {}, as_of: none)).lines()[1..4]
+    == [
+      "  hw1: 45%, with no free days",
+      "    Attempt 1 was marked 45%, and was on time.",
+      "    This is your dropped score. Of those that can be dropped, it pulls your total down most.",
+    ]
 }
 
 test "days that save nothing aren't said to" {
