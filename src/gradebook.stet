@@ -27,7 +27,8 @@ pub data Standing {
   places: Map<Text, Place> = Map(),
   days_left: Days,
   total: Percent = 0,
-  has_total: Bool = true,  // If no weight counts, this is false and `total` is 0.
+  has_total: Bool = true,      // If no weight counts, this is false and `total` is 0.
+  missing: Set<Text> = Set(),  // The assignments' names.
 }
 
 // Entries are found by their assignment's name.
@@ -227,4 +228,35 @@ pub fn Student.works(self, earlier: Student, course: Course, as_of: WallTime?) -
   course.assignments.map(assignment => {
     @entry(assignment.name).work(earlier.entry(assignment.name), course, assignment, as_of)
   })
+}
+
+// Whether the names are exactly those of the student's missing work. Without a date, none is
+// missing.
+pub spec fn are_missing(
+  names: Set<Text>,
+  student: Student,
+  course: Course,
+  as_of: WallTime?,
+) -> Bool {
+  every name: Text {
+    names.has(name) == any assignment in course.assignments {
+      assignment.name == name
+        and as_of is some(date)
+        and is_missing(student.entry(assignment.name), course, assignment, date)
+    }
+  }
+}
+
+pub fn Student.missing(self, course: Course, as_of: WallTime?) -> Set<Text> {
+  claim are_missing(result, self, course, as_of)
+
+  var names = Set<Text>()
+  date = as_of else return names
+  for assignment in course.assignments {
+    if @entry(assignment.name).status(course, assignment, date) is :missing {
+      names.add(assignment.name)
+    }
+  }
+
+  names
 }

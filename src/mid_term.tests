@@ -1,5 +1,5 @@
 // Takes a small class through a term with dates, as its professor would, with the real main.
-import server/scenarios { CommandResult, run_command, write_file }
+import server/scenarios { CommandResult, read_file, run_command, write_file }
 import ./main
 
 const course_json = """
@@ -41,6 +41,115 @@ fn first_run() -> CommandResult {
     ],
     ["eve,hw1,2027-02-09 23:59"],
   )
+}
+
+// A minute later, hw2 is missing for those who haven't handed it in.
+fn second_run() -> CommandResult {
+  _ = first_run()
+  update("2027-02-11 00:00")
+}
+
+fn third_run() -> CommandResult {
+  _ = second_run()
+  update(
+    none,
+    [
+      "ann,hw3,1,2027-02-10 18:00,50",
+      "ann,hw3,2,2027-02-18 10:00,",
+      "bob,hw2,1,2027-02-10 09:00,60",
+      "cy,hw2,1,2027-02-12 10:00,",
+      "eve,hw1,1,2027-02-12 10:00,",
+    ],
+    ["dee,hw2,2027-02-20 23:59"],
+  )
+}
+
+fn fourth_run() -> CommandResult {
+  _ = third_run()
+  update("2027-03-01 12:01", [
+    "ann,hw3,2,2027-02-18 10:00,100",
+    "ann,exam,1,2027-03-01 11:00,80",
+    "bob,exam,1,2027-03-01 11:00,70",
+    "cy,hw2,1,2027-02-12 10:00,80",
+    "cy,hw3,1,2027-02-15 20:00,90",
+    "cy,exam,1,2027-03-01 11:00,",
+    "dee,hw2,1,2027-02-20 20:00,85",
+    "dee,hw3,1,2027-02-15 20:00,75",
+    "eve,hw1,1,2027-02-12 10:00,90",
+    "eve,hw3,1,2027-02-15 20:00,60",
+    "eve,exam,1,2027-03-01 11:00,100",
+  ])
+}
+
+fn report(as_of: Str, added: Int, batch: Str, students: [Str]) -> CommandResult {
+  names = students.map(id => "  notes/{batch}/{id}.txt\n").join("")
+  CommandResult {
+    stdout: "As of {as_of}.\nRead {added} new records.\nWrote {students.size} notes:\n{names}",
+  }
+}
+
+fn what_changed(name: Str) -> List<Text> {
+  note = read_file("c/notes/{name}.txt") else panic("there's such a note")
+  section = note.split_text("\n\n").get(2) else panic("a note has four sections")
+  section.lines()[1..].map(line => "{line.trim()}")
+}
+
+test "missing work brings a note, and having only open work doesn't" with scenarios {
+  with_course(() => {
+    expect first_run() == report("2027-02-10 23:59", 10, "001", ["ann", "bob", "cy", "dee"])
+    expect what_changed("001/dee") == ["hw1 is now missing.", "You now have a total, of 0%."]
+  })
+}
+
+test "work that goes missing brings a note, even if the total stays the same" with scenarios {
+  with_course(() => {
+    expect second_run() == report("2027-02-11 00:00", 0, "002", ["cy", "dee", "eve"])
+    expect what_changed(each("002/cy", "002/dee")) == ["hw2 is now missing."]
+  })
+}
+
+test "so does missing work that's handed in or extended, but not open work" with scenarios {
+  with_course(() => {
+    expect third_run() == report("2027-02-11 00:00", 7, "003", ["ann", "bob", "cy", "dee"])
+    expect what_changed(each("003/cy", "003/dee")) == ["hw2 is no longer missing."]
+  })
+}
+
+test "a later date and new marks bring everyone a note" with scenarios {
+  with_course(() => {
+    expect fourth_run() == report("2027-03-01 12:01", 18, "004", ["ann", "bob", "cy", "dee", "eve"])
+  })
+}
+
+test "an earlier date can open missing work again" with scenarios {
+  with_course(() => {
+    _ = second_run()
+    expect update("2027-02-10 23:59") == report("2027-02-10 23:59", 0, "003", ["cy", "dee", "eve"])
+    expect what_changed("003/eve")
+      == ["hw2 is no longer missing.", "Your total was 0%, and now you have none."]
+  })
+}
+
+test "a new date alone brings no note, and nor does going from 0 to no total" with scenarios {
+  with_course(() => {
+    _ = update(none)
+    for date in ["2027-01-20 12:00", "2027-02-04 23:59"] {
+      expect update(date).stdout.ends_with("Nobody's standing changed.\n")
+      expect run_command("show c ann").stdout.contains("As of {date}, you have no total yet.")
+    }
+  })
+}
+
+test "a missing assignment that's renamed is reported under both names" with scenarios {
+  with_course(() => {
+    _ = update("2027-02-10 23:59")
+    write_file("c/course.json", course_json.replace("hw1", "essay"))
+    expect run_command("grades c").exit_code == 1
+
+    _ = update(none)
+    expect what_changed("002/ann")
+      == ["essay is now missing.", "hw1 is no longer missing, as it's no longer in the course."]
+  })
 }
 
 test "open and waiting work is left out of the total, and isn't dropped" with scenarios {

@@ -146,6 +146,11 @@ fn changes(course: Course, student: Student, earlier: Student, found: Review) ->
   can_keep = kept.sum() <= course.free_days
 
   for at, assignment in course.assignments {
+    is_missing = now.missing.has(assignment.name)
+    if is_missing != before.missing.has(assignment.name) {
+      text.add("  {assignment.name} is {if is_missing { "now" } else { "no longer" }} missing.\n")
+    }
+
     score = now.places.get(assignment.name)?.score else continue
     if before.places.get(assignment.name)?.score is some(was) {
       (from, to) = (score_text(was), score_text(score))
@@ -160,6 +165,13 @@ fn changes(course: Course, student: Student, earlier: Student, found: Review) ->
 
     for line in moves(course, student, earlier, found, at, kept[at], can_keep) {
       text.add("  {assignment.name} {line}.\n")
+    }
+  }
+
+  // An assignment with no records can be renamed or removed.
+  for name in before.missing.keys().sorted() {
+    if course.assignment(name) is none {
+      text.add("  {name} is no longer missing, as it's no longer in the course.\n")
     }
   }
 

@@ -26,7 +26,7 @@ spec fn is_place_of(place: Place?, work: Work, days: Int) -> Bool {
   work.attempts.size > 0 and found.days == days and found.score == scoring.best_score(work, days)
 }
 
-// Whether the standing shows this plan and total, and nothing else.
+// Whether the standing shows this plan and total, and no other days or scores.
 spec fn shows(standing: Standing, course: Course, works: [Work], chosen: Allocation) -> Bool {
   works.size == course.assignments.size
     and chosen.plan.size == works.size
@@ -43,7 +43,10 @@ spec fn shows(standing: Standing, course: Course, works: [Work], chosen: Allocat
 
 // Going between a total of 0 and none isn't a change of standing.
 pub spec fn is_same(now: Standing, before: Standing) -> Bool {
-  now.places == before.places and now.days_left == before.days_left and now.total == before.total
+  now.places == before.places
+    and now.days_left == before.days_left
+    and now.total == before.total
+    and now.missing == before.missing
 }
 
 pub fn Review.has_changed(self) -> Bool {
@@ -64,6 +67,7 @@ pub fn review(course: Course, student: Student, earlier: Student, as_of: WallTim
   // The new standing is the answer for those.
   claim result.allocation == allocation.reallocate(result.works, course.free_days, result.previous)
   claim shows(result.now, course, result.works, result.allocation)
+  claim gradebook.are_missing(result.now.missing, student, course, as_of)
 
   // So SPEC.md's rules hold from the one standing to the other.
   spec days_before = plan_of(course, result.before)
@@ -91,7 +95,7 @@ pub fn review(course: Course, student: Student, earlier: Student, as_of: WallTim
   previous = course.assignments.map(assignment => before.days_on(assignment.name))
   chosen = allocation.reallocate(works, course.free_days, previous)
   Review {
-    now: standing(course, works, chosen),
+    now: standing(course, works, chosen, student.missing(course, as_of)),
     as_of,
     works,
     previous,
@@ -100,10 +104,16 @@ pub fn review(course: Course, student: Student, earlier: Student, as_of: WallTim
   }
 }
 
-fn standing(course: Course, works: [Work], chosen: Allocation) -> Standing {
+fn standing(
+  course: Course,
+  works: [Work],
+  chosen: Allocation,
+  take missing: Set<Text>,
+) -> Standing {
   proved require works.size == course.assignments.size and only_covers_lateness(works, chosen.plan)
   claim shows(result, course, works, chosen)
   claim plan_of(course, result) == chosen.plan
+  claim identical(result.missing, old missing)
 
   var places = Map<Text, Place>()
   for at, work in works {
@@ -126,5 +136,6 @@ fn standing(course: Course, works: [Work], chosen: Allocation) -> Standing {
     days_left: course.free_days - chosen.plan.sum(),
     total: total else 0,
     has_total: total is not none,
+    missing,
   }
 }
