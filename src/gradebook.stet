@@ -60,6 +60,11 @@ pub fn Standing.shown_total(self) -> Percent? {
 
 pub fn Standing.days_on(self, assignment: Str) -> Days { @places.get(assignment)?.days else 0 }
 
+// Only marked and missing work has a score.
+pub fn Standing.score_on(self, assignment: Str) -> Score? {
+  if @missing.has(assignment) { 0 } else { @places.get(assignment)?.score }
+}
+
 // Adds an empty entry if there's none.
 pub fn Gradebook.entry(edit self, student: Str, assignment: Str) -> edit Entry {
   @students.get_or_insert(student, Student {}).entries.get_or_insert(assignment, Entry {})

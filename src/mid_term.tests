@@ -49,8 +49,11 @@ fn second_run() -> CommandResult {
   update("2027-02-11 00:00")
 }
 
+// A date with no time is a wrong option, so this run uses the saved one.
 fn third_run() -> CommandResult {
   _ = second_run()
+  wrong = update("2027-03-05")
+  expect wrong.exit_code == 2 and wrong.stdout == "" and wrong.stderr.contains("as-of")
   update(
     none,
     [
@@ -160,6 +163,8 @@ test "open and waiting work is left out of the total, and isn't dropped" with sc
 
       You have spent 1 of your 3 free days, and have 2 left.
       As of 2027-02-10 23:59, your total is 80%.
+      So far, 20% of the course is counted.
+      You have 2 days waiting, for late work that has no mark yet. Such days aren't spent or reserved.
 
       Where your days are, and why
         hw1: 80%, with 1 free day
@@ -186,5 +191,52 @@ test "missing work counts as 0, and with only open work there's no total" with s
     eve = run_command("show c eve").stdout
     expect eve.contains("As of 2027-02-10 23:59, you have no total yet.")
     expect eve.contains("hw1: open, due 2027-02-09 23:59\n")
+  })
+}
+
+fn grade_rows() -> List<Text> {
+  ran = run_command("grades c")
+  expect ran.exit_code == 0
+    and ran.stdout.lines()[0]
+      == "student,total,days left,dropped,counted,days waiting,hw1 score,hw1 days,hw2 score,hw2 days,hw3 score,hw3 days,exam score,exam days"
+  ran.stdout.lines()[1..].map(row => "{row}")
+}
+
+test "grades scores missing work, and leaves a cell empty for what's left out" with scenarios {
+  with_course(() => {
+    _ = first_run()
+    expect grade_rows() == [
+      "ann,95.00,1,hw1,40.00,0,90.00,0,95.00,2,,0,,0",
+      "bob,80.00,2,,20.00,2,80.00,1,,0,,0,,0",
+      "cy,70.00,3,,20.00,0,70.00,0,,0,,0,,0",
+      "dee,0.00,3,,20.00,0,0.00,0,,0,,0,,0",
+      "eve,,3,,0.00,0,,0,,0,,0,,0",
+    ]
+  })
+}
+
+test "records that are later than the saved date count as usual" with scenarios {
+  with_course(() => {
+    _ = third_run()
+    expect grade_rows() == [
+      "ann,92.50,1,hw3,60.00,3,90.00,0,95.00,2,50.00,0,,0",
+      "bob,80.00,2,hw2,40.00,0,80.00,1,45.00,0,,0,,0",
+      "cy,70.00,3,,20.00,2,70.00,0,,0,,0,,0",
+      "dee,0.00,3,,20.00,0,0.00,0,,0,,0,,0",
+      "eve,0.00,3,,20.00,3,,0,0.00,0,,0,,0",
+    ]
+  })
+}
+
+test "at the end of term, only the work that's waiting is left out" with scenarios {
+  with_course(() => {
+    _ = fourth_run()
+    expect grade_rows() == [
+      "ann,87.50,0,hw2,100.00,0,90.00,0,71.25,0,100.00,3,80.00,0",
+      "bob,70.00,0,hw3,100.00,0,80.00,1,60.00,2,0.00,0,70.00,0",
+      "cy,80.00,3,hw2,60.00,0,70.00,0,0.00,0,90.00,0,,0",
+      "dee,40.00,3,hw1,100.00,0,0.00,0,85.00,0,75.00,0,0.00,0",
+      "eve,87.50,0,hw2,100.00,0,90.00,3,0.00,0,60.00,0,100.00,0",
+    ]
   })
 }

@@ -133,7 +133,7 @@ pub fn outcome(
   found = review.review(course, student, earlier, as_of)
   if not found.has_changed() { return Outcome { standing: found.now, note: none } }
 
-  summary = statement.summary(course, id, found)
+  summary = statement.summary(course, id, student, found)
   changed = changes(course, student, earlier, found)
   note = "{summary}\n{changed}\n{statement.details(course, student, found)}"
   Outcome { standing: found.now, note }

@@ -1,6 +1,7 @@
 // What `show` and `grades` print.
 import csv
 import ./course { Course }
+import ./figures
 import ./gradebook { Gradebook }
 import ./refusal { refused }
 import ./review { Review }
@@ -15,6 +16,7 @@ pub fn student(course: Course, book: Gradebook, id: Str) -> Text {
 pub fn grades(course: Course, book: Gradebook) -> Text {
   var writer = csv.Writer.for_people(',', line_ending: :lf)
   var header: List<Text> = ["student", "total", "days left", "dropped"]
+  if book.as_of is not none { header.append(["counted", "days waiting"]) }
   for assignment in course.assignments {
     header.append(["{assignment.name} score", "{assignment.name} days"])
   }
@@ -25,9 +27,14 @@ pub fn grades(course: Course, book: Gradebook) -> Text {
     dropped = found.allocation.total.dropped.map(at => "{course.assignments[at].name}") else ""
     total = found.now.shown_total().map(percent => "{percent}") else ""
     var row: List<Text> = [id, total, "{found.now.days_left}", dropped]
+    if book.as_of is not none {
+      row.push("{figures.counted(course, found.works)}")
+      row.push("{figures.days_waiting(course, book.student(id), found.allocation.plan)}")
+    }
+
     for assignment in course.assignments {
-      place = found.now.places.get(assignment.name)
-      row.push(place.map(marked => "{scoring.rounded(marked.score)}") else "")
+      score = found.now.score_on(assignment.name)
+      row.push(score.map(counted => "{scoring.rounded(counted)}") else "")
       row.push("{found.now.days_on(assignment.name)}")
     }
 

@@ -1,12 +1,13 @@
 // Explains to one student where their days sit and why. It's only ever given that student's
 // records.
 import ./course { Assignment, Course, Days, Hundredths }
+import ./figures
 import ./gradebook { Entry, Status, Student }
 import ./review { Review }
 import ./scoring { Attempt, Score, Work }
 
 pub fn statement(course: Course, id: Str, student: Student, review: Review) -> Text {
-  "{summary(course, id, review)}\n{details(course, student, review)}"
+  "{summary(course, id, student, review)}\n{details(course, student, review)}"
 }
 
 pub fn percent(value: Hundredths) -> Text { "{value.text().without_trailing_zeros()}%" }
@@ -17,23 +18,36 @@ pub fn day_count(days: Int) -> Text { days.with_noun("day", "days") }
 
 fn free_days(days: Int) -> Text { days.with_noun("free day", "free days") }
 
-pub fn summary(course: Course, id: Str, review: Review) -> Text {
+pub fn summary(course: Course, id: Str, student: Student, review: Review) -> Text {
   left = review.now.days_left
   """
     {course.name}: late days for {id}
 
     You have spent {course.free_days - left} of your {free_days(course.free_days)}, and have {left} left.
-    {total_line(review)}
+    {total_lines(course, student, review).join("\n")}
 
     """
 }
 
-fn total_line(review: Review) -> Text {
+fn total_lines(course: Course, student: Student, review: Review) -> List<Text> {
   total = percent(review.now.total)
   date = review.as_of
-    else return "Your total so far is {total} of the whole course. Work with no mark counts as 0."
+    else return ["Your total so far is {total} of the whole course. Work with no mark counts as 0."]
 
-  "As of {date}, {if review.now.has_total { "your total is {total}" } else { "you have no total yet" }}."
+  standing = if review.now.has_total { "your total is {total}" } else { "you have no total yet" }
+  var lines: List<Text> = [
+    "As of {date}, {standing}.",
+    "So far, {percent(figures.counted(course, review.works))} of the course is counted.",
+  ]
+
+  waiting = figures.days_waiting(course, student, review.allocation.plan)
+  if waiting > 0 {
+    lines.push(
+      "You have {day_count(waiting)} waiting, for late work that has no mark yet. Such days aren't spent or reserved."
+    )
+  }
+
+  lines
 }
 
 pub fn details(course: Course, student: Student, review: Review) -> Text {
