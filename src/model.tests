@@ -13,7 +13,13 @@ pub data Task {
   can_drop: Bool = true,
 }
 
-pub data Rules { allowance: Int, penalties: List<Int>, drops: Bool, tasks: List<Task> }
+pub data Rules {
+  allowance: Int,
+  penalties: List<Int>,
+  drops: Bool,
+  tasks: List<Task>,
+  as_of: Int? = none,
+}
 
 pub data Try { time: Int, mark: Int? }
 
@@ -27,6 +33,8 @@ pub data Piece {
   cap: Int,
   penalties: List<Int>,
   can_drop: Bool,
+  allowance: Int,
+  as_of: Int?,
 }
 
 // The days for each task, in order.
@@ -47,6 +55,8 @@ pub fn pieces_of(
     cap: task.cap else rules.allowance,
     penalties: task.penalties else rules.penalties,
     can_drop: rules.drops and task.can_drop,
+    allowance: rules.allowance,
+    as_of: rules.as_of,
   })
 }
 
@@ -67,6 +77,41 @@ pub fn Piece.days_late(self, one: Try) -> Int {
 }
 
 pub fn Piece.most_days_late(self) -> Int { @marked().map(one => @days_late(one)).max() else 0 }
+
+pub fn Piece.is_waiting(self) -> Bool {
+  @as_of is not none and @record.tries.size > 0 and @marked().is_empty()
+}
+
+pub fn Piece.is_missing(self) -> Bool {
+  time = @as_of else return false
+  @record.tries.size == 0 and @days_late(Try { time, mark: none }) > min(@cap, @allowance)
+}
+
+pub fn Piece.is_open(self) -> Bool {
+  @as_of is not none and @record.tries.size == 0 and not @is_missing()
+}
+
+pub fn Piece.counts(self) -> Bool { @as_of is none or not @marked().is_empty() or @is_missing() }
+
+// In hundredths of a percent, with a half rounded up.
+pub fn counted(pieces: [Piece]) -> Int {
+  part = pieces.filter(piece => piece.counts()).sum(piece => piece.task.weight)
+  (part * 20_000 / pieces.sum(piece => piece.task.weight) + 1) / 2
+}
+
+// A day is waiting if it's within the limits, isn't held, and would cover an unmarked attempt.
+pub fn days_waiting(pieces: [Piece], plan: Plan) -> Int {
+  var found = 0
+  for at, piece in pieces {
+    for day in plan[at] + 1..=min(piece.cap, piece.allowance) {
+      if piece.record.tries.any((_, one) => one.mark is none and piece.days_late(one) >= day) {
+        found += 1
+      }
+    }
+  }
+
+  found
+}
 
 // The percentage of its mark that an attempt loses.
 pub fn Piece.loss(self, one: Try, days: Int) -> Int {
@@ -107,7 +152,7 @@ pub fn kept(pieces: [Piece], plan: Plan) -> Plan {
 pub fn total_without(pieces: [Piece], plan: Plan, dropped: Int?) -> Int? {
   var sum = 0, weight = 0
   for at, piece in pieces {
-    if dropped == at { continue }
+    if dropped == at or not piece.counts() { continue }
     sum += piece.task.weight * piece.score(plan[at])
     weight += piece.task.weight
   }
@@ -115,8 +160,14 @@ pub fn total_without(pieces: [Piece], plan: Plan, dropped: Int?) -> Int? {
   if weight == 0 { none } else { sum * total_scale / weight }
 }
 
+pub fn has_total(pieces: [Piece]) -> Bool {
+  pieces.any(piece => piece.counts() and piece.task.weight > 0)
+}
+
+// With no total this is 0, since all plans tie, and a standing doesn't tell the two apart.
 pub fn total(pieces: [Piece], plan: Plan) -> Int {
-  var best = total_without(pieces, plan, none) else panic("a course has some weight")
+  if not has_total(pieces) { return 0 }
+  var best = total_without(pieces, plan, none) else panic("some weight counts")
   for at, piece in pieces {
     if piece.can_drop { best = max(best, total_without(pieces, plan, at) else 0) }
   }
@@ -146,11 +197,13 @@ pub data Standing {
   days: Map<Text, Int> = Map(),  // Only marked work is in these two.
   scores: Map<Text, Int> = Map(),
   total: Int = 0,  // This is rounded.
+  missing: Set<Text> = Set(),
 }
 
 pub fn standing(pieces: [Piece], allowance: Int, plan: Plan) -> Standing {
   var found = Standing { allowance, total: rounded_total(total(pieces, plan)) }
   for at, piece in pieces {
+    if piece.is_missing() { found.missing.add(piece.task.name) }
     if piece.marked().is_empty() { continue }
     found.days[piece.task.name] = plan[at]
     found.scores[piece.task.name] = piece.score(plan[at])

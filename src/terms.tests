@@ -3,7 +3,12 @@ import random { Rng }
 import ./model { Record, Rules, Task, Try }
 
 // Records are found by student, and then by task.
-pub data Term { rules: Rules, enrolled: List<Text>, records: Map<Text, Map<Text, Record>> = Map() }
+pub data Term {
+  rules: Rules,
+  enrolled: List<Text>,
+  records: Map<Text, Map<Text, Record>> = Map(),
+  uses_dates: Bool = false,  // Whether some runs give a date.
+}
 
 // There are few values of each kind, so that ties are common.
 const everyone: List<Text> = ["ann", "bob"]
@@ -12,11 +17,12 @@ const step_lists: List<List<Int>> = [[10, 20, 30, 40], [10, 10, 50], [0, 75], [1
 
 fn pick<T: Copy>(edit rng: Rng, choices: [T]) -> T { choices[rng.below(choices.size)] }
 
-pub fn Term.start(edit rng: Rng) -> Term {
+pub fn Term.start(edit rng: Rng, uses_dates: Bool) -> Term {
   tasks = ["essay", "lab", "quiz"].map(name => Task { name, due: 4, weight: 1 })
   var term = Term {
     rules: Rules { allowance: 3, penalties: step_lists[0], drops: true, tasks },
     enrolled: everyone,
+    uses_dates,
   }
 
   for _ in 0..4 { term.edit_course(edit rng) }
@@ -26,6 +32,7 @@ pub fn Term.start(edit rng: Rng) -> Term {
 // What happens between one run and the next.
 pub fn Term.advance(edit self, edit rng: Rng) {
   for _ in 0..rng.below(3) { @edit_course(edit rng) }
+  if @uses_dates and rng.below(3) > 0 { @rules.as_of = rng.below(20) }
   earlier = copy self
   for _ in 0..rng.below(5) { @edit_record(edit rng, earlier) }
 }
@@ -110,6 +117,12 @@ pub fn Term.course_json(self) -> Text {
       "assignments": [{@rules.tasks.map(task => task_json(task)).join(", ")}]
     }
     """
+}
+
+// The option for a date that's new since `earlier`.
+pub fn Term.date_since(self, earlier: Term) -> Text {
+  date = @rules.as_of else return ""
+  if earlier.rules.as_of == date { "" } else { " --as-of \"{time_text(date)}\"" }
 }
 
 // The rows that are new since `earlier`: the submissions with their marks, and the extensions.

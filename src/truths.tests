@@ -15,6 +15,7 @@ pub data Facts {
   before: Standing,
   now: Standing,
   was_late: Map<Text, Int>,  // The most days late with each task, at the student's previous run.
+  had_total: Bool,
 }
 
 // Fails unless the text is made of one choice from each part, in order, and nothing else.
@@ -60,8 +61,26 @@ fn Facts.summary(self) -> List<Part> {
     ["CS 101: late days for {@student}\n\n"],
     ["You have spent {@plan.sum()} of your {count(@now.allowance, "free day")}, "],
     ["and have {@days_left()} left.\n"],
+  ] + @total_lines()
+}
+
+fn Facts.total_lines(self) -> List<Part> {
+  date = @pieces[0].as_of else return [
     ["Your total so far is {percent(@now.total)} of the whole course. "],
     ["Work with no mark counts as 0.\n"],
+  ]
+
+  (has_total, waiting) = (model.has_total(@pieces), model.days_waiting(@pieces, @plan))
+  [
+    ["As of {terms.time_text(date)}, "],
+    only_if(has_total, "your total is {percent(@now.total)}.\n")
+      + only_if(not has_total, "you have no total yet.\n"),
+    ["So far, {percent(model.counted(@pieces))} of the course is counted.\n"],
+    exactly_if(
+      waiting > 0,
+      "You have {count(waiting, "day")} waiting, for late work that has no mark yet. ",
+    ),
+    exactly_if(waiting > 0, "Such days aren't spent or reserved.\n"),
   ]
 }
 
@@ -69,6 +88,12 @@ fn Facts.changes(self) -> List<Part> {
   var parts: List<Part> = [["\nWhat changed\n"]]
   for at, piece in @pieces {
     name = piece.task.name
+    was_missing = @before.missing.has(name)
+    parts.push(exactly_if(piece.is_missing() and not was_missing, "  {name} is now missing.\n"))
+    parts.push(
+      exactly_if(was_missing and not piece.is_missing(), "  {name} is no longer missing.\n")
+    )
+
     score = @now.scores.get(name) else continue
     parts.push(
       if @before.scores.get(name) is some(was) {
@@ -88,10 +113,13 @@ fn Facts.changes(self) -> List<Part> {
   }
 
   allowances = "{count(@before.allowance, "day")} to {@now.allowance}"
-  totals = "{percent(@before.total)} to {percent(@now.total)}"
+  (from, to) = (percent(@before.total), percent(@now.total))
+  has_total = model.has_total(@pieces)
   parts + [
     exactly_if(@before.allowance != @now.allowance, "  Your allowance went from {allowances}.\n"),
-    exactly_if(@before.total != @now.total, "  Your total went from {totals}.\n"),
+    exactly_if(@had_total and has_total and from != to, "  Your total went from {from} to {to}.\n"),
+    exactly_if(not @had_total and has_total, "  You now have a total, of {to}.\n"),
+    exactly_if(@had_total and not has_total, "  Your total was {from}, and now you have none.\n"),
     @unmoved_total(),
   ]
 }
@@ -161,19 +189,27 @@ fn Facts.details(self) -> List<Part> {
     days = @plan[at]
     spent = if days == 0 { "no free days" } else { count(days, "free day") }
     is_marked = not piece.marked().is_empty()
+    is_undated = piece.as_of is none
+    until = terms.time_text(piece.deadline())
     parts.push(["  {piece.task.name}: "])
     parts.push(
       only_if(is_marked, "{shown(piece.score(days))}, with {spent}\n")
-        + only_if(not is_marked and piece.record.tries.size > 0, "no mark yet\n")
-        + only_if(piece.record.tries.size == 0, "nothing handed in\n")
+        + only_if(is_undated and not is_marked and piece.record.tries.size > 0, "no mark yet\n")
+        + only_if(is_undated and piece.record.tries.size == 0, "nothing handed in\n")
+        + only_if(piece.is_waiting(), "waiting for a mark\n")
+        + only_if(piece.is_missing(), "missing, so it scores 0%\n")
+        + only_if(piece.is_open(), "open, due {until}\n")
     )
 
-    until = terms.time_text(piece.deadline())
     lines = [exactly_if(piece.is_extended(), "Your extension to {until} uses no free days.")]
       + attempts(piece, days)
       + [
         @why_dropped(at),
         exactly_if(piece.task.weight == 0, "It has no weight in your total."),
+        exactly_if(
+          piece.task.weight > 0 and not piece.counts(),
+          "For now, it's left out of your total.",
+        ),
         @why_these_days(at),
         @why_no_more(at),
       ]
@@ -238,6 +274,7 @@ fn Facts.why_dropped(self, at: Int) -> Part {
 
 // The total with this many days on one task, however many that would take, and the same drop.
 fn Facts.total_with(self, at: Int, days: Int) -> Int {
+  if not model.has_total(@pieces) { return @total() }
   var plan = copy @plan
   plan[at] = days
   model.total_without(@pieces, plan, @dropped) else panic("that drop leaves some weight")

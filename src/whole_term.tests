@@ -11,14 +11,16 @@ const runs_per_term = 20
 
 // Runs `update` on the course in `folder`, and returns the notes that it wrote, by student.
 fn update(folder: Str, term: Term, earlier: Term) -> Map<Text, Text> {
-  notes_of(folder, run_update(folder, term, term.rows_since(earlier)))
+  notes_of(folder, run_update(folder, term, earlier, term.rows_since(earlier)))
 }
 
-fn run_update(folder: Str, term: Term, rows: (Text, Text)) -> CommandResult {
+fn run_update(folder: Str, term: Term, earlier: Term, rows: (Text, Text)) -> CommandResult {
   write_file("{folder}/course.json", term.course_json())
   write_file("tries.csv", rows.0)
   write_file("extensions.csv", rows.1)
-  run_command("update {folder} -s tries.csv -m tries.csv -e extensions.csv")
+  run_command(
+    "update {folder} -s tries.csv -m tries.csv -e extensions.csv{term.date_since(earlier)}"
+  )
 }
 
 fn notes_of(folder: Str, ran: CommandResult) -> Map<Text, Text> {
@@ -35,20 +37,44 @@ fn notes_of(folder: Str, ran: CommandResult) -> Map<Text, Text> {
   notes
 }
 
+// The column of `grades` that has a task's score. Its days are in the next.
+fn score_column(as_of: Int?, at: Int) -> Int {
+  2 * at + if as_of is none { 4 } else { 6 }
+}
+
 // Checks a student's row of `grades` against their plan, and returns that plan and their drop.
 fn plan_in(row: Str, student: Str, pieces: [Piece], allowance: Int) -> (Plan, Int?) {
   cells = row.split(',').list()
-  plan = List.filled_by(pieces.size, at => cells[5 + 2 * at].to_int() else panic("that's the days"))
+  as_of = pieces[0].as_of
+  plan = List.filled_by(pieces.size, at => {
+    cells[score_column(as_of, at) + 1].to_int() else panic("that's the days")
+  })
+
   total = model.total(pieces, plan)
   dropped = pieces.find_where(piece => piece.task.name == cells[3])
-  expect if dropped is some(at) { pieces[at].can_drop } else { cells[3] == "" }
-  expect model.total_without(pieces, plan, dropped) == total
+  expect if dropped is some(at) {
+    pieces[at].can_drop and pieces[at].counts()
+  } else {
+    cells[3] == ""
+  }
 
-  var expected =
-    "{student},{decimal(model.rounded_total(total))},{allowance - plan.sum()},{cells[3]}"
+  has_total = model.has_total(pieces)
+  expect if has_total {
+    model.total_without(pieces, plan, dropped) == total
+  } else {
+    dropped is none
+  }
+
+  shown = if has_total { decimal(model.rounded_total(total)) } else { "" }
+  var expected = "{student},{shown},{allowance - plan.sum()},{cells[3]}"
+  if as_of is not none {
+    expected.add(",{decimal(model.counted(pieces))},{model.days_waiting(pieces, plan)}")
+  }
+
   for at, piece in pieces {
     score = decimal(model.rounded_score(piece.score(plan[at])))
-    expected.add(",{if piece.marked().is_empty() { "" } else { score }},{plan[at]}")
+    is_scored = not piece.marked().is_empty() or piece.is_missing()
+    expected.add(",{if is_scored { score } else { "" }},{plan[at]}")
   }
 
   expect row == expected
@@ -75,9 +101,9 @@ fn check_plan(pieces: [Piece], allowance: Int, previous: Plan, plan: Plan) {
 }
 
 // Returns all the notes of the term.
-fn check_term(seed: u64) -> List<Text> {
+fn check_term(seed: u64, uses_dates: Bool) -> List<Text> {
   var rng = random.new(seed)
-  var term = Term.start(edit rng), latest = Map<Text, Facts>(), written = List<Text>()
+  var term = Term.start(edit rng, uses_dates), latest = Map<Text, Facts>(), written = List<Text>()
   for _ in 0..runs_per_term {
     earlier = copy term
     term.advance(edit rng)
@@ -96,7 +122,13 @@ fn check_term(seed: u64) -> List<Text> {
       now = model.standing(pieces, allowance, plan)
       known = latest.get(student)?.pieces else []
       was_late = Map.of(known, piece => (piece.task.name, piece.most_days_late()))
-      facts = Facts { student, pieces, plan, dropped, before, now, was_late }
+      had_total = if latest.has(student) {
+        model.has_total(known)
+      } else {
+        term.rules.as_of is none
+      }
+
+      facts = Facts { student, pieces, plan, dropped, before, now, was_late, had_total }
       expect notes.has(student) == (now != before)
       if notes.get(student) is some(note) {
         check_text(note, facts.note())
@@ -113,7 +145,7 @@ fn check_term(seed: u64) -> List<Text> {
 }
 
 test "every run of a term agrees with the model" (seed: u64) with scenarios {
-  scenarios.run(main.main, autostart: false, () => { _ = check_term(seed) })
+  scenarios.run(main.main, autostart: false, () => { _ = check_term(seed, each(false, true)) })
 }
 
 // Some of these are rare. If a change to the drawing loses one, try more seeds.
@@ -144,12 +176,28 @@ const phrases: List<Text> = [
   "can't be spent",
   "It can take at most",
   "than the course gives",
+  "no total yet",
+  "days waiting",
+  "is now missing",
+  "no longer missing",
+  "You now have a total",
+  "now you have none",
+  "waiting for a mark",
+  "missing, so it scores",
+  "open, due",
+  "left out of your total",
 ]
 
 test "the drawn terms reach everything that a note can say" with scenarios {
   var written = List<Text>()
   for seed in 0..30 {
-    scenarios.run(main.main, autostart: false, () => written.append(check_term(u64(seed))))
+    for uses_dates in [false, true] {
+      scenarios.run(
+        main.main,
+        autostart: false,
+        () => written.append(check_term(u64(seed), uses_dates)),
+      )
+    }
   }
 
   expect phrases.filter(phrase => not written.any(note => note.contains(phrase))) == []
@@ -158,7 +206,7 @@ test "the drawn terms reach everything that a note can say" with scenarios {
 test "a student's notes are those that they'd get alone in the course" (seed: u64) with scenarios {
   scenarios.run(main.main, autostart: false, () => {
     var rng = random.new(seed)
-    var term = Term.start(edit rng)
+    var term = Term.start(edit rng, each(false, true))
     student = if rng.below(2) == 0 { "ann" } else { "bob" }
     for _ in 0..runs_per_term {
       earlier = copy term
@@ -174,12 +222,12 @@ test "a student's notes are those that they'd get alone in the course" (seed: u6
 test "the rows of a student who has left only add a line to the report" (seed: u64) with scenarios {
   scenarios.run(main.main, autostart: false, () => {
     var rng = random.new(seed)
-    var term = Term.start(edit rng), with_records = Set<Text>()
+    var term = Term.start(edit rng, each(false, true)), with_records = Set<Text>()
     for _ in 0..runs_per_term {
       earlier = copy term
       term.advance(edit rng)
       var rows = term.rows_since(earlier)
-      cut = run_update("cut", term, rows)
+      cut = run_update("cut", term, earlier, rows)
 
       var expected = copy cut.stdout
       for student in with_records {
@@ -190,7 +238,7 @@ test "the rows of a student who has left only add a line to the report" (seed: u
         expected = expected.replace(left_out, "{left_out}Skipped {student}'s rows.\n")
       }
 
-      whole = run_update("whole", term, rows)
+      whole = run_update("whole", term, earlier, rows)
       expect whole == CommandResult { stdout: expected }
       expect notes_of("whole", whole) == notes_of("cut", cut)
       expect read_file("whole/gradebook.json") == read_file("cut/gradebook.json")
@@ -231,7 +279,7 @@ fn GoodNews.apply(self, edit record: Record, due: Int) {
 test "good news never costs a student anything" (seed: u64, news: GoodNews) with scenarios {
   scenarios.run(main.main, autostart: false, () => {
     var rng = random.new(seed)
-    var term = Term.start(edit rng)
+    var term = Term.start(edit rng, uses_dates: false)
     for _ in 0..runs_per_term {
       earlier = copy term
       term.advance(edit rng)
@@ -256,7 +304,7 @@ test "good news never costs a student anything" (seed: u64, news: GoodNews) with
 test "marks alone never hand a day back" (seed: u64) with scenarios {
   scenarios.run(main.main, autostart: false, () => {
     var rng = random.new(seed)
-    var term = Term.start(edit rng)
+    var term = Term.start(edit rng, each(false, true))
     for _ in 0..runs_per_term {
       earlier = copy term
       term.advance(edit rng)
