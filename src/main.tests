@@ -205,6 +205,7 @@ test "reports wait for an update after the course changes" with scenarios {
 
 table Concurrent | arguments: Str {
   extend         | "update cs -e e.csv"
+  date           | "update cs --as-of 2027-03-01T00:00"
   regrade        | "update cs -m regrade.csv"
   grades         | "grades cs"
 }
@@ -224,7 +225,7 @@ test "a crash or a failing disk loses no record and no note" with scenarios {
       first_update
     } else {
       _ = run_command(first_update)
-      "update cs -e e.csv"
+      each("update cs -e e.csv", "update cs -e e.csv --as-of 2027-03-01T00:00")
     }
 
     check_all_or_nothing(command, reads: ["grades cs"])

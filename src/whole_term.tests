@@ -3,7 +3,7 @@
 import random
 import server/scenarios { CommandResult, read_file, run_command, write_file }
 import ./main
-import ./model { Piece, Plan, Record, Standing, Try }
+import ./model { Piece, Plan, Record, Rules, Standing, Try }
 import ./terms { Term, decimal }
 import ./truths { Facts, check_text }
 
@@ -247,31 +247,35 @@ test "the rows of a student who has left only add a line to the report" (seed: u
   })
 }
 
-// The total and the days on one task, from the first row of `grades`.
-fn total_and_days(at: Int) -> (F64, Int) {
-  row = "{run_command("grades cs").stdout.lines()[1]}"
-  cells = row.split(',').list()
-  (
-    cells[1].to_float() else panic("that's the total"),
-    cells[5 + 2 * at].to_int() else panic("that's the days"),
-  )
+// The first student's row of `grades`, by column.
+fn first_grades(folder: Str) -> Map<Text, Text> {
+  printed = run_command("grades {folder}").stdout
+  (header, cells) = (printed.lines()[0].split(',').list(), printed.lines()[1].split(',').list())
+  Map.of_pairs(List.filled_by(header.size, at => ("{header[at]}", "{cells[at]}")))
+}
+
+// Having no total is no better than one of 0.
+fn first_total() -> F64 {
+  total = first_grades("cs")["total"]
+  if total == "" { 0.0 } else { total.to_float() else panic("that's the total") }
 }
 
 fn days_left() -> Int {
-  row = "{run_command("grades cs").stdout.lines()[1]}"
-  row.split(',').get(2)?.to_int() else panic("that's the days left")
+  first_grades("cs")["days left"].to_int() else panic("that's a number")
 }
 
 type GoodNews = longer_extension | full_extension | better_marks | another_attempt
 
-fn GoodNews.apply(self, edit record: Record, due: Int) {
+fn GoodNews.apply(self, edit record: Record, due: Int, as_of: Int?) {
+  // Once there's a date, a first mark may be bad news.
+  may_mark = as_of is none or record.tries.any((_, one) => one.mark is not none)
   match self {
     :longer_extension => record.extension = max(due, record.extension else 0) + 1
     :full_extension => record.extension = 40
     :better_marks => for _, edit one in record.tries {
-      one.mark = min((one.mark else 0) + 1000, 10_000)
+      if may_mark { one.mark = min((one.mark else 0) + 1000, 10_000) }
     }
-    :another_attempt => record.tries[9] = Try { time: 10, mark: 9000 }
+    :another_attempt => record.tries[9] = Try { time: 10, mark: if may_mark { 9000 } else { none } }
   }
 }
 
@@ -279,23 +283,66 @@ fn GoodNews.apply(self, edit record: Record, due: Int) {
 test "good news never costs a student anything" (seed: u64, news: GoodNews) with scenarios {
   scenarios.run(main.main, autostart: false, () => {
     var rng = random.new(seed)
-    var term = Term.start(edit rng, uses_dates: false)
-    for _ in 0..runs_per_term {
+    var term = Term.start(edit rng, each(false, true))
+
+    // Little is open or missing by the end of a whole term.
+    runs = if term.uses_dates { 1 + rng.below(runs_per_term) } else { runs_per_term }
+    for _ in 0..runs {
       earlier = copy term
       term.advance(edit rng)
       _ = update("cs", term, earlier)
     }
 
-    for at, task in copy term.rules.tasks {
+    for task in copy term.rules.tasks {
       earlier = copy term
-      (total_before, _) = total_and_days(at)
+      total_before = first_total()
       edit records = term.records.get_or_insert(earlier.enrolled[0], Map())
-      news.apply(edit records.get_or_insert(task.name, Record {}), task.due)
+      news.apply(edit records.get_or_insert(task.name, Record {}), task.due, earlier.rules.as_of)
       _ = update("cs", term, earlier)
 
-      (total, days) = total_and_days(at)
-      expect total >= total_before
-      if news is :full_extension { expect days == 0 }
+      expect first_total() >= total_before
+      if news is :full_extension { expect first_grades("cs")["{task.name} days"] == "0" }
+    }
+  })
+}
+
+// Nor does this, which checks rules 12 and 13 of NOTES.md.
+test "a total is that of a course with no date, and no open or waiting work" (seed: u64)
+    with scenarios {
+  scenarios.run(main.main, autostart: false, () => {
+    var rng = random.new(seed)
+    var term = Term.start(edit rng, uses_dates: true)
+    for run in 0..runs_per_term {
+      earlier = copy term
+      term.advance(edit rng)
+      _ = update("cs", term, earlier)
+      if term.rules.as_of is none { continue }
+
+      (student, grades) = (term.enrolled[0], first_grades("cs"))
+      shown = run_command("show cs {student}").stdout
+      tasks = term.rules.tasks.filter(task => {
+        not shown.contains("{task.name}: open") and not shown.contains("{task.name}: waiting")
+      })
+
+      expect grades["dropped"] == "" or tasks.any(task => task.name == grades["dropped"])
+      if tasks.all(task => task.weight == 0) {
+        expect grades["total"] == ""
+        continue
+      }
+
+      var cut = Term { rules: Rules { ..term.rules, tasks, as_of: none }, enrolled: [student] }
+      start = copy cut
+      cut.records[student] = term.records_of(student)
+      cut.records[student].retain((name, _) => tasks.any(task => task.name == name))
+
+      // A new course would refuse an extension that the due date has since overtaken.
+      for task in tasks {
+        edit record = cut.records[student].get(task.name) else continue
+        if record.extension is some(until) and until < task.due { record.extension = none }
+      }
+
+      _ = update("cut{run}", cut, start)
+      expect first_grades("cut{run}")["total"] == grades["total"]
     }
   })
 }
