@@ -6,6 +6,11 @@ import ./times
 
 // The percentage of the course's whole weight that counts, before the drop.
 pub fn counted(course: Course, works: [Work]) -> Percent {
+  // It's the nearest hundredth of a percent, and a half is rounded up.
+  spec counting = works.sum(work => work.weight.units)
+  spec all_weight = course.assignments.sum(assignment => assignment.weight.units)
+  claim all_weight > 0 and result.units == (20_000 * counting + all_weight) / (2 * all_weight)
+
   part = works.sum(work => work.weight.units)
   whole = course.assignments.sum(assignment => assignment.weight.units)
   Hundredths.from_ratio(100 * part, whole, :half_up) else panic("a course has some weight")

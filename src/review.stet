@@ -90,6 +90,13 @@ pub fn review(course: Course, student: Student, earlier: Student, as_of: WallTim
           }
   }
 
+  // Work that's open or waiting holds no days, is never dropped, and adds nothing to the total.
+  claim every at, assignment in course.assignments {
+    if not gradebook.is_counted(student.entry(assignment.name), course, assignment, as_of) {
+      days_now[at] == 0 and total.dropped != at and result.works[at].weight == 0
+    }
+  }
+
   works = student.works(earlier, course, as_of)
   before = student.standing else Standing { days_left: course.free_days, has_total: as_of is none }
   previous = course.assignments.map(assignment => before.days_on(assignment.name))
@@ -138,4 +145,25 @@ fn standing(
     has_total: total is not none,
     missing,
   }
+}
+
+// Once all of a student's work is marked or missing, the date makes no difference to their total.
+pub proof fn a_finished_term_needs_no_date(
+  course: Course,
+  student: Student,
+  earlier: Student,
+  date: WallTime,
+) {
+  require every assignment in course.assignments {
+    gradebook.is_counted(student.entry(assignment.name), course, assignment, date)
+  }
+
+  claim if review(course, student, earlier, date) returns dated {
+    if review(course, student, earlier, none) returns undated {
+      dated.allocation == undated.allocation
+        and dated.now.shown_total() == undated.now.shown_total()
+    }
+  }
+
+  prove student.works(earlier, course, date) == student.works(earlier, course, none)
 }

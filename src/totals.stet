@@ -78,6 +78,11 @@ pub fn drop_choices(works: [Work]) -> List<Int?> {
     if may_drop(works, dropped) { result.has(dropped) }
   }
 
+  // With no weight, there's nothing to choose between.
+  claim if result.size > 1 {
+    every dropped in result { weight_left(works, dropped) > 0 }
+  }
+
   whole_weight = works.sum(work => work.weight.units)
   var choices = List<Int?>()
   for at, work in works {
@@ -125,6 +130,7 @@ pub fn total(works: [Work], plan: [Days]) -> Total {
 }
 
 pub proof fn a_higher_limit_holds(works: [Work], low: Total, high: Total) {
+  require low.weight > 0
   claim every plan: List<Days> {
     every dropped: Int? {
       if low.credit * high.weight <= high.credit * low.weight
