@@ -96,6 +96,19 @@ test "one bad row keeps the whole run from being saved" with scenarios {
   })
 }
 
+test "a gradebook from before there were dates opens, and can be given one" with scenarios {
+  with_course(() => {
+    write_file(
+      "cs/gradebook.json",
+      `{"students":{"ann":{"entries":{"hw1":{"submissions":[[1,{"handed_in":"2027-01-19 10:00","mark":80.00}]]}},"standing":{"places":{"hw1":{"days":4,"score":80000000}},"days_left":1,"total":16.00}}},"last_batch":1,"outbox":[],"unreported":[]}`,
+    )
+    expect run_command("update cs").stdout == "Read 0 new records.\nNobody's standing changed.\n"
+
+    _ = run_command("update cs {february}")
+    expect read_file("cs/notes/002/ann.txt")?.contains("Your total went from 16% to 80%.") == true
+  })
+}
+
 test "a damaged gradebook is left as it is" with scenarios {
   with_course(() => {
     write_file("cs/gradebook.json", `{"students":`)

@@ -1,5 +1,5 @@
 #!/bin/sh
-# Runs the README's example through the built program, $PROGRAM.
+# Runs the README's example through the built program, $PROGRAM, without its dates and then with them.
 set -eu
 
 cp -R "$(dirname "$0")/../example" cs101
@@ -24,6 +24,23 @@ student,total,days left,dropped
 ann,87.80,0,hw1
 bob,35.90,5,hw3
 cy,19.40,5,hw2
+END
+
+rm -r gradebook.json notes
+"$PROGRAM" update . --as-of "2027-03-14 09:00" -s march-submissions.csv -m march-marks.csv > /dev/null
+"$PROGRAM" update . --as-of "2027-05-10 09:00" -s may-submissions.csv -m may-marks.csv -e may-extensions.csv > printed
+[ "$(head -n 1 printed)" = "As of 2027-05-10 09:00." ]
+
+grep -qF 'project: open, due 2027-04-30 17:00' notes/001/ann.txt
+grep -qF 'Your total went from 87.5% to 87.8%.' notes/002/ann.txt
+grep -qF 'project is now missing.' notes/002/bob.txt
+
+"$PROGRAM" grades . | cut -d, -f1-6 > printed
+diff - printed <<END
+student,total,days left,dropped,counted,days waiting
+ann,87.80,0,hw1,100.00,0
+bob,35.90,5,hw3,100.00,0
+cy,19.40,5,hw2,100.00,0
 END
 
 # Only their owner can read the gradebook and the notes.

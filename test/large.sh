@@ -60,6 +60,27 @@ try_reports() {
   done
 }
 
+# Takes the numbers of students, assignments and free days of a course that's just been tried. In a
+# copy of it, a0 is missing, a1 is waiting and the rest is marked.
+try_date() {
+  folder="dated-$1"
+  mkdir "$folder"
+  sed 's/2026-12-20/2025-06-20/g' "course-$1/course.json" > "$folder/course.json"
+  sed '/,a0,/d; /,a1,/s/[0-9]*$//' rows.csv > dated.csv
+  "$PROGRAM" update "$folder" --as-of "2027-12-31 23:59" -s dated.csv -m dated.csv > printed
+  tr -d , < printed | grep -qx "Wrote $1 notes:"
+  "$PROGRAM" show "$folder" s0 > printed
+  grep -qF "You have $3 days waiting" printed
+
+  "$PROGRAM" grades "$folder" > printed
+  awk -F, -v students="$1" -v assignments="$2" -v days="$3" '
+    BEGIN { for (a = 0; a < assignments; a++) whole += 10000 - a }
+    $5 == sprintf("%.2f", 100 - 999900 / whole) && $6 == days && $7 == "0.00" && $9 == "" { right++ }
+    END { exit right != students }' printed
+}
+
 try_course 2000 30 5
+try_date 2000 30 5
 try_reports 2000 30
 try_course 10 20 366
+try_date 10 20 366
