@@ -8,8 +8,8 @@ and writes a private note to each student whose standing changed.
 
 Build it with `stet build`, which writes tmp/main. Then, from the project's top:
 
-    tmp/main update example -s example/march-submissions.csv -m example/march-marks.csv
-    tmp/main update example -s example/may-submissions.csv -m example/may-marks.csv -e example/may-extensions.csv
+    tmp/main update example --as-of "2027-03-14 09:00" -s example/march-submissions.csv -m example/march-marks.csv
+    tmp/main update example --as-of "2027-05-10 09:00" -s example/may-submissions.csv -m example/may-marks.csv -e example/may-extensions.csv
     cat example/notes/002/ann.txt
     tmp/main show example bob
     tmp/main grades example
@@ -21,7 +21,7 @@ Ann's note says, among other things:
       hw1 gave up 3 days, to save more elsewhere.
       project has been marked.
       project took 3 days.
-      Your total went from 41.5% to 87.8%.
+      Your total went from 87.5% to 87.8%.
       With your days left as they were, your total would be 64%.
 
 A course is a folder. You write its course.json, and `update` keeps gradebook.json and notes/ beside
@@ -71,12 +71,40 @@ The exit code is 1 for input that was refused, 2 for a wrong option or a file th
 written, and 3 if the gradebook was saved but its notes or its report weren't finished. The next
 `update` finishes them.
 
+## The date
+
+`update --as-of TIME` says when you took your export, and is written like a due time. It's saved with
+the run's rows, and `show`, `grades` and later updates use it until you give another, which may be
+earlier. Records later than the date count as usual. Until a course has a date, all work with no mark
+counts as 0. Once it has one, each of a student's assignments is one of these:
+
+| Status | When | In the total |
+|-|-|-|
+| Marked | Some attempt has a mark, even if it isn't due | It counts |
+| Waiting | It's handed in, but no attempt has a mark | It's left out |
+| Missing | Nothing is handed in, and work handed in at the date would be more days late, from the student's own deadline, than the cap or the allowance, whichever is smaller | It counts as 0 |
+| Open | Nothing is handed in, but it isn't missing yet | It's left out |
+
+The total is the weighted average of what counts, after the drop, so a first mark can lower it. Only
+what counts can be dropped. If no weight counts, there's no total. A student gets a note when work
+becomes missing or stops being so, even if their total stays the same.
+
+Notes, `show` and `grades` then give two more figures:
+
+- **Counted** is the percentage of the course's whole weight that counts, before the drop.
+- **Days waiting** adds up, over the assignments, the further days that the latest unmarked attempt
+  could use, within the cap and the allowance. They aren't spent or reserved.
+
+In `grades`, missing work scores `0.00`. Work that's left out, and no total, are empty cells.
+
 ## What's proved, and what's tested
 
 **Proved.** Whenever `update` saves the gradebook, each student in the course has a standing that:
 
 - is scored from all of their marked attempts, with the course's weights, penalties, caps and drop,
   and with lateness counted exactly from the due date or the end of their extension;
+- if the course has a date, lists exactly the work that's missing then, and gives open and waiting
+  work no weight, no days and no drop;
 - spends no more than the allowance, or than any assignment's cap;
 - has the highest total that any placing of days within those limits could give, with any drop that's
   allowed, and so never less than leaving the saved days where they were, if the limits still allow
@@ -88,6 +116,9 @@ written, and 3 if the gradebook was saved but its notes or its report weren't fi
 
 It's also proved that:
 
+- the date that's saved and used is the one on the command line, or else the one that was saved before;
+- once all of a student's work is marked or missing, their days and their total are exactly what they
+  would be without a date;
 - the whole text of every file on the command line is handed to the code that reads rows;
 - no submission, mark or extension goes missing from the gradebook that was loaded, though a row may
   correct one or withdraw an extension;
@@ -116,14 +147,14 @@ of ids and names are checked whenever they're read.
 - That earlier work is never more days late than later work, even as the clocks change. It's tried at
   each kind of change that any zone has from 2010 to 2030.
 - The rest of what `update`'s report says, including who was left out and whose rows were skipped.
-- What the notes, `show` and `grades` say. Random terms of 20 runs, with the course edited between
-  them, are compared with a separate model that tries every placing of days. Each figure has to be
-  the model's, and each reason has to be true. These terms have two students and up to four
-  assignments.
+- What the notes, `show` and `grades` say, including how much is counted and the days waiting. Random
+  terms of 20 runs, with and without dates and with the course edited between runs, are compared with
+  a separate model that tries every placing of days. Each figure has to be the model's, and each
+  reason has to be true. These terms have two students and up to four assignments.
 - That a note tells nothing of the class list: it has to be the note that the student would get alone
   in the course.
 - That as few days as possible move when some must, and that an extension, a better mark or another
-  attempt never lowers a total.
+  attempt never lowers a total at the same date, apart from a first mark once there's a date.
 - That a crash, a power cut, a failing disk or a second run at the same time loses no record and no
   note. These are simulated.
 
