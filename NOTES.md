@@ -29,10 +29,9 @@ None.
 - Of several attempts, the best marked one after its penalty counts, and not the latest.
 - Until a course has a date, a total is the credit earned so far out of the whole course. Work with no
   mark counts as 0, whether it's missing or not yet due, and can be the dropped score.
-- Once it has one, a total is the weighted average of the marked and the missing work, after the drop.
-  If none of that has any weight, there's no total. A date can be replaced, but not taken away.
-- Work is missing if nothing is handed in, and at the date it would be more days late than its cap or
-  the whole allowance, however many days the student has left. This goes for a weight of 0 too.
+- A date can be replaced, but not taken away.
+- Whether work is missing goes by the whole allowance, however many days the student has left. Work
+  with a weight of 0 can be missing too, and can have days waiting.
 - A student's "standing" is their total, each assignment's score, which assignments are missing, where
   their days sit and how many are left. So a new mark brings a note even if no day moves, and a
   submission with no mark only does if the work was missing.
