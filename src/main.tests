@@ -233,6 +233,7 @@ test "two commands at once act as if one ran after the other" with scenarios {
 
 // The notes aren't among what `grades` shows, so they're compared once the work has been finished.
 test "a crash or a failing disk loses no record and no note" with scenarios {
+  set_time_limit(120s)
   with_course(() => {
     command = if each(true, false) {
       first_update

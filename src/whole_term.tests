@@ -145,6 +145,7 @@ fn check_term(seed: u64, uses_dates: Bool) -> List<Text> {
 }
 
 test "every run of a term agrees with the model" (seed: u64) with scenarios {
+  set_time_limit(120s)
   scenarios.run(main.main, autostart: false, () => { _ = check_term(seed, each(false, true)) })
 }
 
@@ -189,6 +190,7 @@ const phrases: List<Text> = [
 ]
 
 test "the drawn terms reach everything that a note can say" with scenarios {
+  set_time_limit(120s)
   var written = List<Text>()
   for seed in 0..30 {
     for uses_dates in [false, true] {
