@@ -1,7 +1,14 @@
 # Notes
 
 ## Open questions about the spec
-None.
+The ticket for sections doesn't say what happens when two rows reach the same student and assignment.
+1. Should a section's row cut short a longer extension that a student has from their own row, or from
+   another section? For now it never does, as that would break rules 4 and 8. The longest counts, and
+   a section's correction or withdrawal only touches what that section gave.
+2. Should a student's own row cut short what a section gave them? For now it does, and is reported as
+   a correction, since nothing else could correct one student, or one who has moved out.
+3. Should one run accept a section's row and another row that give a student different times? For now
+   it's refused, like any two rows that disagree, so they have to be read in separate runs.
 
 ## Rules that must always hold
 1. I never spend more whole days than my allowance, or than an assignment's cap.
@@ -22,6 +29,10 @@ None.
     every wrong row.
 12. Work that's open or waiting never affects my total, and is never my dropped score.
 13. Once all my work is marked or missing, my total is exactly what it would be without a date.
+14. A section's row changes nothing for me if I'm not in that section.
+15. A section's row never takes away time that my own row, or another section's, gave me.
+16. While course.json stays the same, reading the last run's rows again changes nothing.
+17. A course with no sections behaves exactly as it did before there were any.
 
 ## Other rules that a user would notice
 - The "lowest" score, which is dropped, is the one whose removal leaves the highest total. With equal
@@ -68,7 +79,15 @@ None.
 - If a withdrawal's row is read again after the due date is brought forward, it grants an extension to
   the old date, and is reported as a correction.
 - A row for an assignment that isn't in course.json is refused, unless it's skipped because its student
-  has left. Names match exactly, and two that differ only in case can't both be listed.
+  has left. Names match exactly, and two students or assignments that differ only in case can't both
+  be listed.
+- A section's first row for an assignment is a new record for each student, even one who has another
+  extension. A later row only brings a `Corrected` line for those whose longest extension it changes.
+- A section's row is refused if it ends before the due date, unless the section has students and each
+  of them has that row already. If it disagrees with another row, the first such student is named.
+- Reading a section's row again gives its extension back to a student whose own row cut it short, and
+  is reported as a correction. So is reading their own withdrawal again, which takes it away.
+- A renamed section is a new one, so its rows don't correct those that were read under the old name.
 - A student who's taken out of course.json keeps their records but gets no notes or grades. Each
   `update` names them. If a report is lost, the next run doesn't repeat its `Skipped` lines.
 - An assignment with records can't be renamed or removed. A weight of 0 cancels it.
