@@ -20,7 +20,7 @@ pub type Penalties = List<Percent>
   where it.size > 0, "needs at least one step",
     every at in 1..it.size { it[at - 1] <= it[at] }, "can't fall from one day to the next"
 
-// An id names the file that holds the student's note.
+// An id names the file that holds the student's note. A section's name is written the same way.
 pub type StudentId = Text
   where is_student_id(it),
     "must be up to 200 letters, digits and . _ - + @, and start with a letter or a digit"
@@ -44,6 +44,7 @@ data Policy {
   penalties: Penalties,
   drop_lowest: Bool = true,
   students: List<StudentId>,
+  sections: Map<StudentId, List<Text>> = Map(),
   assignments: List<Assignment>,
 }
 
@@ -56,6 +57,7 @@ pub type Course {
   pub readonly penalties: Penalties,
   pub readonly drop_lowest: Bool,
   pub readonly students: Set<Text>,
+  pub readonly sections: Map<Text, List<Text>>,  // Each one's students, by its name.
   pub readonly assignments: List<Assignment>,
 }
   // Records and days are saved by their assignment's name.
@@ -93,6 +95,16 @@ fn first_repeat(names: [Text]) -> Text? {
   none
 }
 
+fn check_section(name: Str, members: [Text], students: Set<Text>) {
+  if members.first_where(id => not students.has(id)) is some(id) {
+    fail InvalidCourse { reason: "the section \"{name}\" lists \"{id}\", who isn't in students" }
+  }
+
+  if first_repeat(members) is some(id) {
+    fail InvalidCourse { reason: "the section \"{name}\" lists \"{id}\" twice" }
+  }
+}
+
 pub fn Course.parse(source: [u8]) -> Course {
   policy = json.decode_strict<Policy>(source) catch e { fail InvalidCourse { reason: "{e}" } }
   course_zone = tzdata.load(policy.time_zone) else fail InvalidCourse {
@@ -102,6 +114,13 @@ pub fn Course.parse(source: [u8]) -> Course {
   students: List<Text> = policy.students.map(id => "{id}")
   if first_repeat(students) is some(id) {
     fail InvalidCourse { reason: "the student \"{id}\" is listed twice" }
+  }
+
+  class = Set.of(students)
+  var sections = Map<Text, List<Text>>()
+  for name, members in policy.sections {
+    check_section(name, members, class)
+    sections[name] = members
   }
 
   if first_repeat(policy.assignments.map(assignment => "{assignment.name}")) is some(name) {
@@ -118,7 +137,8 @@ pub fn Course.parse(source: [u8]) -> Course {
     free_days: policy.free_days,
     penalties: policy.penalties,
     drop_lowest: policy.drop_lowest,
-    students: Set.of(students),
+    students: class,
+    sections,
     assignments: policy.assignments,
   }
 }

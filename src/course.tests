@@ -1,4 +1,4 @@
-import ./samples { course_json, sample_course }
+import ./samples { course_json, json_with_sections, sample_course }
 
 // Why the sample is refused after this edit.
 fn refusal(before: Str, after: Str) -> Text {
@@ -40,4 +40,31 @@ test "a course needs some weight" {
   expect Course.parse(weightless) fails InvalidCourse {
     reason: "at least one assignment needs a weight above 0",
   }
+}
+
+test "a section may be empty, and a student may be in several or in none" {
+  expect sample_course().sections.is_empty()
+
+  course = Course.parse(json_with_sections(`"tue": ["bob", "ann"], "Tue": ["ann"], "spare": []`))
+  expect course.sections.keys() == ["tue", "Tue", "spare"]
+  expect course.sections.values() == [["bob", "ann"], ["ann"], []]
+}
+
+fn section_refusal(sections: Str) -> Text {
+  _ = Course.parse(json_with_sections(sections)) catch e { return e.reason }
+  "accepted"
+}
+
+test "a section can't list someone twice, or someone who isn't a student" {
+  expect section_refusal(`"tue": ["ann", "bob", "ann"]`) == `the section "tue" lists "ann" twice`
+
+  id = each("zed", "Ann", "no id", "")
+  expect section_refusal("\"tue\": [], \"thu\": [\"ann\", \"{id}\"]")
+    == "the section \"thu\" lists \"{id}\", who isn't in students"
+}
+
+test "a section's name is written like an id, and is only given once" {
+  name = each("", "tue lab", "-tue", "section:tue")
+  expect section_refusal("\"{name}\": []").contains("must be up to 200 letters")
+  expect section_refusal(`"tue": [], "tue": ["ann"]`).contains("appears twice")
 }

@@ -23,6 +23,11 @@ pub fn sample_course() -> Course {
   Course.parse(course_json) catch _ { panic("the sample is valid") }
 }
 
+// The sample course's JSON, with these members in its `sections`.
+pub fn json_with_sections(sections: Str) -> Text {
+  course_json.replace(`"assignments"`, "\"sections\": \{{sections}}, \"assignments\"")
+}
+
 // Work with these marks and days late, under the sample course's penalties.
 pub fn work(weight: Weight, attempts: [(Percent, Size)]) -> Work {
   Work {
