@@ -6,12 +6,20 @@ import ./times { Stamp, WallTime }
 
 pub data Submission { handed_in: Stamp, mark: Percent? = none }
 
-// One student's record for one assignment. Submissions are found by their attempt's number.
+// What a row of extensions came to. One that grants nothing is kept too, as it may be read again.
+pub data SavedRow { until: WallTime, is_granted: Bool }
+
+// One student's record for one assignment. Submissions are found by their attempt's number. What
+// each section gave is kept apart, by the section's name, so that its rows can't take away the
+// rest.
 pub data Entry {
   submissions: Map<Int, Submission> = Map(),
-  extension: WallTime? = none,
+  extension: WallTime? = none,   // From the student's own row.
   withdrawal: WallTime? = none,  // The time in the row that withdrew it, which may be read again.
+  section_rows: Map<Text, SavedRow> = Map(),
 }
+
+pub Entry is Json { omits_defaults = true }
 
 // How far a student has got with an assignment, at the course's date.
 pub type Status =
@@ -89,9 +97,21 @@ pub fn Gradebook.lost_assignment(self, course: Course) -> Text? {
   none
 }
 
+// The extension that counts, of the student's own and their sections'.
+pub fn Entry.longest_extension(self) -> WallTime? {
+  var longest = @extension
+  for _, row in @section_rows {
+    is_longer =
+      longest is none or (longest is some(until) and row.until.minutes() > until.minutes())
+    if row.is_granted and is_longer { longest = row.until }
+  }
+
+  longest
+}
+
 // An extension never brings the deadline forward, even if the due date has since moved past it.
 pub fn Entry.deadline(self, due: WallTime) -> WallTime {
-  if @extension is some(until) and until.minutes() > due.minutes() { until } else { due }
+  if @longest_extension() is some(until) and until.minutes() > due.minutes() { until } else { due }
 }
 
 spec fn last_minute(due: WallTime, extension: WallTime?) -> Int {
@@ -116,7 +136,7 @@ pub spec fn is_missing(
   assignment: Assignment,
   date: WallTime,
 ) -> Bool {
-  overdue = date.minutes() - last_minute(assignment.due, entry.extension)
+  overdue = date.minutes() - last_minute(assignment.due, entry.longest_extension())
   entry.submissions.size == 0
     and (overdue > course.free_days * 1440
       or (assignment.cap is some(cap) and overdue > cap * 1440))
@@ -163,8 +183,8 @@ pub spec fn is_work_of(
     and work.weight
       == (if is_counted(entry, course, assignment, as_of) { assignment.weight } else { 0 })
     and work.is_newly_extended
-      == (last_minute(assignment.due, entry.extension)
-        > last_minute(assignment.due, earlier.extension))
+      == (last_minute(assignment.due, entry.longest_extension())
+        > last_minute(assignment.due, earlier.longest_extension()))
     and (every number, submission in entry.submissions {
       submission.mark is none or any attempt in work.attempts { attempt.number == number }
     })
@@ -175,7 +195,7 @@ pub spec fn is_work_of(
           submission.handed_in.counts_as(course.zone),
           attempt.days_late,
           assignment.due,
-          entry.extension,
+          entry.longest_extension(),
         )
     }
 }

@@ -100,3 +100,33 @@ test "a renamed assignment is noticed" {
 test "a gradebook reads back as it was saved" (book: Gradebook) {
   expect json.decode_saved<Gradebook>(json.encode(book)) == book
 }
+
+fn section_row(until: Str, is_granted: Bool) -> SavedRow {
+  SavedRow { until: at(until), is_granted }
+}
+
+test "the longest extension counts, whether it's the student's own or a section's" {
+  (own, tue, thu, longest) = each(
+    ("02-20", "02-18", "02-19", "02-20"),
+    ("02-18", "02-20", "02-19", "02-20"),
+    ("02-18", "02-19", "02-20", "02-20"),
+    ("02-18", "02-18", "02-18", "02-18"),
+  )
+
+  entry = Entry {
+    extension: at("2027-{own} 12:00"),
+    section_rows: Map.of_pairs([
+      ("tue", section_row("2027-{tue} 12:00", is_granted: true)),
+      ("withdrawn", section_row("2027-03-01 12:00", is_granted: false)),
+      ("thu", section_row("2027-{thu} 12:00", is_granted: true)),
+    ]),
+  }
+
+  expect entry.deadline(at("2027-02-15 23:59")) == at("2027-{longest} 12:00")
+  expect entry.deadline(at("2027-02-25 23:59")) == at("2027-02-25 23:59")
+}
+
+test "an entry with no section's row saves nothing about sections" {
+  expect json.encode(Entry { extension: at("2027-02-20 12:00") })
+    == `{"extension":"2027-02-20 12:00"}`
+}

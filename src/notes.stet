@@ -223,7 +223,7 @@ fn moves(
   if usable < previous {
     assignment = course.assignments[at]
     was = earlier.entry(assignment.name)
-    as_before = Entry { ..student.entry(assignment.name), extension: was.extension }
+    as_before = Entry { ..was, submissions: student.entry(assignment.name).submissions }
     reason = if usable == work.cap {
       "it can now take at most {work.cap}"
     } else if as_before.work(was, course, assignment, found.as_of).most_days_late() > usable {
