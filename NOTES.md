@@ -5,8 +5,9 @@ The ticket for sections doesn't say what happens when two rows reach the same st
 1. Should a section's row cut short a longer extension that a student has from their own row, or from
    another section? For now it never does, as that would break rules 4 and 8. The longest counts, and
    a section's correction or withdrawal only touches what that section gave.
-2. Should a student's own row cut short what a section gave them? For now it does, and is reported as
-   a correction, since nothing else could correct one student, or one who has moved out.
+2. Should a student's own row cut short what a section gave them? For now it does if they have no
+   extension of their own for it to correct, and is reported as a correction. Nothing else could
+   correct one student, or one who has moved out.
 3. Should one run accept a section's row and another row that give a student different times? For now
    it's refused, like any two rows that disagree, so they have to be read in separate runs.
 
@@ -86,7 +87,7 @@ The ticket for sections doesn't say what happens when two rows reach the same st
 - A section's row is refused if it ends before the due date, unless the section has students and each
   of them has that row already. If it disagrees with another row, the first such student is named.
 - Reading a section's row again gives its extension back to a student whose own row cut it short, and
-  is reported as a correction. So is reading their own withdrawal again, which takes it away.
+  is reported as a correction. Reading their own row again never cuts it short.
 - A renamed section is a new one, so its rows don't correct those that were read under the old name.
 - A student who's taken out of course.json keeps their records but gets no notes or grades. Each
   `update` names them. If a report is lost, the next run doesn't repeat its `Skipped` lines.

@@ -109,6 +109,38 @@ pub fn Entry.longest_extension(self) -> WallTime? {
   longest
 }
 
+// The section's last row, or the student's own if `section` is none.
+pub fn Entry.last_row(self, section: Str?) -> SavedRow? {
+  if section is some(name) { return @section_rows.get(name) }
+  SavedRow { until: try (@extension else @withdrawal), is_granted: @extension is not none }
+}
+
+// Whether a row from there would add a record, and not correct one. A student's own row can correct
+// what a section gave.
+pub fn Entry.is_new_record(self, section: Str?) -> Bool {
+  @last_row(section) is none and (section is not none or @section_rows.is_empty())
+}
+
+// Saves the section's row, or the student's own if `section` is none.
+pub fn Entry.set_row(edit self, section: Str?, row: SavedRow) {
+  if section is some(name) {
+    @section_rows[name] = row
+    return
+  }
+
+  // With no extension of their own to correct, a new row corrects what their sections gave.
+  if @extension is none and @withdrawal != row.until {
+    for _, edit given in @section_rows {
+      if not row.is_granted or given.until.minutes() > row.until.minutes() {
+        given.is_granted = false
+      }
+    }
+  }
+
+  @extension = if row.is_granted { row.until } else { none }
+  @withdrawal = if row.is_granted { none } else { row.until }
+}
+
 // An extension never brings the deadline forward, even if the due date has since moved past it.
 pub fn Entry.deadline(self, due: WallTime) -> WallTime {
   if @longest_extension() is some(until) and until.minutes() > due.minutes() { until } else { due }

@@ -1,7 +1,7 @@
 // Reads CSV files of submissions, marks and extensions into the gradebook.
 import csv
 import ./course { Course, Percent }
-import ./gradebook { Entry, Gradebook, Student, Submission }
+import ./gradebook { Entry, Gradebook, SavedRow, Student, Submission }
 import ./refusal { Refused }
 import ./times { Stamp, WallTime }
 
@@ -33,8 +33,8 @@ ExtensionRow is csv.Csv
 
 data BadRow { reason: Text }
 
-// `seen` has the subject of each row so far.
-type Importer { course: read Course, imported: Imported, seen: Set<Text> = Set() }
+// `given` has what the rows so far have said, by their subject.
+type Importer { course: read Course, imported: Imported, given: Map<Text, Text> = Map() }
 
 spec fn extension_row(entry: Entry) -> WallTime? { entry.extension else entry.withdrawal }
 
@@ -204,25 +204,81 @@ fn Importer.add_extension(edit self, row: ExtensionRow) {
   }
 
   if @skip_if_left(row.student) { return }
-  saved = @entry(row.student, row.assignment)
-  due = @course.assignment(row.assignment)?.due else panic("entry has checked the name")
+  section = section_in(row.student, @course)
+  students = students_in(row.student, @course)
+  due = due_time(row.assignment, @course)
+  if students.is_empty() { _ = row.outcome(due, last: none) }
 
+  // Everyone is checked first, so that a wrong row doesn't make a later one look wrong too.
+  for id in students {
+    now = row.outcome(due, @entry(id, row.assignment).last_row(section))
+    @check_agrees(extension_subject(id, row.assignment), row_text(now))
+  }
+
+  for id in students {
+    edit entry = @imported.book.entry(id, row.assignment)
+    now = row.outcome(due, entry.last_row(section))
+    before = if entry.is_new_record(section) { none } else { extension_text(entry) }
+    entry.set_row(section, now)
+
+    subject = extension_subject(id, row.assignment)
+    @count(subject, before, extension_text(entry))
+    @given[subject] = row_text(now)
+  }
+}
+
+// What the row comes to, for a student whose last row of the kind was `last`.
+fn ExtensionRow.outcome(self, due: WallTime, last: SavedRow?) -> SavedRow {
   // Such a date is a slip, unless it was saved before the due date moved.
-  if row.until.minutes() < due.minutes() and (saved.extension else saved.withdrawal) != row.until {
-    fail BadRow { reason: "{row.until} is before {row.assignment} is due, at {due}" }
+  if @until.minutes() < due.minutes() and last?.until != @until {
+    fail BadRow { reason: "{@until} is before {@assignment} is due, at {due}" }
   }
 
   // A row that gives no more time withdraws the extension, unless it's that extension's own row.
-  is_granted = row.until.minutes() > due.minutes() or saved.extension == row.until
-  @record(
-    "{row.student}'s extension for {row.assignment}",
-    saved.extension.map(until => "{until}") else saved.withdrawal.map(_ => "none"),
-    if is_granted { "{row.until}" } else { "none" },
-  )
+  granted = SavedRow { until: @until, is_granted: true }
+  SavedRow { until: @until, is_granted: @until.minutes() > due.minutes() or last == granted }
+}
 
-  edit entry = @imported.book.entry(row.student, row.assignment)
-  entry.extension = if is_granted { row.until } else { none }
-  entry.withdrawal = if is_granted { none } else { row.until }
+fn extension_subject(student: Str, assignment: Str) -> Text {
+  "{student}'s extension for {assignment}"
+}
+
+fn row_text(row: SavedRow) -> Text {
+  if row.is_granted { "{row.until}" } else { "none" }
+}
+
+fn extension_text(entry: Entry) -> Text {
+  entry.longest_extension().map(until => "{until}") else "none"
+}
+
+// The section that a `student` cell names. In a course with none, it's just an unknown student.
+fn section_in(cell: Str, course: Course) -> Str? {
+  if course.sections.is_empty() { none } else { cell.strip_prefix("section:") }
+}
+
+// The students whom an extension's `student` cell names.
+fn students_in(cell: Str, course: Course) -> List<Text> {
+  if section_in(cell, course) is some(name) {
+    return course.sections.get(name)
+      else fail BadRow { reason: "the course has no section \"{name}\"" }
+  }
+
+  check_student(cell, course)
+  [cell]
+}
+
+fn check_student(cell: Str, course: Course) {
+  if course.students.has(cell) { return }
+  if section_in(cell, course) is not none {
+    fail BadRow { reason: "\"{cell}\" names a section, which only an extension can do" }
+  }
+
+  fail BadRow { reason: "the course has no student \"{cell}\"" }
+}
+
+fn due_time(assignment: Str, course: Course) -> WallTime {
+  course.assignment(assignment)?.due
+    else fail BadRow { reason: "the course has no assignment \"{assignment}\"" }
 }
 
 // Returns true if the student's row is to be skipped. An export of the whole term still has the
@@ -235,37 +291,35 @@ fn Importer.skip_if_left(edit self, student: Str) -> Bool {
 
 // What the gradebook has so far. It fails for a name that isn't in the course.
 fn Importer.entry(self, student: Str, assignment: Str) -> Entry {
-  if not @course.students.has(student) {
-    fail BadRow { reason: "the course has no student \"{student}\"" }
-  }
-
-  if @course.assignment(assignment) is none {
-    fail BadRow { reason: "the course has no assignment \"{assignment}\"" }
-  }
-
+  check_student(student, @course)
+  _ = due_time(assignment, @course)
   @imported.book.students.get(student)?.entries.get(assignment) else Entry {}
 }
 
-// Counts a row as new or as a correction. Rows of one run can't correct each other, since nothing
-// says which of them is right.
 fn Importer.record(edit self, subject: Str, before: Text?, now: Str) {
-  claim if succeeds and before is some(was) and was != now {
+  @check_agrees(subject, now)
+  @count(subject, before, now)
+  @given[subject] = now
+}
+
+// Rows of one run can't correct each other, since nothing says which of them is right.
+fn Importer.check_agrees(self, subject: Str, now: Str) {
+  if @given.get(subject) is some(was) and was != now {
+    fail BadRow { reason: "{subject} is given as both {was} and {now}" }
+  }
+}
+
+// Counts a record as new or as corrected.
+fn Importer.count(edit self, subject: Str, before: Text?, now: Str) {
+  claim if before is some(was) and was != now {
     @imported.corrections == old @imported.corrections + ["{subject}, from {was} to {now}"]
   } else {
     @imported.corrections == old @imported.corrections
   }
 
   if before is some(was) {
-    if was != now {
-      if @seen.has(subject) {
-        fail BadRow { reason: "{subject} is given as both {was} and {now}" }
-      }
-
-      @imported.corrections.push("{subject}, from {was} to {now}")
-    }
+    if was != now { @imported.corrections.push("{subject}, from {was} to {now}") }
   } else {
     @imported.added += 1
   }
-
-  @seen.add(subject)
 }
