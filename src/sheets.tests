@@ -1,4 +1,4 @@
-import ./samples { course_json, given, sample_course }
+import ./samples { course_json, given, json_with_sections, sample_course }
 
 fn first_run() -> Imported {
   sheets = given("ann,hw1,1,2027-01-17 10:00", "ann,hw1,1,88.5", "ann,hw1,2027-01-16 23:59")
@@ -161,4 +161,115 @@ test "a withdrawal can be read again, and grants its time if the due date is now
 test "one run can't both grant an extension and withdraw it" {
   expect problems(given(extensions: "ann,hw1,2027-01-15 23:59\nann,hw1,2027-01-17 23:59"))
     == ["e.csv: line 3: ann's extension for hw1 is given as both none and 2027-01-17 23:59"]
+}
+
+const sections = `"tue": ["bob", "ann"], "honors": ["ann"], "spare": []`
+
+fn with_sections(hw1_due: Str = "2027-01-15") -> Course {
+  Course.parse(json_with_sections(sections).replace("2027-01-15", hw1_due))
+}
+
+fn section_problems(sheets: Sheets) -> List<Text> {
+  course = with_sections()
+  _ = read_into(Gradebook {}, course, sheets) catch e { return e.problems }
+  []
+}
+
+test "a section's wrong row is listed once, however large the section is" {
+  cell = each("section:tue", "section:honors", "section:spare")
+  sheets = given(
+    "{cell},hw1,1,2027-01-17 10:00",
+    "{cell},hw1,1,50\n{cell},hw1,1,",
+    "{cell},hw9,2027-01-20 23:59\n{cell},hw1,2027-01-15 23:58",
+  )
+
+  misplaced = "\"{cell}\" names a section, which only an extension can do"
+  expect section_problems(sheets) == [
+    "s.csv: line 2: {misplaced}",
+    "m.csv: line 2: {misplaced}",
+    "m.csv: line 3: {misplaced}",
+    `e.csv: line 2: the course has no assignment "hw9"`,
+    "e.csv: line 3: 2027-01-15 23:58 is before hw1 is due, at 2027-01-15 23:59",
+  ]
+}
+
+test "a section's name has to match exactly" {
+  name = each("wed", "Tue", " tue", "", "ann")
+  expect section_problems(given(extensions: "section:{name},hw1,2027-01-20 23:59"))
+    == ["e.csv: line 2: the course has no section \"{name}\""]
+
+  cell = each("tue", "Section:tue")
+  expect section_problems(given(extensions: "{cell},hw1,2027-01-20 23:59"))
+    == ["e.csv: line 2: the course has no student \"{cell}\""]
+}
+
+test "in a course with no sections, a section is an unknown student" {
+  expect problems(
+    given(marks: "section:tue,hw1,1,50", extensions: "section:tue,hw1,2027-01-20 23:59")
+  ) == ["m", "e"].map(file => "{file}.csv: line 2: the course has no student \"section:tue\"")
+}
+
+test "a section's row that disagrees with another is wrong, and counts for nobody" {
+  first = each("ann", "section:honors")
+  rows = "{first},hw1,2027-01-20 23:59\nsection:tue,hw1,2027-01-17 23:59\nbob,hw1,2027-01-18 23:59"
+  expect section_problems(given(extensions: rows)) == [
+    "e.csv: line 3: ann's extension for hw1 is given as both 2027-01-20 23:59 and 2027-01-17 23:59",
+  ]
+}
+
+// Reads each row in a run of its own. A row is a cell and a day in January, as in "ann 20", and hw1
+// is due on the 15th.
+fn after_runs(rows: [Str]) -> Imported {
+  var imported = Imported { book: Gradebook {} }
+  for row in rows {
+    extensions = "{row.replace(" ", ",hw1,2027-01-")} 23:59"
+    imported = read_into(imported.book, with_sections(), given(extensions: extensions))
+  }
+
+  imported
+}
+
+// Ann's extension after those runs, then the last run's new records and corrections.
+fn anns_outcome(rows: [Str]) -> Text {
+  imported = after_runs(rows)
+  corrections = imported.corrections.map(text => ", {text.replace("'s extension for hw1,", "")}")
+  "{extension_text(anns_entry(imported))}, {imported.added} new{corrections.join("")}"
+    .replace("2027-01-", "")
+    .replace(" 23:59", "")
+}
+
+test "a section's row only corrects what that section gave" {
+  expect anns_outcome(["ann 20", "section:tue 17"]) == "20, 2 new"
+  expect anns_outcome(["ann 16", "section:tue 17"]) == "17, 2 new"
+  expect anns_outcome(["ann 20", "section:tue 15"]) == "20, 2 new"
+  expect anns_outcome(["ann 20", "section:tue 17", "section:tue 15"])
+    == "20, 0 new, bob from 17 to none"
+  expect anns_outcome(["ann 16", "section:tue 17", "section:tue 15"])
+    == "16, 0 new, bob from 17 to none, ann from 17 to 16"
+  expect anns_outcome(["section:honors 18", "section:tue 20", "section:tue 17"])
+    == "18, 0 new, bob from 20 to 17, ann from 20 to 18"
+}
+
+test "a student's row corrects their own extension, or else their sections'" {
+  expect anns_outcome(["ann 20", "section:tue 17", "ann 15"]) == "17, 0 new, ann from 20 to 17"
+  expect anns_outcome(["ann 16", "section:tue 20", "ann 17"]) == "20, 0 new"
+  expect anns_outcome(["section:tue 17", "ann 20"]) == "20, 0 new, ann from 17 to 20"
+  expect anns_outcome(["section:tue 17", "ann 16"]) == "16, 0 new, ann from 17 to 16"
+  expect anns_outcome(["section:tue 17", "section:honors 18", "ann 15"])
+    == "none, 0 new, ann from 18 to none"
+}
+
+test "reading a row again never takes time away, but a section's can give it back" {
+  own = each("ann 15", "ann 16")
+  expect anns_outcome([own, "section:tue 17", own]) == "17, 0 new"
+  expect anns_outcome(["section:tue 17", "ann 16", "section:tue 17"])
+    == "17, 0 new, ann from 16 to 17"
+}
+
+test "a section's row can be read again after the due date has moved up to it or past it" {
+  day = each("15", "17")
+  book = after_runs(["ann 25", "section:tue 17", "section:tue {day}"]).book
+  moved = with_sections(each("2027-01-17", "2027-01-20"))
+  expect read_into(book, moved, given(extensions: "section:tue,hw1,2027-01-{day} 23:59"))
+    == Imported { book }
 }
