@@ -273,3 +273,13 @@ test "a section's row can be read again after the due date has moved up to it or
   expect read_into(book, moved, given(extensions: "section:tue,hw1,2027-01-{day} 23:59"))
     == Imported { book }
 }
+
+test "a withdrawal at an old due date is refused once one at the new date has replaced it" {
+  cell = each("ann", "section:tue")
+  rows = given(extensions: "{cell},hw1,2027-01-15 23:59\n{cell},hw1,2027-01-16 23:59")
+  moved = with_sections("2027-01-16")
+  book = read_into(after_runs(["{cell} 15"]).book, moved, rows).book
+  expect read_into(book, moved, rows) fails Refused {
+    problems: ["e.csv: line 2: 2027-01-15 23:59 is before hw1 is due, at 2027-01-16 23:59"],
+  }
+}

@@ -1,0 +1,161 @@
+// Reads drawn rows for students and sections, while the sections and the due date are edited. They
+// are judged by a plain model, and by the harm that must never happen. A time is a day in January.
+import random { Rng }
+import ./course { Course }
+import ./gradebook { Gradebook }
+import ./samples { given, json_with_sections }
+import ./sheets { Imported }
+
+const everyone: List<Text> = ["ann", "bob"]
+const section_names: List<Text> = ["tue", "thu"]
+const runs_per_term = 30
+
+data Policy { due: Int = 15, sections: Map<Text, List<Text>> = Map() }
+data Row { cell: Text, until: Int }
+
+// The last row that reached a student through a cell.
+data Held { student: Text, cell: Text, until: Int, counts: Bool }
+
+data Model { held: List<Held> = [], added: Int = 0, corrections: List<Text> = [] }
+
+fn time_text(day: Int) -> Text { "2027-01-{day} 23:59" }
+
+fn Policy.edit_one(edit self, edit rng: Rng) {
+  if rng.below(4) == 0 { @due = 14 + rng.below(3) }
+  var members = everyone.filter(_ => rng.below(4) > 0)
+  rng.shuffle(edit members)
+  @sections[section_names[rng.below(2)]] = members
+}
+
+fn Policy.course(self) -> Course {
+  listed = @sections.map((name, ids) => "\"{name}\": [{ids.map(id => "\"{id}\"").join(", ")}]")
+  Course.parse(
+    json_with_sections(listed.join(", ")).replace(time_text(15), time_text(@due))
+  ) catch _ {
+    panic("it's valid")
+  }
+}
+
+fn Policy.named_by(self, cell: Str) -> List<Text>? {
+  if cell.strip_prefix("section:") is some(name) { @sections.get(name) } else { [cell] }
+}
+
+fn draw_rows(edit rng: Rng, most: Int) -> List<Row> {
+  cells = everyone + section_names.map(name => "section:{name}")
+  List.filled_by(1 + rng.below(most), _ => {
+    Row { cell: cells[rng.below(cells.size)], until: 14 + rng.below(6) }
+  })
+}
+
+// It's none if the run is refused.
+fn read_rows(book: Gradebook, policy: Policy, rows: [Row]) -> Imported? {
+  text = rows.map(row => "{row.cell},hw1,{time_text(row.until)}").join("\n")
+  sheets.read_into(book, policy.course(), given(extensions: text)) catch _ { return none }
+}
+
+fn extension_in(book: Gradebook, id: Str) -> Text {
+  book.student(id).entry("hw1").longest_extension().map(until => "{until}") else "none"
+}
+
+fn Model.extension(self, id: Str) -> Text {
+  days = @held.filter(one => one.student == id and one.counts).map(one => one.until)
+  days.max().map(day => time_text(day)) else "none"
+}
+
+// Returns what the row gives the student, or none if it's too early.
+fn Model.take_row(edit self, id: Str, row: Row, due: Int) -> Text? {
+  last = copy @held.first_where(one => one.student == id and one.cell == row.cell)
+  is_repeat = last?.until == row.until
+  if row.until < due and not is_repeat { return none }
+
+  counts = row.until > due or (is_repeat and last?.counts == true)
+  is_own = row.cell == id
+  is_new = if is_own { not @held.any(one => one.student == id) } else { last is none }
+  before = @extension(id)
+  if is_own and not is_repeat and last?.counts != true {
+    for edit one in @held {
+      if one.student == id and (one.until > row.until or not counts) { one.counts = false }
+    }
+  }
+
+  @held.retain(one => one.student != id or one.cell != row.cell)
+  @held.push(Held { student: id, cell: row.cell, until: row.until, counts })
+  if is_new {
+    @added += 1
+  } else if @extension(id) != before {
+    @corrections.push("{id}'s extension for hw1, from {before} to {@extension(id)}")
+  }
+
+  if counts { time_text(row.until) } else { "none" }
+}
+
+// It's none if the run is refused.
+fn Model.after(self, policy: Policy, rows: [Row]) -> Model? {
+  var model = Model { held: @held }, said = Map<Text, Text>()
+  for row in rows {
+    students = try policy.named_by(row.cell)
+    if students.is_empty() and row.until < policy.due { return none }
+    for id in students {
+      text = try model.take_row(id, row, policy.due)
+      if said.get_or_insert(id, text) != text { return none }
+    }
+  }
+
+  model
+}
+
+test "rows for sections and students agree with the model" (seed: u64) {
+  var rng = random.new(seed), policy = Policy {}, book = Gradebook {}, model = Model {}
+  for run in 0..runs_per_term {
+    if run == 0 or rng.below(3) == 0 { policy.edit_one(edit rng) }
+    rows = draw_rows(edit rng, most: 3)
+    found = read_rows(book, policy, rows)
+    expected = model.after(policy, rows)
+    expect (found is none) == (expected is none)
+
+    imported = found else continue
+    model = expected else continue
+    book = imported.book
+    expect (imported.added, imported.corrections) == (model.added, model.corrections)
+    for id in everyone { expect extension_in(book, id) == model.extension(id) }
+  }
+}
+
+// These two don't ask the model, which could share a mistake in the rules.
+test "reading the last run's rows again changes nothing" (seed: u64) {
+  var rng = random.new(seed), policy = Policy {}, book = Gradebook {}
+  for run in 0..runs_per_term {
+    if run == 0 or rng.below(3) == 0 { policy.edit_one(edit rng) }
+    rows = draw_rows(edit rng, most: 3)
+    book = read_rows(book, policy, rows)?.book else continue
+
+    // Only a cell's last withdrawal is saved, so one at an old due date is refused once it's
+    // replaced.
+    has_replaced_row = rows.any(row => {
+      row.until < policy.due and rows.has(Row { ..row, until: policy.due })
+    })
+
+    expect read_rows(book, policy, rows) == if has_replaced_row { none } else { Imported { book } }
+  }
+}
+
+test "a section's rows never leave a student worse off than having none of them" (seed: u64) {
+  var rng = random.new(seed), policy = Policy {}, book = Gradebook {}
+  for run in 0..runs_per_term {
+    if run == 0 or rng.below(3) == 0 { policy.edit_one(edit rng) }
+    book = read_rows(book, policy, draw_rows(edit rng, most: 1))?.book else book
+
+    // A new section is given an extension, which is then corrected or withdrawn.
+    member = rng.below(2)
+    var snowed = copy policy, later = copy book
+    snowed.sections["snow"] = [everyone[member]]
+    due = policy.course().assignments[0].due
+    for _ in 0..3 {
+      row = Row { cell: "section:snow", until: policy.due + rng.below(5) }
+      later = read_rows(later, snowed, [row])?.book else panic("that row is right")
+      deadlines = [book, later].map(one => one.student(everyone[member]).entry("hw1").deadline(due))
+      expect "{deadlines[1]}" == ["{deadlines[0]}", time_text(row.until)].max()
+      expect later.student(everyone[1 - member]) == book.student(everyone[1 - member])
+    }
+  }
+}
