@@ -7,7 +7,8 @@ pub data Term {
   rules: Rules,
   enrolled: List<Text>,
   records: Map<Text, Map<Text, Record>> = Map(),
-  uses_dates: Bool = false,  // Whether some runs give a date.
+  uses_dates: Bool = false,     // Whether some runs give a date.
+  uses_sections: Bool = false,  // Whether each student's extensions go to a section of just them.
 }
 
 // There are few values of each kind, so that ties are common.
@@ -106,6 +107,8 @@ fn task_json(task: Task) -> Text {
 }
 
 pub fn Term.course_json(self) -> Text {
+  listed = @enrolled.map(id => "\"just-{id}\": [\"{id}\"]").join(", ")
+  sections = if @uses_sections { "\"sections\": \{{listed}}, " } else { "" }
   """
     \{
       "name": "CS 101",
@@ -114,7 +117,7 @@ pub fn Term.course_json(self) -> Text {
       "penalties": {@rules.penalties},
       "drop_lowest": {@rules.drops},
       "students": [{@enrolled.map(id => "\"{id}\"").join(", ")}],
-      "assignments": [{@rules.tasks.map(task => task_json(task)).join(", ")}]
+      {sections}"assignments": [{@rules.tasks.map(task => task_json(task)).join(", ")}]
     }
     """
 }
@@ -141,7 +144,8 @@ pub fn Term.rows_since(self, earlier: Term) -> (Text, Text) {
       if record.extension != was.extension {
         due = @rules.tasks.first_where(task => task.name == name)?.due else panic("tasks stay")
         until = record.extension else due
-        extensions.add("{student},{name},{time_text(until)}\n")
+        cell = if @uses_sections { "section:just-{student}" } else { student }
+        extensions.add("{cell},{name},{time_text(until)}\n")
       }
     }
   }

@@ -221,6 +221,26 @@ test "a student's notes are those that they'd get alone in the course" (seed: u6
   })
 }
 
+test "a section's extension is scored and worded like a student's own" (seed: u64) with scenarios {
+  set_time_limit(120s)
+  scenarios.run(main.main, autostart: false, () => {
+    var rng = random.new(seed)
+    var term = Term.start(edit rng, each(false, true))
+    for _ in 0..runs_per_term {
+      earlier = copy term
+      term.advance(edit rng)
+      sectioned = Term { ..term, uses_sections: true }
+      own = run_update("own", term, earlier, term.rows_since(earlier))
+      expect run_update("by", sectioned, earlier, sectioned.rows_since(earlier)) == own
+      expect notes_of("by", own) == notes_of("own", own)
+      expect run_command("grades by") == run_command("grades own")
+      for student in term.enrolled {
+        expect run_command("show by {student}") == run_command("show own {student}")
+      }
+    }
+  })
+}
+
 test "the rows of a student who has left only add a line to the report" (seed: u64) with scenarios {
   scenarios.run(main.main, autostart: false, () => {
     var rng = random.new(seed)
