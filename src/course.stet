@@ -65,6 +65,11 @@ pub type Course {
     every earlier in 0..at { @assignments[earlier].name != @assignments[at].name }
   }
 
+  // A section's row only reaches students who are in the course.
+  claim every _, members in @sections {
+    every id in members { @students.has(id) }
+  }
+
 pub data InvalidCourse { reason: Text }
 
 fn is_student_id(id: Str) -> Bool {

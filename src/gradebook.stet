@@ -97,8 +97,22 @@ pub fn Gradebook.lost_assignment(self, course: Course) -> Text? {
   none
 }
 
+// Whether the student's own row, or a section's, gives them an extension to that time.
+spec fn grants(entry: Entry, until: WallTime) -> Bool {
+  entry.extension == until
+    or any _, row in entry.section_rows { row.is_granted and row.until == until }
+}
+
 // The extension that counts, of the student's own and their sections'.
 pub fn Entry.longest_extension(self) -> WallTime? {
+  claim every until: WallTime {
+    if grants(self, until) {
+      result is some(longest) and longest.minutes() >= until.minutes()
+    }
+  }
+
+  claim if result is some(longest) { grants(self, longest) }
+
   var longest = @extension
   for _, row in @section_rows {
     is_longer =
@@ -121,8 +135,31 @@ pub fn Entry.is_new_record(self, section: Str?) -> Bool {
   @last_row(section) is none and (section is not none or @section_rows.is_empty())
 }
 
+// Whether the student's own records, and what other sections gave them, are as they were.
+pub spec fn only_changes_section(now: Entry, was: Entry, section: Str) -> Bool {
+  identical(now.submissions, was.submissions)
+    and now.extension == was.extension
+    and now.withdrawal == was.withdrawal
+    and every other: Text {
+      other == section or now.section_rows.get(other) == was.section_rows.get(other)
+    }
+}
+
 // Saves the section's row, or the student's own if `section` is none.
 pub fn Entry.set_row(edit self, section: Str?, row: SavedRow) {
+  claim @last_row(section) == row
+  claim identical(@submissions, old @submissions)
+  claim every name: Text {
+    @section_rows.has(name) == (section == name or (old @section_rows).has(name))
+  }
+
+  claim if section is some(name) { only_changes_section(self, old self, name) }
+
+  // A row that's read again changes nothing.
+  claim if (old self).last_row(section) == row {
+    @longest_extension() == (old self).longest_extension()
+  }
+
   if section is some(name) {
     @section_rows[name] = row
     return

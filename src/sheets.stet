@@ -42,6 +42,9 @@ spec fn extension_row(entry: Entry) -> WallTime? { entry.extension else entry.wi
 // withdrawn.
 spec fn keeps_records(now: Entry, was: Entry) -> Bool {
   (extension_row(was) is none or extension_row(now) is not none)
+    and (every section: Text {
+      not was.section_rows.has(section) or now.section_rows.has(section)
+    })
     and every number, saved in was.submissions {
       now.submissions.get(number) is some(kept) and (saved.mark is none or kept.mark is not none)
     }
@@ -201,6 +204,23 @@ fn Importer.add_extension(edit self, row: ExtensionRow) {
   claim only_changes_class(@imported.book, old @imported.book, @course)
   claim if (old @imported.book).has_left(row.student, @course) {
     succeeds and changes_nothing(@imported, old @imported)
+  }
+
+  // A section's row changes nobody outside it, and takes nothing away that it didn't give.
+  claim if section_in(row.student, @course) is some(name) {
+    every id: Text {
+      if @course.sections.get(name) is some(members) and members.has(id) {
+        every assignment: Text {
+          gradebook.only_changes_section(
+            @imported.book.student(id).entry(assignment),
+            (old @imported.book).student(id).entry(assignment),
+            name,
+          )
+        }
+      } else {
+        identical(@imported.book.student(id), (old @imported.book).student(id))
+      }
+    }
   }
 
   if @skip_if_left(row.student) { return }
