@@ -79,8 +79,36 @@ try_date() {
     END { exit right != students }' printed
 }
 
+# Takes the numbers of students and assignments of a course that's just been tried. In a copy of it,
+# everyone is in one section, whose extensions give back all 5 free days.
+try_section() {
+  folder="section-$1"
+  cp -R "course-$1" "$folder"
+  sed 's/"students": \(\[[^]]*\]\)/&, "sections": {"all": \1}/' "course-$1/course.json" > "$folder/course.json"
+  awk -v assignments="$2" 'BEGIN {
+    print "student,assignment,until"
+    for (a = 0; a < assignments; a++) printf "section:all,a%d,2027-12-31 23:59\n", a
+  }' > section.csv
+
+  "$PROGRAM" update "$folder" -e section.csv > printed
+  tr -d , < printed | grep -qx "Read $(($1 * $2)) new records."
+  "$PROGRAM" grades "$folder" > printed
+  [ "$(cut -d, -f3 printed | grep -cx 5)" = "$1" ]
+
+  sed 's/2027-12-31/2026-12-20/' section.csv > withdrawn.csv
+  "$PROGRAM" update "$folder" -e withdrawn.csv > printed
+  [ "$(grep -c '^Corrected .* to none.$' printed)" = $(($1 * $2)) ]
+
+  sed 's/2027-12-31/2026-12-19/' section.csv > early.csv
+  code=0
+  "$PROGRAM" update "$folder" -e early.csv 2> printed || code=$?
+  [ "$code" = 1 ]
+  [ "$(grep -c 'is before' printed)" = "$2" ]
+}
+
 try_course 2000 30 5
 try_date 2000 30 5
+try_section 2000 30
 try_reports 2000 30
 try_course 10 20 366
 try_date 10 20 366
