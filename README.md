@@ -36,6 +36,7 @@ Start from [example/course.json](example/course.json). After you edit it, run `u
 |-|-|
 | `name`, `time_zone` | The course's title, and a zone such as `America/New_York` |
 | `students` | Each student's id, such as a login or an e-mail address |
+| `sections` | Optional groups of students, as in `{"tue": ["ann", "bob"], "thu": ["cy"]}`. See [Sections](#sections) |
 | `free_days` | Each student's allowance, from 0 to 366. It's 5 if left out |
 | `penalties` | The percentage of a mark that's lost for 1 day late, 2 days, and so on. The last step covers anything later |
 | `drop_lowest` | Whether one score is dropped. It's true if left out |
@@ -49,19 +50,19 @@ They're CSV with a header line. Other columns are ignored, and each option can b
 |-|-|
 | `-s`, `--submissions` | `student`, `assignment`, `attempt` (1, 2, …), `submitted` |
 | `-m`, `--marks` | `student`, `assignment`, `attempt`, `percent` (0 to 100 before any penalty, or blank if not marked yet) |
-| `-e`, `--extensions` | `student`, `assignment`, `until` (the student's new deadline) |
+| `-e`, `--extensions` | `student` (or `section:NAME`), `assignment`, `until` (the new deadline) |
 
 Times look like `2027-01-29 23:59`, in the course's zone. `submitted` may also have an offset, as in
 `2027-01-30T04:58:00Z`. Where the clock shows a time twice, a time with no offset means the later of
 the two, and so does the end of a late day. Any part of a day late counts as a day, and a student's
 best marked attempt after its penalty is the one that counts.
 
-Reading a row again changes nothing (NOTES.md has one exception, for a withdrawn extension). A row
+Reading a row again changes nothing (NOTES.md has the exceptions, for withdrawals and sections). A row
 that differs from the saved one replaces it, and is reported as a correction. If any row is wrong, all
 such rows are listed and nothing is saved.
 
-When a student leaves, take them out of course.json. Their records stay as they were, in case you put
-them back, and their rows are skipped, even new or differing ones. The report then says
+When a student leaves, take them out of `students` and of any section. Their records stay as they
+were, in case you put them back, and their rows are skipped, even new or differing ones. The report says
 `Skipped dee's rows.` A cell that can't be read is still refused, but nothing else in such a row is
 checked. This only works for a student who has saved records. An id that has none and isn't in
 course.json may be a typing slip, so it's refused, and you have to cut out the rows of someone who
@@ -70,6 +71,33 @@ left before any were read.
 The exit code is 1 for input that was refused, 2 for a wrong option or a file that can't be read or
 written, and 3 if the gradebook was saved but its notes or its report weren't finished. The next
 `update` finishes them.
+
+## Sections
+
+To extend a whole section with one row, list its students under `sections` in course.json, and name it
+in an extensions file:
+
+    student,assignment,until
+    section:tue,lab1,2027-02-04 17:00
+
+A section's name is written like a student's id, and matches exactly. A section may be empty, and a
+student may be in several or in none. It can't list someone twice, or someone who isn't in `students`.
+Submissions and marks can't name a section.
+
+The row grants the extension to each student who's in the section when it's read, and counts as a new
+record for each. To correct it, give another row for the section, and to withdraw it, give one that
+ends at the due date. Editing `sections` changes nobody's extension: someone who joins gets it when
+the row is read again, and someone who moves out keeps it.
+
+A student can have an extension of their own and one from each section, and **the longest counts**:
+
+- A section's row only corrects or withdraws what that section gave, so a snow day never cuts short a
+  longer extension. The report has a `Corrected` line for each student whose extension it changes, in
+  the section's order.
+- A student's own row corrects their own extension. If they have none, it corrects what their sections
+  gave, so you can shorten or withdraw that for one student.
+- Two rows in one run that give a student different times for an assignment are refused, even if one is
+  a section's. Read them in separate runs, the student's own first.
 
 ## The date
 
@@ -102,7 +130,7 @@ In `grades`, missing work scores `0.00`. Work that's left out, and no total, are
 **Proved.** Whenever `update` saves the gradebook, each student in the course has a standing that:
 
 - is scored from all of their marked attempts, with the course's weights, penalties, caps and drop,
-  and with lateness counted exactly from the due date or the end of their extension;
+  and with lateness counted exactly from the due date or the end of their longest extension;
 - if the course has a date, lists exactly the work that's missing then, and gives open and waiting
   work no weight, no days and no drop;
 - spends no more than the allowance, or than any assignment's cap;
@@ -122,6 +150,8 @@ It's also proved that:
 - the whole text of every file on the command line is handed to the code that reads rows;
 - no submission, mark or extension goes missing from the gradebook that was loaded, though a row may
   correct one or withdraw an extension;
+- a section's row changes no record of anyone outside the section, and leaves its students' own
+  extensions, their other sections', their submissions and their marks as they were;
 - a student who isn't in the course keeps exactly the records and the standing that they had, and gets
   no new note;
 - a student in the course gets one note if their standing changed, and none otherwise;
@@ -144,6 +174,11 @@ of ids and names are checked whenever they're read.
   and every correction, putting each row in the right record, changing no other record and putting
   each note in the right file, and dates and time zones.
 - That a run with the rows of a student who has left gives the same gradebook and notes as one without.
+- Which section a row names, that it reaches each student there, and what a student's own row does to
+  a section's extension. Random rows are compared with a separate model, while the sections and the due
+  date are edited.
+- That reading the last run's rows again changes nothing, and that notes, `show` and `grades` treat a
+  section's extension like a student's own.
 - That earlier work is never more days late than later work, even as the clocks change. It's tried at
   each kind of change that any zone has from 2010 to 2030.
 - The rest of what `update`'s report says, including who was left out and whose rows were skipped.
