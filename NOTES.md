@@ -78,7 +78,7 @@ The ticket for sections doesn't say what happens when two rows reach the same st
 - A new extension that ends before the due date is refused. One that ends at the due date withdraws
   the saved extension, unless that ends then too.
 - If a withdrawal's row is read again after the due date is brought forward, it grants an extension to
-  the old date, and is reported as a correction. If the due date is put back, the row can be read again
+  the old date, and is reported as a correction. If the due date moves later, the row can be read again
   until another row replaces it, even one in the same run. After that it's refused.
 - A row for an assignment that isn't in course.json is refused, unless it's skipped because its student
   has left. Names match exactly, and two students or assignments that differ only in case can't both

@@ -316,7 +316,14 @@ fn Importer.entry(self, student: Str, assignment: Str) -> Entry {
   @imported.book.students.get(student)?.entries.get(assignment) else Entry {}
 }
 
+// Takes in a row that sets one record to `now`.
 fn Importer.record(edit self, subject: Str, before: Text?, now: Str) {
+  claim if succeeds and before is some(was) and was != now {
+    @imported.corrections == old @imported.corrections + ["{subject}, from {was} to {now}"]
+  } else {
+    @imported.corrections == old @imported.corrections
+  }
+
   @check_agrees(subject, now)
   @count(subject, before, now)
   @given[subject] = now
