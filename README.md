@@ -127,52 +127,53 @@ In `grades`, missing work scores `0.00`. Work that's left out, and no total, are
 
 ## What's proved, and what's tested
 
-**Proved.** Whenever `update` saves the gradebook, each student in the course has a standing that:
+**Proved.** Whenever `update` saves the gradebook, these hold for each student in the course:
 
-- is scored from all of their marked attempts, with the course's weights, penalties, caps and drop,
-  and with lateness counted exactly from the due date or the end of their longest extension;
-- if the course has a date, lists exactly the work that's missing then, and gives open and waiting
-  work no weight, no days and no drop;
-- spends no more than the allowance, or than any assignment's cap;
-- has the highest total that any placing of days within those limits could give, with any drop that's
-  allowed, and so never less than leaving the saved days where they were, if the limits still allow
-  that;
-- only spends a day where some attempt is late by that day, and in the run that grants or lengthens
-  an extension, only where the attempt that counts is;
-- leaves the saved days where they were on a tie, as long as the limits and that last rule allow it.
-  If some have to go back, a tie leaves the rest where they were, as long as they fit the allowance.
+- Their scores come from all of their marked attempts, with the course's weights, penalties, caps and
+  drop. Lateness is counted exactly, from the due date or the end of the longest extension that they
+  still have.
+- If the course has a date, exactly the right work is listed as missing. Open and waiting work has no
+  weight, takes no days and is never dropped.
+- They spend no more than their allowance, or than any assignment's cap.
+- No other placing of days within those limits, and no other allowed drop, gives a higher total. That
+  includes leaving the days where they were.
+- A day is only spent where some attempt is late by that day. In the run in which an extension moves
+  their deadline later, it has to be the attempt that counts.
+- On a tie, their days stay where they were, except for any that a cap or the last rule gives back. If
+  the rest no longer fit the allowance, they may move too.
+- Once all of their work is marked or missing, their total is exactly what it would be without a date.
+  Their days may still sit elsewhere, since a tie leaves them where earlier runs put them.
+- They get one note if their standing changed, and none otherwise. It's worded from the course and
+  their own records, and from nobody else's.
 
 It's also proved that:
 
 - the date that's saved and used is the one on the command line, or else the one that was saved before;
-- once all of a student's work is marked or missing, their days and their total are exactly what they
-  would be without a date;
 - the whole text of every file on the command line is handed to the code that reads rows;
-- no submission, mark or extension goes missing from the gradebook that was loaded, though a row may
-  correct one or withdraw an extension;
-- a section's row changes no record of anyone outside the section, and leaves its students' own
-  extensions, their other sections', their submissions and their marks as they were;
+- no submission or mark is deleted, and an extension is at most corrected or marked as withdrawn;
+- a section's row changes nothing for anyone outside the section. For those in it, it leaves alone
+  their submissions, their marks, their own extensions and what other sections gave them;
 - a student who isn't in the course keeps exactly the records and the standing that they had, and gets
   no new note;
-- a student in the course gets one note if their standing changed, and none otherwise;
-- a note is worded from the course and that student's own records, and from nobody else's;
 - a note is saved before it's written, and stays saved until writing it has succeeded;
-- notes and corrections stay saved until a report with a line for each of them has been printed;
+- notes, and the corrections that were found, stay saved until a report of them all has been printed;
 - a run that's refused has saved nothing, and every problem that it's refused for is handed over to
   be printed.
 
 **Where the proofs stop.** They begin once course.json and gradebook.json have been read, and end
-where the gradebook and the notes are handed over to be written. They take dates and time zones on
-trust, and don't show that a run finishes or that valid input is accepted.
+where the gradebook and the notes are handed over to be written. They don't show that the saved times,
+marks and extensions are the ones that your rows gave, or that a record only changes when a row says
+so. That's only tested. They take dates and time zones on trust, and don't show that a run finishes or
+that valid input is accepted.
 
 **Checked as it runs.** The ranges of marks, weights and days, the order of penalty steps and the form
 of ids and names are checked whenever they're read.
 
 **Only tested.**
 
-- Reading and writing the files, including reaching every row of every file, finding every wrong row
-  and every correction, putting each row in the right record, changing no other record and putting
-  each note in the right file, and dates and time zones.
+- Reading and writing the files: reaching every row, finding the wrong rows and the corrections, and
+  putting each note in the right file. One kind of correction isn't reported: a change to a student's
+  own extension that leaves their longest one as it was. See [REVIEWS.md](REVIEWS.md).
 - That a run with the rows of a student who has left gives the same gradebook and notes as one without.
 - Which section a row names, that it reaches each student there, and what a student's own row does to
   a section's extension. Random rows are compared with a separate model, while the sections and the due
