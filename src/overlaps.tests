@@ -1,0 +1,60 @@
+// Gives the real main a class whose extensions overlap. Lab 1 is due on February 2.
+import server/scenarios { CommandResult, run_command, write_file }
+import ./main
+
+const course_json = """
+  \{
+    "name": "CS 104",
+    "time_zone": "America/New_York",
+    "free_days": 3,
+    "penalties": [10, 25, 50, 100],
+    "drop_lowest": false,
+    "students": ["ann", "bob", "cy"],
+    "sections": \{ "tue": ["ann", "bob"], "honors": ["cy", "bob"] },
+    "assignments": [\{ "name": "lab1", "due": "2027-02-02 17:00", "weight": 1 }]
+  }
+  """
+
+const work = """
+  student,assignment,attempt,submitted,percent
+  ann,lab1,1,2027-02-06 12:00,80
+  bob,lab1,1,2027-02-05 12:00,90
+  cy,lab1,1,2027-02-04 12:00,70
+  """
+
+fn printed(lines: [Str]) -> CommandResult { CommandResult { stdout: "{lines.join("\n")}\n" } }
+
+// A row is a cell and a day in February, as in "ann 03".
+fn extend(rows: [Str], options: Str = "") -> CommandResult {
+  lines = rows.map(row => "{row.replace(" ", ",lab1,2027-02-")} 17:00\n")
+  write_file("e.csv", "student,assignment,until\n{lines.join("")}")
+  run_command("update c -e e.csv {options}")
+}
+
+// The scene begins with everyone's work marked, and tue extended to February 6.
+fn with_course(scene: fn()) {
+  scenarios.run(main.main, autostart: false, files: [("work.csv", work)], () => {
+    write_file("c/course.json", course_json)
+    expect extend(["section:tue 06"], "-s work.csv -m work.csv") == printed([
+      "Read 8 new records.",
+      "Wrote 3 notes:",
+      "  notes/001/ann.txt",
+      "  notes/001/bob.txt",
+      "  notes/001/cy.txt",
+    ])
+
+    scene()
+  })
+}
+
+fn grades(rows: [Str]) -> CommandResult {
+  printed(["student,total,days left,dropped,lab1 score,lab1 days", rows.join("\n")])
+}
+
+test "a student's own row leaves them their section's extension" with scenarios {
+  with_course(() => {
+    expect extend([each("ann 03", "ann 02")]).stdout.starts_with("Read 1 new record.\n")
+    expect run_command("grades c")
+      == grades(["ann,80.00,3,,80.00,0", "bob,90.00,3,,90.00,0", "cy,70.00,1,,70.00,2"])
+  })
+}
