@@ -57,6 +57,10 @@ fn extension_in(book: Gradebook, id: Str) -> Text {
   book.student(id).entry("hw1").longest_extension().map(until => "{until}") else "none"
 }
 
+fn deadline_in(book: Gradebook, policy: Policy, id: Str) -> Text {
+  "{book.student(id).entry("hw1").deadline(policy.course().assignments[0].due)}"
+}
+
 fn Model.extension(self, id: Str) -> Text {
   days = @held.filter(one => one.student == id and one.counts).map(one => one.until)
   days.max().map(day => time_text(day)) else "none"
@@ -121,7 +125,7 @@ test "rows for sections and students agree with the model" (seed: u64) {
   }
 }
 
-// These two don't ask the model, which could share a mistake in the rules.
+// The tests from here on don't ask the model, which could share a mistake in the rules.
 test "reading the last run's rows again changes nothing" (seed: u64) {
   var rng = random.new(seed), policy = Policy {}, book = Gradebook {}
   for run in 0..runs_per_term {
@@ -156,6 +160,24 @@ test "a section's rows never leave a student worse off than having none of them"
       deadlines = [book, later].map(one => one.student(everyone[member]).entry("hw1").deadline(due))
       expect "{deadlines[1]}" == ["{deadlines[0]}", time_text(row.until)].max()
       expect later.student(everyone[1 - member]) == book.student(everyone[1 - member])
+    }
+  }
+}
+
+// Each cell's rows are also read into a gradebook of their own, where no other row can harm them.
+test "a student's deadline is the latest that any cell's rows would give alone" (seed: u64) {
+  var rng = random.new(seed), policy = Policy {}, book = Gradebook {}
+  var alone = Map<Text, Gradebook>()
+  for run in 0..runs_per_term {
+    if run == 0 or rng.below(3) == 0 { policy.edit_one(edit rng) }
+    rows = draw_rows(edit rng, most: 1)
+    edit own_book = alone.get_or_insert(rows[0].cell, Gradebook {})
+    own_book = read_rows(own_book, policy, rows)?.book else own_book
+    book = read_rows(book, policy, rows)?.book else book
+
+    for id in everyone {
+      expect deadline_in(book, policy, id)
+        == alone.map((_, one) => deadline_in(one, policy, id)).max()
     }
   }
 }

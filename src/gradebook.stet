@@ -154,6 +154,7 @@ pub fn Entry.set_row(edit self, section: Str?, row: SavedRow) {
   }
 
   claim if section is some(name) { only_changes_section(self, old self, name) }
+  claim if section is none { identical(@section_rows, old @section_rows) }
 
   // A row that's read again changes nothing.
   claim if (old self).last_row(section) == row {

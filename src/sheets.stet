@@ -223,6 +223,22 @@ fn Importer.add_extension(edit self, row: ExtensionRow) {
     }
   }
 
+  // A student's row changes nobody else, and leaves them all that their sections gave.
+  claim if section_in(row.student, @course) is none {
+    every id: Text {
+      if id == row.student {
+        every assignment: Text {
+          identical(
+            @imported.book.student(id).entry(assignment).section_rows,
+            (old @imported.book).student(id).entry(assignment).section_rows,
+          )
+        }
+      } else {
+        identical(@imported.book.student(id), (old @imported.book).student(id))
+      }
+    }
+  }
+
   if @skip_if_left(row.student) { return }
   section = section_in(row.student, @course)
   students = students_in(row.student, @course)
