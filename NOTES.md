@@ -2,13 +2,7 @@
 
 ## Open questions about the spec
 The ticket for sections doesn't say what happens when two rows reach the same student and assignment.
-1. Should a section's row cut short a longer extension that a student has from their own row, or from
-   another section? For now it never does, as that would break rules 4 and 8. The longest counts, and
-   a section's correction or withdrawal only touches what that section gave.
-2. Should a student's own row cut short what a section gave them? For now it does if they have no
-   extension of their own for it to correct, and is reported as a correction. Nothing else could
-   correct one student, or one who has moved out.
-3. Should one run accept a section's row and another row that give a student different times? For now
+1. Should one run accept a section's row and another row that give a student different times? For now
    it's refused, like any two rows that disagree, so they have to be read in separate runs.
 
 ## Rules that must always hold
@@ -31,7 +25,8 @@ The ticket for sections doesn't say what happens when two rows reach the same st
 12. Work that's open or waiting never affects my total, and is never my dropped score.
 13. Once all my work is marked or missing, my total is exactly what it would be without a date.
 14. A section's row changes nothing for me if I'm not in that section.
-15. A section's row never takes away time that my own row, or another section's, gave me.
+15. A row for me never takes away time that a section gave me, and a section's row never takes away
+    time that it didn't give.
 16. While course.json stays the same, reading the last run's rows again changes nothing.
 17. A course with no sections behaves exactly as it did before there were any.
 
@@ -87,8 +82,8 @@ The ticket for sections doesn't say what happens when two rows reach the same st
   extension. A later row only brings a `Corrected` line for those whose longest extension it changes.
 - A section's row is refused if it ends before the due date, unless the section has students and each
   of them has that row already. If it disagrees with another row, the first such student is named.
-- Reading a section's row again gives its extension back to a student whose own row cut it short, and
-  is reported as a correction. Reading their own row again never cuts it short.
+- An older gradebook may have a section's extension that a student's own row cut short. It stays so
+  until the section's row is read again, which gives it back and is reported as a correction.
 - A renamed section is a new one, so its rows don't correct those that were read under the old name.
 - A student who's taken out of course.json keeps their records but gets no notes or grades. Each
   `update` names them. If a report is lost, the next run doesn't repeat its `Skipped` lines.

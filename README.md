@@ -94,8 +94,11 @@ A student can have an extension of their own and one from each section, and **th
 - A section's row only corrects or withdraws what that section gave, so a snow day never cuts short a
   longer extension. The report has a `Corrected` line for each student whose extension it changes, in
   the section's order.
-- A student's own row corrects their own extension. If they have none, it corrects what their sections
-  gave, so you can shorten or withdraw that for one student.
+- A student's own row only grants, corrects or withdraws their own extension. Their first for an
+  assignment is a new record, even if a section covers them.
+- So **a student's own row can't take back a section's extension.** To do that for one student, edit the
+  section to list only them, read its withdrawal, and put the list back. If they're still in the
+  section, reading the row that granted it gives it to them again.
 - Two rows in one run that give a student different times for an assignment are refused, even if one is
   a section's. Read them in separate runs, the student's own first.
 

@@ -73,18 +73,10 @@ fn Model.take_row(edit self, id: Str, row: Row, due: Int) -> Text? {
   if row.until < due and not is_repeat { return none }
 
   counts = row.until > due or (is_repeat and last?.counts == true)
-  is_own = row.cell == id
-  is_new = if is_own { not @held.any(one => one.student == id) } else { last is none }
   before = @extension(id)
-  if is_own and not is_repeat and last?.counts != true {
-    for edit one in @held {
-      if one.student == id and (one.until > row.until or not counts) { one.counts = false }
-    }
-  }
-
   @held.retain(one => one.student != id or one.cell != row.cell)
   @held.push(Held { student: id, cell: row.cell, until: row.until, counts })
-  if is_new {
+  if last is none {
     @added += 1
   } else if @extension(id) != before {
     @corrections.push("{id}'s extension for hw1, from {before} to {@extension(id)}")

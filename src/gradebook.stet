@@ -10,8 +10,8 @@ pub data Submission { handed_in: Stamp, mark: Percent? = none }
 pub data SavedRow { until: WallTime, is_granted: Bool }
 
 // One student's record for one assignment. Submissions are found by their attempt's number. What
-// each section gave is kept apart, by the section's name, so that its rows can't take away the
-// rest.
+// each section gave is kept apart, by the section's name, so that a row can't take away time that
+// came from elsewhere.
 pub data Entry {
   submissions: Map<Int, Submission> = Map(),
   extension: WallTime? = none,   // From the student's own row.
@@ -129,12 +129,6 @@ pub fn Entry.last_row(self, section: Str?) -> SavedRow? {
   SavedRow { until: try (@extension else @withdrawal), is_granted: @extension is not none }
 }
 
-// Whether a row from there would add a record, and not correct one. A student's own row can correct
-// what a section gave.
-pub fn Entry.is_new_record(self, section: Str?) -> Bool {
-  @last_row(section) is none and (section is not none or @section_rows.is_empty())
-}
-
 // Whether the student's own records, and what other sections gave them, are as they were.
 pub spec fn only_changes_section(now: Entry, was: Entry, section: Str) -> Bool {
   identical(now.submissions, was.submissions)
@@ -164,15 +158,6 @@ pub fn Entry.set_row(edit self, section: Str?, row: SavedRow) {
   if section is some(name) {
     @section_rows[name] = row
     return
-  }
-
-  // With no extension of their own to correct, a new row corrects what their sections gave.
-  if @extension is none and @withdrawal != row.until {
-    for _, edit given in @section_rows {
-      if not row.is_granted or given.until.minutes() > row.until.minutes() {
-        given.is_granted = false
-      }
-    }
   }
 
   @extension = if row.is_granted { row.until } else { none }

@@ -58,3 +58,29 @@ test "a student's own row leaves them their section's extension" with scenarios 
       == grades(["ann,80.00,3,,80.00,0", "bob,90.00,3,,90.00,0", "cy,70.00,1,,70.00,2"])
   })
 }
+
+test "a section's extension is withdrawn from one student while it lists only them" with scenarios {
+  with_course(() => {
+    write_file("c/course.json", course_json.replace(`["ann", "bob"]`, `["ann"]`))
+    _ = extend(["section:tue 02"])
+    write_file("c/course.json", course_json)
+    expect run_command("grades c")
+      == grades(["ann,72.00,0,,72.00,3", "bob,90.00,3,,90.00,0", "cy,70.00,1,,70.00,2"])
+  })
+}
+
+// A student's own row used to do this.
+test "a section's extension that's saved as cut short stays so until its row is read"
+    with scenarios {
+  with_course(() => {
+    write_file(
+      "c/gradebook.json",
+      `{"students":{"ann":{"entries":{"lab1":{"extension":"2027-02-03 17:00","section_rows":{"tue":{"until":"2027-02-06 17:00","is_granted":false}}}}}},"last_batch":1}`,
+    )
+
+    _ = extend(["ann 03"], "-s work.csv -m work.csv")
+    expect run_command("grades c").stdout.contains("ann,80.00,0,,80.00,3")
+    expect extend(["section:tue 06"]).stdout.contains("Corrected ann's extension")
+    expect run_command("grades c").stdout.contains("ann,80.00,3,,80.00,0")
+  })
+}

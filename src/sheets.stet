@@ -254,7 +254,7 @@ fn Importer.add_extension(edit self, row: ExtensionRow) {
   for id in students {
     edit entry = @imported.book.entry(id, row.assignment)
     now = row.outcome(due, entry.last_row(section))
-    before = if entry.is_new_record(section) { none } else { extension_text(entry) }
+    before = if entry.last_row(section) is none { none } else { extension_text(entry) }
     entry.set_row(section, now)
 
     subject = extension_subject(id, row.assignment)

@@ -250,20 +250,18 @@ test "a section's row only corrects what that section gave" {
     == "18, 0 new, bob from 20 to 17, ann from 20 to 18"
 }
 
-test "a student's row corrects their own extension, or else their sections'" {
+test "a student's row only grants, corrects or withdraws their own extension" {
   expect anns_outcome(["ann 20", "section:tue 17", "ann 15"]) == "17, 0 new, ann from 20 to 17"
   expect anns_outcome(["ann 16", "section:tue 20", "ann 17"]) == "20, 0 new"
-  expect anns_outcome(["section:tue 17", "ann 20"]) == "20, 0 new, ann from 17 to 20"
-  expect anns_outcome(["section:tue 17", "ann 16"]) == "16, 0 new, ann from 17 to 16"
-  expect anns_outcome(["section:tue 17", "section:honors 18", "ann 15"])
-    == "none, 0 new, ann from 18 to none"
+  expect anns_outcome(["section:tue 17", "ann 20"]) == "20, 1 new"
+  expect anns_outcome(["section:tue 17", "ann 16"]) == "17, 1 new"
+  expect anns_outcome(["section:tue 17", "section:honors 18", "ann 15"]) == "18, 1 new"
 }
 
-test "reading a row again never takes time away, but a section's can give it back" {
+test "reading a row again changes nothing, whatever other rows came between" {
   own = each("ann 15", "ann 16")
   expect anns_outcome([own, "section:tue 17", own]) == "17, 0 new"
-  expect anns_outcome(["section:tue 17", "ann 16", "section:tue 17"])
-    == "17, 0 new, ann from 16 to 17"
+  expect anns_outcome(["section:tue 17", "ann 16", "section:tue 17"]) == "17, 0 new"
 }
 
 test "a section's row can be read again after the due date has moved up to it or past it" {
