@@ -84,3 +84,12 @@ test "a section's extension that's saved as cut short stays so until its row is 
     expect run_command("grades c").stdout.contains("ann,80.00,3,,80.00,0")
   })
 }
+
+test "a withdrawal is reported, though a section's extension is as long" with scenarios {
+  with_course(() => {
+    _ = extend(["ann 06"])
+    expect extend(["ann 02"]).stdout
+      .lines()
+      .has("Corrected ann's extension for lab1, from 2027-02-06 17:00 to none.")
+  })
+}
