@@ -173,3 +173,35 @@ test "a student's deadline is the latest that any cell's rows would give alone" 
     }
   }
 }
+
+// Each extension that the gradebook has a row for, by its student and its cell.
+fn saved_extensions(book: Gradebook) -> Map<(Text, Text), Text> {
+  var saved = Map<(Text, Text), Text>()
+  for id in everyone {
+    entry = book.student(id).entry("hw1")
+    if entry.withdrawal is not none { saved[(id, id)] = "none" }
+    if entry.extension is some(until) { saved[(id, id)] = "{until}" }
+    for name, row in entry.section_rows {
+      saved[(id, "section:{name}")] = if row.is_granted { "{row.until}" } else { "none" }
+    }
+  }
+
+  saved
+}
+
+test "the news of a run is exactly what it changed in the saved extensions" (seed: u64) {
+  var rng = random.new(seed), policy = Policy {}, book = Gradebook {}
+  for run in 0..runs_per_term {
+    if run == 0 or rng.below(3) == 0 { policy.edit_one(edit rng) }
+    imported = read_rows(book, policy, draw_rows(edit rng, most: 3)) else continue
+    (before, after) = (saved_extensions(book), saved_extensions(imported.book))
+    changes = before.filter_map((key, was) => {
+      if after[key] == was { return none }
+      "{key.0}'s extension for hw1, from {was} to {after[key]}"
+    })
+
+    expect imported.corrections.sorted() == changes.sorted()
+    expect imported.added == after.size - before.size
+    book = imported.book
+  }
+}

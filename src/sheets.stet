@@ -73,6 +73,20 @@ spec fn changes_nothing(now: Imported, was: Imported) -> Bool {
   identical(now.book, was.book) and now.added == was.added and now.corrections == was.corrections
 }
 
+// Whether each saved extension that has changed has a correction, with its old and new times. It's
+// the student's own if `section` is none.
+spec fn tells_of_extensions(corrections: [Text], now: Gradebook, was: Gradebook) -> Bool {
+  every id: Text, name: Text, section: Text? {
+    if was.student(id).entry(name).last_row(section) is some(before) {
+      now.student(id).entry(name).last_row(section) is some(after)
+        and (row_text(before) == row_text(after)
+          or corrections.has(
+            correction(extension_subject(id, name), row_text(before), row_text(after))
+          ))
+    }
+  }
+}
+
 // Returns the gradebook with every row in it but those of students who have left, or fails with all
 // the problems that it found.
 pub fn read_into(take book: Gradebook, course: Course, sheets: Sheets) -> Imported {
@@ -206,6 +220,8 @@ fn Importer.add_extension(edit self, row: ExtensionRow) {
     succeeds and changes_nothing(@imported, old @imported)
   }
 
+  claim tells_of_extensions(@imported.corrections, @imported.book, old @imported.book)
+
   // A section's row changes nobody outside it, and takes nothing away that it didn't give.
   claim if section_in(row.student, @course) is some(name) {
     every id: Text {
@@ -278,6 +294,8 @@ fn ExtensionRow.outcome(self, due: WallTime, last: SavedRow?) -> SavedRow {
 fn extension_subject(student: Str, assignment: Str) -> Text {
   "{student}'s extension for {assignment}"
 }
+
+fn correction(subject: Str, was: Str, now: Str) -> Text { "{subject}, from {was} to {now}" }
 
 fn row_text(row: SavedRow) -> Text {
   if row.is_granted { "{row.until}" } else { "none" }
