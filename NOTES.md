@@ -29,6 +29,7 @@ The ticket for sections doesn't say what happens when two rows reach the same st
     time that it didn't give.
 16. While course.json stays the same, reading the last run's rows again changes nothing.
 17. A course with no sections behaves exactly as it did before there were any.
+18. The professor is told of every change to a saved extension.
 
 ## Other rules that a user would notice
 - The "lowest" score, which is dropped, is the one whose removal leaves the highest total. With equal
@@ -79,7 +80,7 @@ The ticket for sections doesn't say what happens when two rows reach the same st
   has left. Names match exactly, and two students or assignments that differ only in case can't both
   be listed.
 - A section's first row for an assignment is a new record for each student, even one who has another
-  extension. A later row only brings a `Corrected` line for those whose longest extension it changes.
+  extension.
 - A section's row is refused if it ends before the due date, unless the section has students and each
   of them has that row already. If it disagrees with another row, the first such student is named.
 - An older gradebook may have a section's extension that a student's own row cut short. It stays so

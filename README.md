@@ -92,8 +92,7 @@ the row is read again, and someone who moves out keeps it.
 A student can have an extension of their own and one from each section, and **the longest counts**:
 
 - A section's row only corrects or withdraws what that section gave, so a snow day never cuts short a
-  longer extension. The report has a `Corrected` line for each student whose extension it changes, in
-  the section's order.
+  longer extension.
 - A student's own row only grants, corrects or withdraws their own extension. Their first for an
   assignment is a new record, even if a section covers them.
 - So **a student's own row can't take back a section's extension.** To do that for one student, edit the
@@ -101,6 +100,9 @@ A student can have an extension of their own and one from each section, and **th
   section, reading the row that granted it gives it to them again.
 - Two rows in one run that give a student different times for an assignment are refused, even if one is
   a section's. Read them in separate runs, the student's own first.
+
+A row that changes a saved extension gets a `Corrected` line for each student whose copy it changes, in
+the section's order. That has the old and new times of that extension, whether or not it's the longest.
 
 ## The date
 
@@ -175,8 +177,7 @@ of ids and names are checked whenever they're read.
 **Only tested.**
 
 - Reading and writing the files: reaching every row, finding the wrong rows and the corrections, and
-  putting each note in the right file. One kind of correction isn't reported: a change to a student's
-  own extension that leaves their longest one as it was. See [REVIEWS.md](REVIEWS.md).
+  putting each note in the right file.
 - That a run with the rows of a student who has left gives the same gradebook and notes as one without.
 - Which section a row names, that it reaches each student there, and what a student's own row does to
   a section's extension. Random rows are compared with a separate model, while the sections and the due

@@ -20,6 +20,10 @@ data Model { held: List<Held> = [], added: Int = 0, corrections: List<Text> = []
 
 fn time_text(day: Int) -> Text { "2027-01-{day} 23:59" }
 
+fn Held.text(self) -> Text {
+  if @counts { time_text(@until) } else { "none" }
+}
+
 fn Policy.edit_one(edit self, edit rng: Rng) {
   if rng.below(4) == 0 { @due = 14 + rng.below(3) }
   var members = everyone.filter(_ => rng.below(4) > 0)
@@ -73,16 +77,15 @@ fn Model.take_row(edit self, id: Str, row: Row, due: Int) -> Text? {
   if row.until < due and not is_repeat { return none }
 
   counts = row.until > due or (is_repeat and last?.counts == true)
-  before = @extension(id)
+  now = Held { student: id, cell: row.cell, until: row.until, counts }
   @held.retain(one => one.student != id or one.cell != row.cell)
-  @held.push(Held { student: id, cell: row.cell, until: row.until, counts })
-  if last is none {
-    @added += 1
-  } else if @extension(id) != before {
-    @corrections.push("{id}'s extension for hw1, from {before} to {@extension(id)}")
+  @held.push(now)
+  if last is none { @added += 1 }
+  if last is some(was) and was.text() != now.text() {
+    @corrections.push("{id}'s extension for hw1, from {was.text()} to {now.text()}")
   }
 
-  if counts { time_text(row.until) } else { "none" }
+  now.text()
 }
 
 // It's none if the run is refused.

@@ -80,7 +80,7 @@ test "a section's extension that's saved as cut short stays so until its row is 
 
     _ = extend(["ann 03"], "-s work.csv -m work.csv")
     expect run_command("grades c").stdout.contains("ann,80.00,0,,80.00,3")
-    expect extend(["section:tue 06"]).stdout.contains("Corrected ann's extension")
+    expect extend(["section:tue 06"]).stdout.contains("for lab1, from none to 2027-02-06 17:00.")
     expect run_command("grades c").stdout.contains("ann,80.00,3,,80.00,0")
   })
 }

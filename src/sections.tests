@@ -173,7 +173,7 @@ test "a snow day costs nothing to a student who has a longer extension" with sce
 
     for until in ["2027-02-04 17:00", "2027-02-03 17:00", "2027-02-02 17:00"] {
       ran = extend(["section:tue,lab1,{until}"])
-      expect ran.exit_code == 0 and not ran.stdout.contains("ann")
+      expect ran.exit_code == 0 and not ran.stdout.contains("ann.txt")
       expect run_command("show c ann") == shown
     }
   })

@@ -269,12 +269,12 @@ fn Importer.add_extension(edit self, row: ExtensionRow) {
 
   for id in students {
     edit entry = @imported.book.entry(id, row.assignment)
-    now = row.outcome(due, entry.last_row(section))
-    before = if entry.last_row(section) is none { none } else { extension_text(entry) }
+    last = entry.last_row(section)
+    now = row.outcome(due, last)
     entry.set_row(section, now)
 
     subject = extension_subject(id, row.assignment)
-    @count(subject, before, extension_text(entry))
+    @count(subject, last.map(saved => row_text(saved)), row_text(now))
     @given[subject] = row_text(now)
   }
 }
@@ -295,14 +295,8 @@ fn extension_subject(student: Str, assignment: Str) -> Text {
   "{student}'s extension for {assignment}"
 }
 
-fn correction(subject: Str, was: Str, now: Str) -> Text { "{subject}, from {was} to {now}" }
-
 fn row_text(row: SavedRow) -> Text {
   if row.is_granted { "{row.until}" } else { "none" }
-}
-
-fn extension_text(entry: Entry) -> Text {
-  entry.longest_extension().map(until => "{until}") else "none"
 }
 
 // The section that a `student` cell names. In a course with none, it's just an unknown student.
@@ -353,7 +347,7 @@ fn Importer.entry(self, student: Str, assignment: Str) -> Entry {
 // Takes in a row that sets one record to `now`.
 fn Importer.record(edit self, subject: Str, before: Text?, now: Str) {
   claim if succeeds and before is some(was) and was != now {
-    @imported.corrections == old @imported.corrections + ["{subject}, from {was} to {now}"]
+    @imported.corrections == old @imported.corrections + [correction(subject, was, now)]
   } else {
     @imported.corrections == old @imported.corrections
   }
@@ -370,16 +364,18 @@ fn Importer.check_agrees(self, subject: Str, now: Str) {
   }
 }
 
+fn correction(subject: Str, was: Str, now: Str) -> Text { "{subject}, from {was} to {now}" }
+
 // Counts a record as new or as corrected.
 fn Importer.count(edit self, subject: Str, before: Text?, now: Str) {
   claim if before is some(was) and was != now {
-    @imported.corrections == old @imported.corrections + ["{subject}, from {was} to {now}"]
+    @imported.corrections == old @imported.corrections + [correction(subject, was, now)]
   } else {
     @imported.corrections == old @imported.corrections
   }
 
   if before is some(was) {
-    if was != now { @imported.corrections.push("{subject}, from {was} to {now}") }
+    if was != now { @imported.corrections.push(correction(subject, was, now)) }
   } else {
     @imported.added += 1
   }

@@ -233,7 +233,8 @@ fn after_runs(rows: [Str]) -> Imported {
 fn anns_outcome(rows: [Str]) -> Text {
   imported = after_runs(rows)
   corrections = imported.corrections.map(text => ", {text.replace("'s extension for hw1,", "")}")
-  "{extension_text(anns_entry(imported))}, {imported.added} new{corrections.join("")}"
+  longest = anns_entry(imported).longest_extension().map(until => "{until}") else "none"
+  "{longest}, {imported.added} new{corrections.join("")}"
     .replace("2027-01-", "")
     .replace(" 23:59", "")
 }
@@ -243,16 +244,16 @@ test "a section's row only corrects what that section gave" {
   expect anns_outcome(["ann 16", "section:tue 17"]) == "17, 2 new"
   expect anns_outcome(["ann 20", "section:tue 15"]) == "20, 2 new"
   expect anns_outcome(["ann 20", "section:tue 17", "section:tue 15"])
-    == "20, 0 new, bob from 17 to none"
+    == "20, 0 new, bob from 17 to none, ann from 17 to none"
   expect anns_outcome(["ann 16", "section:tue 17", "section:tue 15"])
-    == "16, 0 new, bob from 17 to none, ann from 17 to 16"
+    == "16, 0 new, bob from 17 to none, ann from 17 to none"
   expect anns_outcome(["section:honors 18", "section:tue 20", "section:tue 17"])
-    == "18, 0 new, bob from 20 to 17, ann from 20 to 18"
+    == "18, 0 new, bob from 20 to 17, ann from 20 to 17"
 }
 
 test "a student's row only grants, corrects or withdraws their own extension" {
-  expect anns_outcome(["ann 20", "section:tue 17", "ann 15"]) == "17, 0 new, ann from 20 to 17"
-  expect anns_outcome(["ann 16", "section:tue 20", "ann 17"]) == "20, 0 new"
+  expect anns_outcome(["ann 20", "section:tue 17", "ann 15"]) == "17, 0 new, ann from 20 to none"
+  expect anns_outcome(["ann 16", "section:tue 20", "ann 17"]) == "20, 0 new, ann from 16 to 17"
   expect anns_outcome(["section:tue 17", "ann 20"]) == "20, 1 new"
   expect anns_outcome(["section:tue 17", "ann 16"]) == "17, 1 new"
   expect anns_outcome(["section:tue 17", "section:honors 18", "ann 15"]) == "18, 1 new"
