@@ -87,7 +87,9 @@ The ticket for sections doesn't say what happens when two rows reach the same st
   until the section's row is read again, which gives it back and is reported as a correction.
 - A renamed section is a new one, so its rows don't correct those that were read under the old name.
 - A student who's taken out of course.json keeps their records but gets no notes or grades. Each
-  `update` names them. If a report is lost, the next run doesn't repeat its `Skipped` lines.
+  `update` names them.
+- The `still has` lines come in the order of the rows that bring them, and then the section's order.
+- If a report is lost, the next run doesn't repeat its `Skipped` or `still has` lines.
 - An assignment with records can't be renamed or removed. A weight of 0 cancels it.
 - `show` and `grades` refuse to run if an edit to course.json would change a standing that they
   print, until `update` has run.

@@ -103,6 +103,11 @@ A student can have an extension of their own and one from each section, and **th
 
 A row that changes a saved extension gets a `Corrected` line for each student whose copy it changes, in
 the section's order. That has the old and new times of that extension, whether or not it's the longest.
+If a row is new or a correction for a student whose longest extension ends later, once the whole run is
+read, a line after the corrections says so, once for each student and assignment:
+
+    Corrected ann's extension for lab1, from 2027-02-06 17:00 to none.
+    ann still has an extension for lab1 to 2027-02-06 17:00.
 
 ## The date
 

@@ -16,7 +16,12 @@ data Row { cell: Text, until: Int }
 // The last row that reached a student through a cell.
 data Held { student: Text, cell: Text, until: Int, counts: Bool }
 
-data Model { held: List<Held> = [], added: Int = 0, corrections: List<Text> = [] }
+data Model {
+  held: List<Held> = [],
+  added: Int = 0,
+  corrections: List<Text> = [],
+  news: List<Held> = [],  // What the run's new and correcting rows left.
+}
 
 fn time_text(day: Int) -> Text { "2027-01-{day} 23:59" }
 
@@ -70,6 +75,18 @@ fn Model.extension(self, id: Str) -> Text {
   days.max().map(day => time_text(day)) else "none"
 }
 
+// The students who are said to still have an extension.
+fn Model.outlasting(self) -> List<Text> {
+  var students = List<Text>()
+  for row in @news {
+    if @held.any(one => one.student == row.student and one.counts and one.until > row.until) {
+      students.push_unique(row.student)
+    }
+  }
+
+  students
+}
+
 // Returns what the row gives the student, or none if it's too early.
 fn Model.take_row(edit self, id: Str, row: Row, due: Int) -> Text? {
   last = copy @held.first_where(one => one.student == id and one.cell == row.cell)
@@ -81,6 +98,7 @@ fn Model.take_row(edit self, id: Str, row: Row, due: Int) -> Text? {
   @held.retain(one => one.student != id or one.cell != row.cell)
   @held.push(now)
   if last is none { @added += 1 }
+  if last?.text() != now.text() { @news.push(now) }
   if last is some(was) and was.text() != now.text() {
     @corrections.push("{id}'s extension for hw1, from {was.text()} to {now.text()}")
   }
@@ -117,6 +135,8 @@ test "rows for sections and students agree with the model" (seed: u64) {
     book = imported.book
     expect (imported.added, imported.corrections) == (model.added, model.corrections)
     for id in everyone { expect extension_in(book, id) == model.extension(id) }
+    expect imported.longer.map(kept => "{kept.student} {kept.assignment} {kept.until}")
+      == model.outlasting().map(id => "{id} hw1 {model.extension(id)}")
   }
 }
 

@@ -8,7 +8,7 @@ import ./gradebook { Gradebook }
 import ./notes
 import ./reports
 import ./refusal { Refused }
-import ./sheets { Imported, Sheet, Sheets }
+import ./sheets { Extension, Imported, Sheet, Sheets }
 import ./times { WallTime }
 
 // What's saved is the reallocation of the gradebook that was loaded, once the rows have been read.
@@ -30,7 +30,7 @@ claim before folder.save_gradebook(_, book) {
   last folder.load returned (course, saved)
     and last sheets.read_into returned imported
     and (has_all_news(book, imported, saved, course)
-      or (last print_report(_, reported, _, _) returned _
+      or (last print_report(_, reported, _, _, _) returned _
         and has_all_news(reported, imported, saved, course)))
 }
 
@@ -134,7 +134,7 @@ fn update(course_folder: Path, inputs: Inputs) {
   // There may also be notes and corrections from a run that was cut short.
   {
     folder.write_notes(course_folder, imported.book.outbox)
-    print_report(course, imported.book, imported.added, imported.skipped)
+    print_report(course, imported.book, imported.added, imported.longer, imported.skipped)
     if not imported.book.outbox.is_empty() or not imported.book.unreported.is_empty() {
       imported.book.outbox.clear()
       imported.book.unreported.clear()
@@ -145,17 +145,29 @@ fn update(course_folder: Path, inputs: Inputs) {
   }
 }
 
-fn print_report(course: Course, book: Gradebook, added: Int, skipped: Set<Text>) {
+fn print_report(
+  course: Course,
+  book: Gradebook,
+  added: Int,
+  longer: [Extension],
+  skipped: Set<Text>,
+) {
   claim if succeeds {
     any io.write_stdout(text) returned _ {
-      text == "{report_lines(course, book, added, skipped).join("\n")}\n".bytes
+      text == "{report_lines(course, book, added, longer, skipped).join("\n")}\n".bytes
     }
   }
 
-  io.write_stdout("{report_lines(course, book, added, skipped).join("\n")}\n")
+  io.write_stdout("{report_lines(course, book, added, longer, skipped).join("\n")}\n")
 }
 
-fn report_lines(course: Course, book: Gradebook, added: Int, skipped: Set<Text>) -> List<Text> {
+fn report_lines(
+  course: Course,
+  book: Gradebook,
+  added: Int,
+  longer: [Extension],
+  skipped: Set<Text>,
+) -> List<Text> {
   // It leaves nothing out.
   claim if book.as_of is some(date) { result.has("As of {date}.") }
   claim every correction in book.unreported { result.has("Corrected {correction}.") }
@@ -170,6 +182,9 @@ fn report_lines(course: Course, book: Gradebook, added: Int, skipped: Set<Text>)
   if book.as_of is some(date) { lines.push("As of {date}.") }
   lines.push("Read {added.with_noun("new record", "new records")}.")
   for correction in book.unreported { lines.push("Corrected {correction}.") }
+  for kept in longer {
+    lines.push("{kept.student} still has an extension for {kept.assignment} to {kept.until}.")
+  }
 
   // They may have left, but their id may also have been changed by mistake.
   for id, _ in book.students {

@@ -22,6 +22,8 @@ const work = """
   cy,lab1,1,2027-02-04 12:00,70
   """
 
+const no_news: [Str] = ["Read 0 new records.", "Nobody's standing changed."]
+
 fn printed(lines: [Str]) -> CommandResult { CommandResult { stdout: "{lines.join("\n")}\n" } }
 
 // A row is a cell and a day in February, as in "ann 03".
@@ -87,9 +89,56 @@ test "a section's extension that's saved as cut short stays so until its row is 
 
 test "a withdrawal is reported, though a section's extension is as long" with scenarios {
   with_course(() => {
-    _ = extend(["ann 06"])
-    expect extend(["ann 02"]).stdout
-      .lines()
-      .has("Corrected ann's extension for lab1, from 2027-02-06 17:00 to none.")
+    day = each("06", "03")
+    _ = extend(["ann {day}"])
+    expect extend(["ann 02"]) == printed([
+      "Read 0 new records.",
+      "Corrected ann's extension for lab1, from 2027-02-{day} 17:00 to none.",
+      "ann still has an extension for lab1 to 2027-02-06 17:00.",
+      "Nobody's standing changed.",
+    ])
+  })
+}
+
+test "a new row that a longer extension outlasts is pointed out, the first time" with scenarios {
+  with_course(() => {
+    expect extend(["bob 02", "ann 03"]) == printed([
+      "Read 2 new records.",
+      "bob still has an extension for lab1 to 2027-02-06 17:00.",
+      "ann still has an extension for lab1 to 2027-02-06 17:00.",
+      "Nobody's standing changed.",
+    ])
+
+    expect extend(["bob 02", "ann 03"]) == printed(no_news)
+  })
+}
+
+test "a longer extension is pointed out after the corrections, and before a leaver" with scenarios {
+  with_course(() => {
+    write_file("c/course.json", course_json.replace(`, "cy"]`, "]").replace(`"cy", `, ""))
+    _ = extend(["bob 03"])
+    expect extend(["ann 03", "bob 06"]) == printed([
+      "Read 1 new record.",
+      "Corrected bob's extension for lab1, from 2027-02-03 17:00 to 2027-02-06 17:00.",
+      "ann still has an extension for lab1 to 2027-02-06 17:00.",
+      "Left out cy, who has records but isn't in course.json.",
+      "Nobody's standing changed.",
+    ])
+  })
+}
+
+test "after a lost report, only its corrections and notes are told again" with scenarios {
+  with_course(() => {
+    _ = extend(["ann 03"])
+    scenarios.main_host().edit_disk(disk => disk.denied = ["c/notes/002/cy.txt"])
+    expect extend(["ann 04", "cy 04"]).exit_code == 3
+
+    scenarios.main_host().edit_disk(disk => disk.denied = [])
+    expect extend(["ann 04", "cy 04"]) == printed([
+      "Read 0 new records.",
+      "Corrected ann's extension for lab1, from 2027-02-03 17:00 to 2027-02-04 17:00.",
+      "Wrote 1 note:",
+      "  notes/002/cy.txt",
+    ])
   })
 }

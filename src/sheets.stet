@@ -14,10 +14,13 @@ pub data Sheets {
   as_of: WallTime? = none,  // When they were exported, if the professor said.
 }
 
+pub data Extension { student: Text, assignment: Text, until: WallTime }
+
 pub data Imported {
   book: Gradebook,
   added: Int = 0,
   corrections: List<Text> = [],  // It describes each saved record that a row replaced.
+  longer: List<Extension> = [],  // The longest extensions that outlast a new or correcting row.
   skipped: Set<Text> = Set(),    // The students who have left, but had rows.
 }
 
@@ -33,8 +36,12 @@ ExtensionRow is csv.Csv
 
 data BadRow { reason: Text }
 
-// `given` has what the rows so far have said, by their subject.
-type Importer { course: read Course, imported: Imported, given: Map<Text, Text> = Map() }
+type Importer {
+  course: read Course,
+  imported: Imported,
+  given: Map<Text, Text> = Map(),  // What the rows so far have said, by their subject.
+  changes: List<Extension> = [],   // The new and correcting rows of extensions, for each student.
+}
 
 spec fn extension_row(entry: Entry) -> WallTime? { entry.extension else entry.withdrawal }
 
@@ -119,7 +126,22 @@ pub fn read_into(take book: Gradebook, course: Course, sheets: Sheets) -> Import
 
   if not problems.is_empty() { fail Refused { problems } }
   importer.imported.book.as_of = as_of
+  importer.imported.longer = longer_extensions(importer.imported.book, importer.changes)
   importer.imported
+}
+
+// The longest extension of each student for whom it ends later than one of the changes, in the
+// order of those changes.
+fn longer_extensions(book: Gradebook, changes: [Extension]) -> List<Extension> {
+  var longer = Set<Extension>()
+  for change in changes {
+    entry = book.students.get(change.student)?.entries.get(change.assignment)
+    if entry?.longest_extension() is some(until) and until.minutes() > change.until.minutes() {
+      longer.add(Extension { ..change, until })
+    }
+  }
+
+  longer.keys()
 }
 
 // Returns the problems, each with its place.
@@ -274,8 +296,12 @@ fn Importer.add_extension(edit self, row: ExtensionRow) {
     entry.set_row(section, now)
 
     subject = extension_subject(id, row.assignment)
-    @count(subject, last.map(saved => row_text(saved)), row_text(now))
+    before = last.map(saved => row_text(saved))
+    @count(subject, before, row_text(now))
     @given[subject] = row_text(now)
+    if before != row_text(now) {
+      @changes.push(Extension { student: id, assignment: row.assignment, until: row.until })
+    }
   }
 }
 

@@ -282,3 +282,11 @@ test "a withdrawal at an old due date is refused once one at the new date has re
     problems: ["e.csv: line 2: 2027-01-15 23:59 is before hw1 is due, at 2027-01-16 23:59"],
   }
 }
+
+test "a longer extension is pointed out for each assignment that it's on" {
+  rows = "section:tue,hw1,2027-02-20 23:59\nsection:tue,hw2,2027-02-20 23:59"
+  book = read_into(Gradebook {}, with_sections(), given(extensions: rows)).book
+  shorter = given(extensions: "ann,hw2,2027-02-18 23:59\nann,hw1,2027-02-18 23:59")
+  expect read_into(book, with_sections(), shorter).longer.map(kept => kept.assignment)
+    == ["hw2", "hw1"]
+}
