@@ -142,3 +142,25 @@ test "after a lost report, only its corrections and notes are told again" with s
     ])
   })
 }
+
+test "one file has the whole term's rows, for students and sections that overlap" with scenarios {
+  with_course(() => {
+    _ = extend(["bob 02", "ann 03"])
+    _ = extend(["ann 02"])
+    expect extend(["section:honors 03", "section:tue 04", "ann 08"]) == printed([
+      "Read 2 new records.",
+      "Corrected ann's extension for lab1, from 2027-02-06 17:00 to 2027-02-04 17:00.",
+      "Corrected bob's extension for lab1, from 2027-02-06 17:00 to 2027-02-04 17:00.",
+      "Corrected ann's extension for lab1, from none to 2027-02-08 17:00.",
+      "bob still has an extension for lab1 to 2027-02-04 17:00.",
+      "ann still has an extension for lab1 to 2027-02-08 17:00.",
+      "Wrote 2 notes:",
+      "  notes/002/bob.txt",
+      "  notes/002/cy.txt",
+    ])
+
+    expect extend(["ann 08", "section:tue 04", "section:honors 03"]) == printed(no_news)
+    expect run_command("grades c")
+      == grades(["ann,80.00,3,,80.00,0", "bob,90.00,2,,90.00,1", "cy,70.00,2,,70.00,1"])
+  })
+}
