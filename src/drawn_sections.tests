@@ -228,3 +228,31 @@ test "the news of a run is exactly what it changed in the saved extensions" (see
     book = imported.book
   }
 }
+
+test "a run gives the deadlines that a run for each cell would, in any order" (seed: u64) {
+  var rng = random.new(seed), policy = Policy {}, book = Gradebook {}
+  for run in 0..runs_per_term {
+    if run == 0 or rng.below(3) == 0 { policy.edit_one(edit rng) }
+    var rows = draw_rows(edit rng, most: 4)
+    together = read_rows(book, policy, rows)?.book
+
+    // The cells take their turns in a drawn order, and it's none if any of them is refused.
+    var by_cell = rows.group_by(row => row.cell).values(), apart: Gradebook? = copy book
+    rng.shuffle(edit by_cell)
+    for turn in by_cell {
+      if apart is some(so_far) { apart = read_rows(so_far, policy, turn)?.book }
+    }
+
+    expect (together is none) == (apart is none)
+
+    rng.shuffle(edit rows)
+    shuffled = read_rows(book, policy, rows)?.book
+    book = together else continue
+    for other in [apart, shuffled] {
+      accepted = other else continue
+      for id in everyone {
+        expect deadline_in(accepted, policy, id) == deadline_in(book, policy, id)
+      }
+    }
+  }
+}
