@@ -1,9 +1,7 @@
 # Notes
 
 ## Open questions about the spec
-The ticket for sections doesn't say what happens when two rows reach the same student and assignment.
-1. Should one run accept a section's row and another row that give a student different times? For now
-   it's refused, like any two rows that disagree, so they have to be read in separate runs.
+None. REVIEWS.md has the reviewers' questions, of which 5 to 9, 11, 12 and the end of 4 are still open.
 
 ## Rules that must always hold
 1. I never spend more whole days than my allowance, or than an assignment's cap.
@@ -30,6 +28,7 @@ The ticket for sections doesn't say what happens when two rows reach the same st
 16. While course.json stays the same, reading the last run's rows again changes nothing.
 17. A course with no sections behaves exactly as it did before there were any.
 18. The professor is told of every change to a saved extension.
+19. The order of a run's accepted extension rows never changes anyone's deadline.
 
 ## Other rules that a user would notice
 - The "lowest" score, which is dropped, is the one whose removal leaves the highest total. With equal
@@ -82,7 +81,8 @@ The ticket for sections doesn't say what happens when two rows reach the same st
 - A section's first row for an assignment is a new record for each student, even one who has another
   extension.
 - A section's row is refused if it ends before the due date, unless the section has students and each
-  of them has that row already. If it disagrees with another row, the first such student is named.
+  of them has that row already. If it disagrees with another of the section's rows, the first such
+  student is named.
 - An older gradebook may have a section's extension that a student's own row cut short. It stays so
   until the section's row is read again, which gives it back and is reported as a correction.
 - A renamed section is a new one, so its rows don't correct those that were read under the old name.

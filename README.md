@@ -98,8 +98,8 @@ A student can have an extension of their own and one from each section, and **th
 - So **a student's own row can't take back a section's extension.** To do that for one student, edit the
   section to list only them, read its withdrawal, and put the list back. If they're still in the
   section, reading the row that granted it gives it to them again.
-- Two rows in one run that give a student different times for an assignment are refused, even if one is
-  a section's. Read them in separate runs, the student's own first.
+- One run can have a student's row beside their sections', in any order, so one file can do for the
+  whole term. Two rows that disagree for the same student, or for the same section, are refused.
 
 A row that changes a saved extension gets a `Corrected` line for each student whose copy it changes, in
 the section's order. That has the old and new times of that extension, whether or not it's the longest.

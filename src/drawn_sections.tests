@@ -108,13 +108,13 @@ fn Model.take_row(edit self, id: Str, row: Row, due: Int) -> Text? {
 
 // It's none if the run is refused.
 fn Model.after(self, policy: Policy, rows: [Row]) -> Model? {
-  var model = Model { held: @held }, said = Map<Text, Text>()
+  var model = Model { held: @held }, said = Map<(Text, Text), Text>()
   for row in rows {
     students = try policy.named_by(row.cell)
     if students.is_empty() and row.until < policy.due { return none }
     for id in students {
       text = try model.take_row(id, row, policy.due)
-      if said.get_or_insert(id, text) != text { return none }
+      if said.get_or_insert((row.cell, id), text) != text { return none }
     }
   }
 

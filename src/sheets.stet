@@ -36,11 +36,13 @@ ExtensionRow is csv.Csv
 
 data BadRow { reason: Text }
 
+// `given` has what the rows so far have said, by the section that they name, if any, and their
+// subject. `changes` has each new or correcting row of extensions, once for each of its students.
 type Importer {
   course: read Course,
   imported: Imported,
-  given: Map<Text, Text> = Map(),  // What the rows so far have said, by their subject.
-  changes: List<Extension> = [],   // The new and correcting rows of extensions, for each student.
+  given: Map<(Text?, Text), Text> = Map(),
+  changes: List<Extension> = [],
 }
 
 spec fn extension_row(entry: Entry) -> WallTime? { entry.extension else entry.withdrawal }
@@ -286,7 +288,7 @@ fn Importer.add_extension(edit self, row: ExtensionRow) {
   // Everyone is checked first, so that a wrong row doesn't make a later one look wrong too.
   for id in students {
     now = row.outcome(due, @entry(id, row.assignment).last_row(section))
-    @check_agrees(extension_subject(id, row.assignment), row_text(now))
+    @check_agrees(section, extension_subject(id, row.assignment), row_text(now))
   }
 
   for id in students {
@@ -298,7 +300,7 @@ fn Importer.add_extension(edit self, row: ExtensionRow) {
     subject = extension_subject(id, row.assignment)
     before = last.map(saved => row_text(saved))
     @count(subject, before, row_text(now))
-    @given[subject] = row_text(now)
+    @given[(section, subject)] = row_text(now)
     if before != row_text(now) {
       @changes.push(Extension { student: id, assignment: row.assignment, until: row.until })
     }
@@ -378,14 +380,15 @@ fn Importer.record(edit self, subject: Str, before: Text?, now: Str) {
     @imported.corrections == old @imported.corrections
   }
 
-  @check_agrees(subject, now)
+  @check_agrees(none, subject, now)
   @count(subject, before, now)
-  @given[subject] = now
+  @given[(none, subject)] = now
 }
 
-// Rows of one run can't correct each other, since nothing says which of them is right.
-fn Importer.check_agrees(self, subject: Str, now: Str) {
-  if @given.get(subject) is some(was) and was != now {
+// Rows of one run can't correct each other, since nothing says which of them is right. A student's
+// own extension and each of their sections' are separate records, so those rows can differ.
+fn Importer.check_agrees(self, section: Str?, subject: Str, now: Str) {
+  if @given.get((section, subject)) is some(was) and was != now {
     fail BadRow { reason: "{subject} is given as both {was} and {now}" }
   }
 }

@@ -209,12 +209,18 @@ test "in a course with no sections, a section is an unknown student" {
   ) == ["m", "e"].map(file => "{file}.csv: line 2: the course has no student \"section:tue\"")
 }
 
-test "a section's row that disagrees with another is wrong, and counts for nobody" {
+test "a row that disagrees with another for the same cell is wrong, and counts for nobody" {
+  (cell, first_student) = each(("ann", "ann"), ("section:honors", "ann"), ("section:tue", "bob"))
+  rows = ["20", "17", "20"].map(day => "{cell},hw1,2027-01-{day} 23:59").join("\n")
+  expect section_problems(given(extensions: rows)) == [
+    "e.csv: line 3: {first_student}'s extension for hw1 is given as both 2027-01-20 23:59 and 2027-01-17 23:59",
+  ]
+}
+
+test "rows for different cells can reach the same student" {
   first = each("ann", "section:honors")
   rows = "{first},hw1,2027-01-20 23:59\nsection:tue,hw1,2027-01-17 23:59\nbob,hw1,2027-01-18 23:59"
-  expect section_problems(given(extensions: rows)) == [
-    "e.csv: line 3: ann's extension for hw1 is given as both 2027-01-20 23:59 and 2027-01-17 23:59",
-  ]
+  expect section_problems(given(extensions: rows)) == []
 }
 
 // Reads each row in a run of its own. A row is a cell and a day in January, as in "ann 20", and hw1
