@@ -129,13 +129,38 @@ test "a mistake in course.json leaves the gradebook as it is" with scenarios {
   })
 }
 
+fn newer_notes(name: Str) -> CommandResult {
+  refusal(
+    "notes/{name} is newer than the gradebook. Restore gradebook.json, or move the newer notes away"
+  )
+}
+
 test "an older gradebook doesn't overwrite newer notes" with scenarios {
   with_course(() => {
     _ = run_command(first_update)
     write_file("cs/gradebook.json", `{}`)
-    expect run_command(first_update) == refusal(
-      "notes/001 is newer than the gradebook. Restore gradebook.json, or move the newer notes away"
-    )
+    expect run_command(first_update) == newer_notes("001")
+  })
+}
+
+const every_command: [Str] = ["grades cs", "show cs ann", "update cs"]
+
+test "every command notices that the gradebook is lost" with scenarios {
+  with_course(() => {
+    write_file("cs/notes/001/ann.txt", "CS 101: late days for ann\n")
+    expect run_command(each(every_command)) == newer_notes("001")
+    expect read_file("cs/gradebook.json") is none
+  })
+}
+
+test "every command notices an older copy of the gradebook" with scenarios {
+  with_course(() => {
+    _ = run_command(first_update)
+    older = read_file("cs/gradebook.json") else panic("it was saved")
+    _ = run_command("update cs -e e.csv")
+    write_file("cs/gradebook.json", older)
+    expect run_command(each(every_command)) == newer_notes("002")
+    expect read_file("cs/gradebook.json") == older
   })
 }
 
