@@ -164,6 +164,58 @@ test "every command notices an older copy of the gradebook" with scenarios {
   })
 }
 
+// What's in notes/. Only a folder that's named as a run would name it has a number.
+table Found    | path: Str          | number: Int? {
+  first        | "001/ann.txt"      | 1
+  second       | "002/readme"       | 2
+  fourth       | "004/ann.txt"      | 4
+  three_digits | "999/bob.txt"      | 999
+  four_digits  | "1000/bob.txt"     | 1000
+  sent         | "sent/005/ann.txt" | none
+  renamed      | "005-old/ann.txt"  | none
+  unpadded     | "5/ann.txt"        | none
+  overpadded   | "0005/ann.txt"     | none
+  signed       | "+05/ann.txt"      | none
+  file         | "1001"             | none
+}
+
+// A command, and what else may be wrong. DIR stands for the course's folder.
+table Attempt  | command: Str                   | is_course_wrong: Bool {
+  grades       | "grades DIR"                   | false
+  show         | "show DIR ann"                 | false
+  update       | "update DIR"                   | false
+  new_rows     | "update DIR -s s.csv"          | false
+  wrong_rows   | "update DIR -m m.csv -e m.csv" | false
+  missing_file | "update DIR -m x.csv"          | false
+  no_student   | "show DIR cy"                  | false
+  wrong_course | "grades DIR"                   | true
+}
+
+type LastBatch = Int where it is 0..=4 | 998..=1000
+
+test "a command is refused if a folder of notes is later than the gradebook, and only then" (
+  found: Set<Found>,
+  last: LastBatch,
+  attempt: Attempt,
+) with scenarios {
+  with_course(() => {
+    saved = "\{\"last_batch\":{last}}"
+    for name in ["cs", "bare"] {
+      write_file("{name}/course.json", if attempt.is_course_wrong { "[]" } else { course_json })
+      write_file("{name}/gradebook.json", saved)
+    }
+
+    for one in found { write_file("cs/notes/{one.path}", "") }
+    ran = run_command(attempt.command.replace("DIR", "cs"))
+    if found.filter_map(one => one.number).filter(number => number > last).min() is some(lowest) {
+      expect ran == newer_notes(lowest.zero_pad(3))
+      expect read_file("cs/gradebook.json") == saved
+    } else {
+      expect ran == run_command(attempt.command.replace("DIR", "bare"))
+    }
+  })
+}
+
 test "an assignment with records can't be renamed" with scenarios {
   with_course(() => {
     _ = run_command(first_update)
