@@ -26,9 +26,10 @@ None. REVIEWS.md has the reviewers' questions, of which 5 to 9, 11, 12 and the e
 15. A row for me never takes away time that a section gave me, and a section's row never takes away
     time that it didn't give.
 16. While course.json stays the same, reading the last run's rows again changes nothing.
-17. A course with no sections behaves exactly as it did before there were any.
+17. Having sections in the program makes no difference to a course that has never used them.
 18. The professor is told of every change to a saved extension.
 19. The order of a run's accepted extension rows never changes anyone's deadline.
+20. No command uses a gradebook that's older than a numbered folder in notes/.
 
 ## Other rules that a user would notice
 - The "lowest" score, which is dropped, is the one whose removal leaves the highest total. With equal
@@ -93,7 +94,10 @@ None. REVIEWS.md has the reviewers' questions, of which 5 to 9, 11, 12 and the e
 - An assignment with records can't be renamed or removed. A weight of 0 cancels it.
 - `show` and `grades` refuse to run if an edit to course.json would change a standing that they
   print, until `update` has run.
-- `update` refuses to reuse a numbered folder in notes/, which it would only need to if the gradebook
-  had been lost or replaced by an older one.
+- A numbered folder in notes/ is one that's named as `update` would name it, such as 002 or 1000, or a
+  link with such a name. So 2 and 002-old don't count. Nor does a plain file, unless it's in the way of
+  a run's notes. If notes/ can't be listed, as when it's a link out of the course's folder, every
+  command exits with 2.
+- A gradebook that's lost, older or damaged is reported in place of any other problem but a wrong option.
 - After a run that didn't finish, the next `update` may write and list its notes again, under the
   same names, and report its corrections again.

@@ -28,6 +28,11 @@ A course is a folder. You write its course.json, and `update` keeps gradebook.js
 that. Each run's notes go in a new numbered folder, one file for each student, for you to send. Only
 you can read those files. `show` explains one student's days, and `grades` prints everyone's as CSV.
 
+If notes/ has a numbered folder that's later than the gradebook's last, the gradebook has been lost or
+replaced by an older copy. All three commands then refuse to run, and name the lowest such folder.
+**A loss can't be noticed without such a folder,** as when you've moved the notes away, or the runs
+since that copy wrote none.
+
 ## course.json
 
 Start from [example/course.json](example/course.json). After you edit it, run `update` again.

@@ -119,6 +119,9 @@ fn update(course_folder: Path, inputs: Inputs) {
     marks: read_sheets(inputs.marks),
     extensions: read_sheets(inputs.extensions),
     as_of: inputs.as_of,
+  } catch e {
+    _ = folder.load_gradebook(course_folder)  // A lost gradebook comes before any other problem.
+    fail e
   }
 
   _lock = io.lock("{course_folder}/")

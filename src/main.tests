@@ -164,6 +164,27 @@ test "every command notices an older copy of the gradebook" with scenarios {
   })
 }
 
+test "a file where the next folder of notes would go stops just that update" with scenarios {
+  with_course(() => {
+    write_file("cs/notes/001", "")
+    expect run_command(each(every_command)).exit_code == 0
+    expect run_command(first_update) == newer_notes("001")
+  })
+}
+
+test "an update that's running or was cut short doesn't make the gradebook look old"
+    with scenarios {
+  with_course(() => {
+    command = each(every_command)
+    if each(true, false) {
+      check_concurrent(command, first_update)
+    } else {
+      simulate(() => { _ = run_command(first_update) })
+      expect run_command(command).exit_code == 0
+    }
+  })
+}
+
 // What's in notes/. Only a folder that's named as a run would name it has a number.
 table Found    | path: Str          | number: Int? {
   first        | "001/ann.txt"      | 1
