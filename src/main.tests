@@ -96,6 +96,20 @@ test "one bad row keeps the whole run from being saved" with scenarios {
   })
 }
 
+test "a wrong row is listed once, though two options name its file" with scenarios {
+  with_course(() => {
+    (row, problem) = each(
+      ("zed,hw1,1,2027-01-19 10:00,80", `the course has no student "zed"`),
+      ("ann,hw1,1,soon,80", "submitted: "),
+    )
+
+    write_file("work.csv", "student,assignment,attempt,submitted,percent\n{row}\n")
+    ran = run_command("update cs -s work.csv -m {each("work.csv", "./work.csv")}")
+    expect ran.exit_code == 1 and ran.stderr.starts_with("latedays: work.csv: line 2: {problem}")
+    expect ran.stderr.lines()[1..] == ["latedays: nothing was changed"]
+  })
+}
+
 test "a gradebook from before there were dates opens, and can be given one" with scenarios {
   with_course(() => {
     write_file(
