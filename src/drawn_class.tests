@@ -157,3 +157,60 @@ test "every wrong row is listed, in whichever file" (
     expect update(numbers(class.size), rows).stderr == expected
   })
 }
+
+// Rows that have every kind's columns. Each has a word from its problem as each kind, or else "".
+table Slip   | cells: Str              | as_submission: Str | as_mark: Str | as_extension: Str {
+  right      | "s0,hw,1,TIME,80,TIME"  | ""                 | ""           | ""
+  student    | "zed,hw,1,TIME,80,TIME" | "zed"              | "zed"        | "zed"
+  broken     | "s0,hw"                 | "cells"            | "cells"      | "cells"
+  submitted  | "s0,hw,2,soon,80,TIME"  | "submitted:"       | "has no"     | ""
+  percent    | "s0,hw,1,TIME,A,TIME"   | ""                 | "percent:"   | ""
+  until      | "s0,hw,1,TIME,80,soon"  | ""                 | ""           | "until:"
+  every_cell | "s0,hw,1,soon,A,soon"   | "submitted:"       | "percent:"   | "until:"
+}
+
+fn Slip.problem_as(self, kind: Kind) -> Str {
+  match kind {
+    :submission => @as_submission
+    :mark => @as_mark
+    :extension => @as_extension
+  }
+}
+
+// The two files have the same rows, and each goes by two names.
+table FileName | text: Str    | file: Int {
+  a            | "a.csv"      | 0
+  dotted_a     | "./a.csv"    | 0
+  b            | "b.csv"      | 1
+  roundabout_b | "c/../b.csv" | 1
+}
+
+test "each wrong row is listed once, with its first problem, whichever options name its file" (
+  slips: List<Slip>,
+  options: List<(Kind, FileName)>,
+) with scenarios {
+  scenarios.run(main.main, autostart: false, () => {
+    _ = update([0], first_rows([Files { submission: 0, mark: 0, extension: 0 }]))
+    rows = slips.map(slip => "{slip.cells.replace("TIME", "2027-02-03 12:00")}\n").join("")
+    for name in ["a.csv", "b.csv"] {
+      write_file(name, "student,assignment,attempt,submitted,percent,until\n{rows}")
+    }
+
+    var expected = Map<(Int, Int), (Text, Text)>()
+    for (kind, name) in options.sorted_by(option => Int(option.0)) {
+      for at, slip in slips {
+        if slip.problem_as(kind) == "" or expected.has((name.file, at)) { continue }
+        expected[(name.file, at)] =
+          ("latedays: {name.text}: line {at + 2}: ", slip.problem_as(kind))
+      }
+    }
+
+    command = options.map(((kind, name)) => " {kind.option} {name.text}").join("")
+    listed =
+      run_command("update c{command}").stderr.lines().filter(line => line.contains(": line "))
+    expect listed.size == expected.size
+    for at, (start, word) in expected.values() {
+      expect listed[at].starts_with(start) and listed[at].contains(word)
+    }
+  })
+}
