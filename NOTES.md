@@ -69,6 +69,8 @@ None. REVIEWS.md has the reviewers' questions, of which 5 to 9, 11, 12 and the e
 - Totals are compared exactly, and shown rounded half up to two places.
 - A penalty step can't be smaller than the one before it.
 - Two rows in one run that disagree about the same record are refused.
+- A wrong row's first problem is the one found first: as a submission, then as a mark, then as an
+  extension. A wrong header is listed once too. Another path or a link to a file is the same file.
 - A mark needs its submission, from the same run or an earlier one. A blank mark erases nothing.
   Records can't be deleted, so to cancel an attempt, mark it 0.
 - A new extension that ends before the due date is refused. One that ends at the due date withdraws

@@ -64,7 +64,8 @@ best marked attempt after its penalty is the one that counts.
 
 Reading a row again changes nothing (NOTES.md has the exceptions, for withdrawals and sections). A row
 that differs from the saved one replaces it, and is reported as a correction. If any row is wrong, all
-such rows are listed and nothing is saved.
+such rows are listed and nothing is saved. Each is listed once, with its first problem, however many
+options name its file.
 
 When a student leaves, take them out of `students` and of any section. Their records stay as they
 were, in case you put them back, and their rows are skipped, even new or differing ones. The report says

@@ -100,7 +100,11 @@ fn read_sheets(files: [cli.File]) -> List<Sheet> {
     }
   }
 
-  files.map(file => Sheet { name: file.text(), text: io.read_text(file.path()) })
+  files.map(file => Sheet {
+    name: file.text(),
+    text: io.read_text(file.path()),
+    file_id: io.stat(file.path()).map(stat => "{stat.device}:{stat.inode}"),
+  })
 }
 
 fn update(course_folder: Path, inputs: Inputs) {

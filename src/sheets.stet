@@ -5,7 +5,8 @@ import ./gradebook { Entry, Gradebook, SavedRow, Student, Submission }
 import ./refusal { Refused }
 import ./times { Stamp, WallTime }
 
-pub data Sheet { name: Text, text: Text }
+// `file_id` is the same for every name of a file. Without one, the name stands for the file.
+pub data Sheet { name: Text, text: Text, file_id: Text? = none }
 
 pub data Sheets {
   submissions: List<Sheet> = [],
@@ -35,6 +36,9 @@ MarkRow is csv.Csv
 ExtensionRow is csv.Csv
 
 data BadRow { reason: Text }
+
+// The first problem of each wrong row, by its file and its line, where the header's is 0.
+type Problems { by_row: Map<(Text, Int), Text> = Map() }
 
 // `given` has what the rows so far have said, by the section that they name, if any, and their
 // subject. `changes` has each new or correcting row of extensions, once for each of its students.
@@ -105,28 +109,31 @@ pub fn read_into(take book: Gradebook, course: Course, sheets: Sheets) -> Import
 
   as_of = sheets.as_of else book.as_of
   var importer = Importer { course, imported: Imported { book } }
+  var problems = Problems {}
 
   // A mark needs its submission, so those are read first.
-  problems = each_row<SubmissionRow>(sheets.submissions, row => {
+  each_row<SubmissionRow>(sheets.submissions, edit problems, row => {
     invariant only_adds_records(importer.imported.book, old book)
     invariant only_changes_class(importer.imported.book, old book, course)
 
     importer.add_submission(row)
   })
-    + each_row<MarkRow>(sheets.marks, row => {
-      invariant only_adds_records(importer.imported.book, old book)
-      invariant only_changes_class(importer.imported.book, old book, course)
 
-      importer.add_mark(row)
-    })
-    + each_row<ExtensionRow>(sheets.extensions, row => {
-      invariant only_adds_records(importer.imported.book, old book)
-      invariant only_changes_class(importer.imported.book, old book, course)  // As for the others.
+  each_row<MarkRow>(sheets.marks, edit problems, row => {
+    invariant only_adds_records(importer.imported.book, old book)
+    invariant only_changes_class(importer.imported.book, old book, course)
 
-      importer.add_extension(row)
-    })
+    importer.add_mark(row)
+  })
 
-  if not problems.is_empty() { fail Refused { problems } }
+  each_row<ExtensionRow>(sheets.extensions, edit problems, row => {
+    invariant only_adds_records(importer.imported.book, old book)
+    invariant only_changes_class(importer.imported.book, old book, course)  // As for the others.
+
+    importer.add_extension(row)
+  })
+
+  if not problems.by_row.is_empty() { fail Refused { problems: problems.by_row.values() } }
   importer.imported.book.as_of = as_of
   importer.imported.longer = longer_extensions(importer.imported.book, importer.changes)
   importer.imported
@@ -146,14 +153,22 @@ fn longer_extensions(book: Gradebook, changes: [Extension]) -> List<Extension> {
   longer.keys()
 }
 
-// Returns the problems, each with its place.
-fn each_row<Row: csv.Csv + Owned>(sheets: [Sheet], add: fn(Row) fails BadRow) -> List<Text> {
-  var problems = List<Text>()
+// Several options may name one file, so a row can be found wrong more than once.
+fn Problems.add(edit self, sheet: Sheet, line: Int, problem: Str) {
+  row = (sheet.file_id else sheet.name, line)
+  if not @by_row.has(row) { @by_row[row] = "{sheet.name}: {problem}" }
+}
+
+fn each_row<Row: csv.Csv + Owned>(
+  sheets: [Sheet],
+  edit problems: Problems,
+  add: fn(Row) fails BadRow,
+) {
   for sheet in sheets {
     var reader = csv.named_line_reader(',')  // This kind of reader can go on after a broken row.
     reader.max_row_bytes = max(reader.max_row_bytes, sheet.text.size)
     header_end = read_header<Row>(sheet.text, edit reader) catch BadRow(bad) {
-      problems.push("{sheet.name}: {bad.reason}")
+      problems.add(sheet, line: 0, problem: bad.reason)
       continue
     }
 
@@ -171,12 +186,11 @@ fn each_row<Row: csv.Csv + Owned>(sheets: [Sheet], add: fn(Row) fails BadRow) ->
           BadRow(bad) => bad.reason
         }
 
-        problems.push("{sheet.name}: line {header_end + reader.line - 1}: {reason}")
+        line = header_end + reader.line - 1
+        problems.add(sheet, line, "line {line}: {reason}")
       }
     }
   }
-
-  problems
 }
 
 // Gives the reader a tidied copy of the header, as its first line. Returns the number of the line

@@ -106,6 +106,13 @@ test "a file with no header isn't taken for an empty one" {
     == ["m.csv: the first line has no column named student"]
 }
 
+test "a wrong header is listed once, with its first problem" {
+  (header, first) = each(("", "student"), ("student,assignment,attempt", "submitted"))
+  file = [Sheet { name: "work.csv", text: header }]
+  expect problems(Sheets { submissions: file, marks: file, extensions: file })
+    == ["work.csv: the first line has no column named {first}"]
+}
+
 test "a spreadsheet's export is read" {
   text = "\u{feff}Percent, Student,Comment,Assignment,Attempt\r\n70, ann ,\"ok, thanks\",hw1,1\r\n,,,,\r\n"
   imported = second_run(Sheets { marks: [Sheet { name: "m.csv", text }] })
