@@ -129,26 +129,23 @@ pub fn Entry.last_row(self, section: Str?) -> SavedRow? {
   SavedRow { until: try (@extension else @withdrawal), is_granted: @extension is not none }
 }
 
-// Whether the student's own records, and what other sections gave them, are as they were.
-pub spec fn only_changes_section(now: Entry, was: Entry, section: Str) -> Bool {
+// Whether nothing has changed but the section's row, or the student's own if `section` is none.
+pub spec fn only_changes_row(now: Entry, was: Entry, section: Str?) -> Bool {
   identical(now.submissions, was.submissions)
-    and now.extension == was.extension
-    and now.withdrawal == was.withdrawal
+    and (section is none or (now.extension == was.extension and now.withdrawal == was.withdrawal))
     and every other: Text {
-      other == section or now.section_rows.get(other) == was.section_rows.get(other)
+      section == other or now.section_rows.get(other) == was.section_rows.get(other)
     }
 }
 
 // Saves the section's row, or the student's own if `section` is none.
 pub fn Entry.set_row(edit self, section: Str?, row: SavedRow) {
   claim @last_row(section) == row
-  claim identical(@submissions, old @submissions)
   claim every name: Text {
     @section_rows.has(name) == (section == name or (old @section_rows).has(name))
   }
 
-  claim if section is some(name) { only_changes_section(self, old self, name) }
-  claim if section is none { identical(@section_rows, old @section_rows) }
+  claim only_changes_row(self, old self, section)
 
   // A row that's read again changes nothing.
   claim if (old self).last_row(section) == row {

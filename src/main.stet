@@ -178,6 +178,10 @@ fn report_lines(
   // It leaves nothing out.
   claim if book.as_of is some(date) { result.has("As of {date}.") }
   claim every correction in book.unreported { result.has("Corrected {correction}.") }
+  claim every kept in longer {
+    result.has("{kept.student} still has an extension for {kept.assignment} to {kept.until}.")
+  }
+
   claim every note in book.outbox { result.has("  {folder.note_name(note)}") }
   claim every id, _ in book.students {
     if book.has_left(id, course) {

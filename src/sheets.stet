@@ -86,6 +86,24 @@ spec fn changes_nothing(now: Imported, was: Imported) -> Bool {
   identical(now.book, was.book) and now.added == was.added and now.corrections == was.corrections
 }
 
+// Whether only those students have changed, and only in what the section gave them, or in their own
+// extensions if `section` is none.
+spec fn only_changes_rows(now: Gradebook, was: Gradebook, students: [Text], section: Str?) -> Bool {
+  every id: Text {
+    if students.has(id) {
+      every name: Text {
+        gradebook.only_changes_row(
+          now.student(id).entry(name),
+          was.student(id).entry(name),
+          section,
+        )
+      }
+    } else {
+      identical(now.student(id), was.student(id))
+    }
+  }
+}
+
 // Whether each saved extension that has changed has a correction, with its old and new times. It's
 // the student's own if `section` is none.
 spec fn tells_of_extensions(corrections: [Text], now: Gradebook, was: Gradebook) -> Bool {
@@ -260,37 +278,11 @@ fn Importer.add_extension(edit self, row: ExtensionRow) {
 
   claim tells_of_extensions(@imported.corrections, @imported.book, old @imported.book)
 
-  // A section's row changes nobody outside it, and takes nothing away that it didn't give.
+  // A row changes nobody whom it doesn't name, and takes nothing away that it didn't give.
   claim if section_in(row.student, @course) is some(name) {
-    every id: Text {
-      if @course.sections.get(name) is some(members) and members.has(id) {
-        every assignment: Text {
-          gradebook.only_changes_section(
-            @imported.book.student(id).entry(assignment),
-            (old @imported.book).student(id).entry(assignment),
-            name,
-          )
-        }
-      } else {
-        identical(@imported.book.student(id), (old @imported.book).student(id))
-      }
-    }
-  }
-
-  // A student's row changes nobody else, and leaves them all that their sections gave.
-  claim if section_in(row.student, @course) is none {
-    every id: Text {
-      if id == row.student {
-        every assignment: Text {
-          identical(
-            @imported.book.student(id).entry(assignment).section_rows,
-            (old @imported.book).student(id).entry(assignment).section_rows,
-          )
-        }
-      } else {
-        identical(@imported.book.student(id), (old @imported.book).student(id))
-      }
-    }
+    only_changes_rows(@imported.book, old @imported.book, @course.sections.get(name) else [], name)
+  } else {
+    only_changes_rows(@imported.book, old @imported.book, [row.student], none)
   }
 
   if @skip_if_left(row.student) { return }
@@ -305,7 +297,35 @@ fn Importer.add_extension(edit self, row: ExtensionRow) {
     @check_agrees(section, extension_subject(id, row.assignment), row_text(now))
   }
 
+  @save_extensions(students, section, row, due)
+}
+
+// Saves the row as the section's for each of the students, or as their own if `section` is none.
+fn Importer.save_extensions(
+  edit self,
+  students: [Text],
+  section: Str?,
+  row: ExtensionRow,
+  due: WallTime,
+) {
+  claim only_adds_records(@imported.book, old @imported.book)
+  claim only_changes_rows(@imported.book, old @imported.book, students, section)
+  claim tells_of_extensions(@imported.corrections, @imported.book, old @imported.book)
+
   for id in students {
+    invariant only_adds_records(@imported.book, old @imported.book)
+    invariant only_changes_rows(@imported.book, old @imported.book, students, section)
+    invariant tells_of_extensions(@imported.corrections, @imported.book, old @imported.book)
+
+    // An extension that has changed has this row's time, so it can't change a second time.
+    invariant every other: Text, name: Text, source: Text? {
+      saved = @imported.book.student(other).entry(name).last_row(source)
+      saved == (old @imported.book).student(other).entry(name).last_row(source)
+        or (saved is some(changed)
+          and changed.until == row.until
+          and (changed.is_granted or row.until.minutes() <= due.minutes()))
+    }
+
     edit entry = @imported.book.entry(id, row.assignment)
     last = entry.last_row(section)
     now = row.outcome(due, last)
