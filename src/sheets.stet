@@ -139,7 +139,7 @@ pub fn read_into(take book: Gradebook, course: Course, sheets: Sheets) -> Import
 
   each_row<MarkRow>(sheets.marks, edit problems, row => {
     invariant only_adds_records(importer.imported.book, old book)
-    invariant only_changes_class(importer.imported.book, old book, course)
+    invariant only_changes_class(importer.imported.book, old book, course)  // As for the others.
 
     importer.add_mark(row)
   })

@@ -45,7 +45,7 @@ try_reports() {
   folder="course-$1"
   sed 's/^s/x/; 1s/^x/s/' rows.csv > wrong.csv
   code=0
-  "$PROGRAM" update "$folder" -s wrong.csv 2> printed || code=$?
+  "$PROGRAM" update "$folder" -s wrong.csv -m ./wrong.csv 2> printed || code=$?
   [ "$code" = 1 ]
   [ "$(grep -c 'the course has no student' printed)" = $(($1 * $2 * 2)) ]
 
@@ -94,6 +94,13 @@ try_section() {
   tr -d , < printed | grep -qx "Read $(($1 * $2)) new records."
   "$PROGRAM" grades "$folder" > printed
   [ "$(cut -d, -f3 printed | grep -cx 5)" = "$1" ]
+
+  # Everyone gets a shorter extension of their own too, in the same file.
+  cp section.csv term.csv
+  awk -F, 'NR > 1 && $3 == 1 { printf "%s,%s,2026-12-21 23:59\n", $1, $2 }' rows.csv >> term.csv
+  "$PROGRAM" update "$folder" -e term.csv > printed
+  [ "$(grep -c ' still has an extension .* to 2027-12-31 23:59.$' printed)" = $(($1 * $2)) ]
+  grep -qx "Nobody's standing changed." printed
 
   sed 's/2027-12-31/2026-12-20/' section.csv > withdrawn.csv
   "$PROGRAM" update "$folder" -e withdrawn.csv > printed
