@@ -1,7 +1,7 @@
 # Notes
 
 ## Open questions about the spec
-None. REVIEWS.md has the reviewers' questions, of which 5 to 9, 11, 12 and the end of 4 are still open.
+Only the reviewers', in REVIEWS.md: 5 to 12, and the last sentence of 4.
 
 ## Rules that must always hold
 1. I never spend more whole days than my allowance, or than an assignment's cap.
@@ -100,6 +100,7 @@ None. REVIEWS.md has the reviewers' questions, of which 5 to 9, 11, 12 and the e
   link with such a name. So 2 and 002-old don't count. Nor does a plain file, unless it's in the way of
   a run's notes. If notes/ can't be listed, as when it's a link out of the course's folder, every
   command exits with 2.
-- A gradebook that's lost, older or damaged is reported in place of any other problem but a wrong option.
+- A gradebook that's lost, older or damaged is reported in place of any other problem, apart from a
+  wrong option.
 - After a run that didn't finish, the next `update` may write and list its notes again, under the
   same names, and report its corrections again.

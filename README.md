@@ -169,6 +169,11 @@ It's also proved that:
 - no submission or mark is deleted, and an extension is at most corrected or marked as withdrawn;
 - a section's row changes nothing for anyone outside the section. For those in it, it leaves alone
   their submissions, their marks, their own extensions and what other sections gave them;
+- a student's own row of extensions changes nothing for anyone else, and leaves alone their submissions,
+  their marks and all that their sections gave them;
+- as a row of extensions is read, each saved extension whose time it changes, or that it withdraws or
+  gives back, gets a correction. How the times are written, and that later rows of the run leave the
+  correction in the list, are only tested;
 - a student who isn't in the course keeps exactly the records and the standing that they had, and gets
   no new note;
 - a note is saved before it's written, and stays saved until writing it has succeeded;
@@ -190,9 +195,12 @@ of ids and names are checked whenever they're read.
 - Reading and writing the files: reaching every row, finding the wrong rows and the corrections, and
   putting each note in the right file.
 - That a run with the rows of a student who has left gives the same gradebook and notes as one without.
-- Which section a row names, that it reaches each student there, and what a student's own row does to
-  a section's extension. Random rows are compared with a separate model, while the sections and the due
-  date are edited.
+- Which section a row names, that it reaches each student there, and who `still has` an extension.
+  Random rows are compared with a separate model, while the sections and the due date are edited.
+- That the order of a run's extension rows changes no deadline, and that its new records and corrections
+  are exactly what changed in the saved extensions.
+- That each wrong row is listed once, and that a lost or older gradebook is noticed, but never because
+  of an `update` that's running or was cut short.
 - That reading the last run's rows again changes nothing, and that notes, `show` and `grades` treat a
   section's extension like a student's own.
 - That earlier work is never more days late than later work, even as the clocks change. It's tried at
