@@ -188,6 +188,7 @@ test "a file where the next folder of notes would go stops just that update" wit
 
 test "an update that's running or was cut short doesn't make the gradebook look old"
     with scenarios {
+  set_time_limit(120s)
   with_course(() => {
     command = each(every_command)
     if each(true, false) {
