@@ -63,9 +63,9 @@ the two, and so does the end of a late day. Any part of a day late counts as a d
 best marked attempt after its penalty is the one that counts.
 
 Reading a row again changes nothing (NOTES.md has the exceptions, for withdrawals and sections). A row
-that differs from the saved one replaces it, and is reported as a correction. If any row is wrong, all
-such rows are listed and nothing is saved. Each is listed once, with its first problem, however many
-options name its file.
+that differs from the saved one replaces it, and is reported as a correction, but two rows of one run
+that disagree about the same record are refused. If any row is wrong, all such rows are listed and
+nothing is saved. Each is listed once, with its first problem, however many options name its file.
 
 When a student leaves, take them out of `students` and of any section. Their records stay as they
 were, in case you put them back, and their rows are skipped, even new or differing ones. The report says
@@ -140,6 +140,18 @@ Notes, `show` and `grades` then give two more figures:
   could use, within the cap and the allowance. They aren't spent or reserved.
 
 In `grades`, missing work scores `0.00`. Work that's left out, and no total, are empty cells.
+
+## What to watch for
+
+- **Ditto marks can swallow a row.** Two `"` typed as ditto marks, one below the other, are valid CSV.
+  They make the second row part of a cell in the first, and there's no warning.
+- **Tell a student yourself if you shorten or withdraw an extension** on work that stays open. Their
+  standing doesn't change, so they get no note.
+- **A submission that's filed under the wrong student can't be taken back,** since no record can be
+  deleted. If you mark it 0, it counts. If you leave it unmarked, that work never goes missing.
+- **A cancelled assignment still goes missing.** You cancel one by giving it a weight of 0. Once the
+  date is late enough, everyone who didn't hand it in gets a note.
+- **The zone `EST` has no summer time.** Use a place's name, such as `America/New_York`.
 
 ## What's proved, and what's tested
 

@@ -328,7 +328,7 @@ test "good news never costs a student anything" (seed: u64, news: GoodNews) with
   })
 }
 
-// Nor does this, which checks rules 12 and 13 of NOTES.md.
+// Nor does this, which checks rule 6 of NOTES.md.
 test "a total is that of a course with no date, and no open or waiting work" (seed: u64)
     with scenarios {
   scenarios.run(main.main, autostart: false, () => {
