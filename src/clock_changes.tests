@@ -3,26 +3,22 @@ import tzdata
 import zone
 import server/scenarios { read_file, run_command, write_file }
 import ./course { Course }
+import ./course_files { CourseFile, Listed }
 import ./gradebook { Gradebook, Student }
 import ./main
 import ./samples { given }
 import ./sheets
 
 // In New York, 01:00 to 01:59 on November 7 begins at 05:00 UTC, and again at 06:00.
-const course_json = """
-  \{
-    "name": "CS 102",
-    "time_zone": "America/New_York",
-    "free_days": 0,
-    "penalties": [10, 25, 50, 100],
-    "drop_lowest": false,
-    "students": ["ann", "bob", "cy", "dee"],
-    "assignments": [
-      \{ "name": "quiz", "due": "2027-11-06 01:30", "weight": 1 },
-      \{ "name": "hw1", "due": "2027-11-07 01:30", "weight": 1 }
-    ]
-  }
-  """
+const class = CourseFile {
+  free_days: 0,
+  drop_lowest: false,
+  students: ["ann", "bob", "cy", "dee"],
+  assignments: [
+    Listed { name: "quiz", due: "2027-11-06 01:30" },
+    Listed { name: "hw1", due: "2027-11-07 01:30" },
+  ],
+}
 
 const rows = """
   student,assignment,attempt,submitted,percent
@@ -42,7 +38,7 @@ fn with_course(scene: fn()) {
   scenarios.run(
     main.main,
     autostart: false,
-    files: [("c/course.json", course_json), ("rows.csv", rows)],
+    files: [("c/course.json", class.json()), ("rows.csv", rows)],
     scene,
   )
 }
@@ -162,8 +158,9 @@ fn Change.stamps(self) -> List<(Int, Text)> {
 }
 
 fn Change.course(self, due: Int) -> Course {
-  source = course_json.replace("America/New_York", @zone_name)
-  Course.parse(source.replace("2027-11-06 01:30", time_text(due)))
+  var moved = CourseFile { ..class, time_zone: @zone_name }
+  moved.assignments[0].due = time_text(due)
+  Course.parse(moved.json())
 }
 
 // How late the program finds Ann's quiz, if she hands it in at each of the stamps.

@@ -1,6 +1,7 @@
 // Gives the real main a drawn class, whose rows are dealt among many files, and checks that nothing
 // goes unread or untold. The students are s0, s1 and so on, and there's one assignment.
 import server/scenarios { CommandResult, run_command, write_file }
+import ./course_files { CourseFile, Listed }
 import ./main
 
 table Kind   | option: Str | header: Str {
@@ -19,19 +20,15 @@ fn Row.file_name(self) -> Text { "{@kind.name}{@file}.csv" }
 fn in_order(rows: [Row]) -> List<Row> { rows.sorted_by(row => (Int(row.kind), row.file)) }
 
 fn update(students: [Int], rows: [Row]) -> CommandResult {
-  write_file(
-    "c/course.json",
-    """
-      \{
-        "name": "CS 101",
-        "time_zone": "UTC",
-        "free_days": 0,
-        "penalties": [10, 20, 30, 40],
-        "students": [{students.map(at => "\"s{at}\"").join(", ")}],
-        "assignments": [\{ "name": "hw", "due": "2027-02-01 12:00", "weight": 1 }]
-      }
-      """,
-  )
+  course = CourseFile {
+    time_zone: "UTC",
+    free_days: 0,
+    penalties: [10, 20, 30, 40],
+    students: students.map(at => "s{at}"),
+    assignments: [Listed { name: "hw", due: "2027-02-01 12:00" }],
+  }
+
+  write_file("c/course.json", course.json())
 
   var command = "update c"
   for file in in_order(rows).chunks_by(row => row.file_name()) {

@@ -1,25 +1,22 @@
 // Takes a small class through a term with dates, as its professor would, with the real main.
 import server/scenarios { CommandResult, read_file, run_command, write_file }
+import ./course_files { CourseFile, Listed }
 import ./main
 
-const course_json = """
-  \{
-    "name": "CS 103",
-    "time_zone": "America/New_York",
-    "free_days": 3,
-    "penalties": [10, 25, 50, 100],
-    "students": ["ann", "bob", "cy", "dee", "eve"],
-    "assignments": [
-      \{ "name": "hw1", "due": "2027-02-01 23:59", "weight": 20 },
-      \{ "name": "hw2", "due": "2027-02-08 23:59", "weight": 20, "cap": 2 },
-      \{ "name": "hw3", "due": "2027-02-15 23:59", "weight": 20 },
-      \{ "name": "exam", "due": "2027-03-01 12:00", "weight": 40, "cap": 0, "can_drop": false }
-    ]
-  }
-  """
+const class = CourseFile {
+  name: "CS 103",
+  free_days: 3,
+  students: ["ann", "bob", "cy", "dee", "eve"],
+  assignments: [
+    Listed { name: "hw1", due: "2027-02-01 23:59", weight: 20 },
+    Listed { name: "hw2", due: "2027-02-08 23:59", weight: 20, cap: 2 },
+    Listed { name: "hw3", due: "2027-02-15 23:59", weight: 20 },
+    Listed { name: "exam", due: "2027-03-01 12:00", weight: 40, cap: 0, can_drop: false },
+  ],
+}
 
 fn with_course(scene: fn()) {
-  scenarios.run(main.main, autostart: false, files: [("c/course.json", course_json)], scene)
+  scenarios.run(main.main, autostart: false, files: [("c/course.json", class.json())], scene)
 }
 
 fn update(as_of: Str?, attempts: [Str] = [], extensions: [Str] = []) -> CommandResult {
@@ -146,7 +143,7 @@ test "a new date alone brings no note, and nor does going from 0 to no total" wi
 test "a missing assignment that's renamed is reported under both names" with scenarios {
   with_course(() => {
     _ = update("2027-02-10 23:59")
-    write_file("c/course.json", course_json.replace("hw1", "essay"))
+    write_file("c/course.json", class.json().replace("hw1", "essay"))
     expect run_command("grades c").exit_code == 1
 
     _ = update(none)

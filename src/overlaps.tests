@@ -1,19 +1,15 @@
 // Gives the real main a class whose extensions overlap. Lab 1 is due on February 2.
 import server/scenarios { CommandResult, run_command, write_file }
+import ./course_files { CourseFile, Listed }
 import ./main
 
-const course_json = """
-  \{
-    "name": "CS 104",
-    "time_zone": "America/New_York",
-    "free_days": 3,
-    "penalties": [10, 25, 50, 100],
-    "drop_lowest": false,
-    "students": ["ann", "bob", "cy"],
-    "sections": \{ "tue": ["ann", "bob"], "honors": ["cy", "bob"] },
-    "assignments": [\{ "name": "lab1", "due": "2027-02-02 17:00", "weight": 1 }]
-  }
-  """
+const class = CourseFile {
+  free_days: 3,
+  drop_lowest: false,
+  students: ["ann", "bob", "cy"],
+  sections: Map.of_pairs([("tue", ["ann", "bob"]), ("honors", ["cy", "bob"])]),
+  assignments: [Listed { name: "lab1", due: "2027-02-02 17:00" }],
+}
 
 const work = """
   student,assignment,attempt,submitted,percent
@@ -36,7 +32,7 @@ fn extend(rows: [Str], options: Str = "") -> CommandResult {
 // The scene begins with everyone's work marked, and tue extended to February 6.
 fn with_course(scene: fn()) {
   scenarios.run(main.main, autostart: false, files: [("work.csv", work)], () => {
-    write_file("c/course.json", course_json)
+    write_file("c/course.json", class.json())
     expect extend(["section:tue 06"], "-s work.csv -m work.csv") == printed([
       "Read 8 new records.",
       "Wrote 3 notes:",
@@ -63,9 +59,10 @@ test "a student's own row leaves them their section's extension" with scenarios 
 
 test "a section's extension is withdrawn from one student while it lists only them" with scenarios {
   with_course(() => {
-    write_file("c/course.json", course_json.replace(`["ann", "bob"]`, `["ann"]`))
+    sections: Map<Text, List<Text>> = Map.of_pairs([("tue", ["ann"]), ("honors", ["cy", "bob"])])
+    write_file("c/course.json", CourseFile { ..class, sections }.json())
     _ = extend(["section:tue 02"])
-    write_file("c/course.json", course_json)
+    write_file("c/course.json", class.json())
     expect run_command("grades c")
       == grades(["ann,72.00,0,,72.00,3", "bob,90.00,3,,90.00,0", "cy,70.00,1,,70.00,2"])
   })
@@ -115,7 +112,8 @@ test "a new row that a longer extension outlasts is pointed out, the first time"
 
 test "a longer extension is pointed out after the corrections, and before a leaver" with scenarios {
   with_course(() => {
-    write_file("c/course.json", course_json.replace(`, "cy"]`, "]").replace(`"cy", `, ""))
+    sections: Map<Text, List<Text>> = Map.of_pairs([("tue", ["ann", "bob"]), ("honors", ["bob"])])
+    write_file("c/course.json", CourseFile { ..class, students: ["ann", "bob"], sections }.json())
     _ = extend(["bob 03"])
     expect extend(["ann 03", "bob 06"]) == printed([
       "Read 1 new record.",

@@ -4,6 +4,7 @@ import ./gradebook { Gradebook }
 import ./scoring { Attempt, Work }
 import ./sheets { Sheet, Sheets }
 
+// It's written out by hand, so that a test can edit its text, even into something invalid.
 pub const course_json = """
   \{
     "name": "CS 101",

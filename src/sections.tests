@@ -1,32 +1,32 @@
 // Takes a small class with sections through a snow day, as its professor would, with the real main.
 import server/scenarios { CommandResult, read_file, run_command, write_file }
+import ./course_files { CourseFile, Listed }
 import ./main
 
-const first_sections = `"tue": ["bob", "ann"], "thu": ["cy"], "honors": ["ann", "cy"], "spare": []`
+const first_sections: Map<Text, List<Text>> =
+  Map.of_pairs([("tue", ["bob", "ann"]), ("thu", ["cy"]), ("honors", ["ann", "cy"]), ("spare", [])])
 
 // Dee has joined tue, and Bob has moved to thu.
-const later_sections =
-  `"tue": ["dee", "ann"], "thu": ["cy", "bob"], "honors": ["ann", "cy"], "spare": []`
+const later_sections: Map<Text, List<Text>> = Map.of_pairs([
+  ("tue", ["dee", "ann"]),
+  ("thu", ["cy", "bob"]),
+  ("honors", ["ann", "cy"]),
+  ("spare", []),
+])
 
-fn write_course(sections: Str) {
-  write_file(
-    "c/course.json",
-    """
-      \{
-        "name": "CS 101",
-        "time_zone": "America/New_York",
-        "free_days": 3,
-        "penalties": [10, 25, 50, 100],
-        "drop_lowest": false,
-        "students": ["ann", "bob", "cy", "dee"],
-        "sections": \{{sections}},
-        "assignments": [
-          \{ "name": "lab1", "due": "2027-02-02 17:00", "weight": 10, "cap": 2 },
-          \{ "name": "hw1", "due": "2027-02-09 23:59", "weight": 10 }
-        ]
-      }
-      """,
-  )
+fn write_course(take sections: Map<Text, List<Text>>) {
+  course = CourseFile {
+    free_days: 3,
+    drop_lowest: false,
+    students: ["ann", "bob", "cy", "dee"],
+    sections,
+    assignments: [
+      Listed { name: "lab1", due: "2027-02-02 17:00", weight: 10, cap: 2 },
+      Listed { name: "hw1", due: "2027-02-09 23:59", weight: 10 },
+    ],
+  }
+
+  write_file("c/course.json", course.json())
 }
 
 const work = """
@@ -118,7 +118,7 @@ test "editing the sections changes nobody's extension" with scenarios {
   with_course(() => {
     _ = corrected()
     saved = read_file("c/gradebook.json")
-    write_course(each(later_sections, ""))
+    write_course(each(later_sections, Map()))
     expect run_command("update c")
       == printed([as_of, "Read 0 new records.", "Nobody's standing changed."])
     expect read_file("c/gradebook.json") == saved
@@ -159,7 +159,7 @@ test "a withdrawal leaves out someone who has moved, and a refused run saves not
 
 test "a section that lists someone who isn't a student is refused" with scenarios {
   with_course(() => {
-    write_course(`"tue": ["ann", "zed"]`)
+    write_course(Map.of_pairs([("tue", ["ann", "zed"])]))
     ran = run_command("update c")
     expect ran.exit_code == 1 and ran.stdout == "" and ran.stderr.contains(`"zed"`)
   })

@@ -1,5 +1,6 @@
 // Draws a term of the model's, a run at a time, and writes it as the files that the program reads.
 import random { Rng }
+import ./course_files { CourseFile, Listed }
 import ./model { Record, Rules, Task, Try }
 
 // Records are found by student, and then by task.
@@ -98,28 +99,24 @@ pub fn time_text(time: Int) -> Text {
 
 pub fn decimal(hundredths: Int) -> Text { "{hundredths / 100}.{(hundredths % 100).zero_pad(2)}" }
 
-fn task_json(task: Task) -> Text {
-  var fields = "\"name\": \"{task.name}\", \"due\": \"{time_text(task.due)}\""
-  fields.add(", \"weight\": {task.weight}, \"can_drop\": {task.can_drop}")
-  if task.cap is some(cap) { fields.add(", \"cap\": {cap}") }
-  if task.penalties is some(penalties) { fields.add(", \"penalties\": {penalties}") }
-  "\{{fields}}"
-}
-
 pub fn Term.course_json(self) -> Text {
-  listed = @enrolled.map(id => "\"just-{id}\": [\"{id}\"]").join(", ")
-  sections = if @uses_sections { "\"sections\": \{{listed}}, " } else { "" }
-  """
-    \{
-      "name": "CS 101",
-      "time_zone": "UTC",
-      "free_days": {@rules.allowance},
-      "penalties": {@rules.penalties},
-      "drop_lowest": {@rules.drops},
-      "students": [{@enrolled.map(id => "\"{id}\"").join(", ")}],
-      {sections}"assignments": [{@rules.tasks.map(task => task_json(task)).join(", ")}]
-    }
-    """
+  just_one: Map<Text, List<Text>> = Map.of(@enrolled, id => ("just-{id}", [id]))
+  CourseFile {
+    time_zone: "UTC",
+    free_days: @rules.allowance,
+    penalties: @rules.penalties,
+    drop_lowest: @rules.drops,
+    students: @enrolled,
+    sections: if @uses_sections { just_one } else { none },
+    assignments: @rules.tasks.map(task => Listed {
+      name: task.name,
+      due: time_text(task.due),
+      weight: task.weight,
+      cap: task.cap,
+      penalties: task.penalties,
+      can_drop: task.can_drop,
+    }),
+  }.json()
 }
 
 // The option for a date that's new since `earlier`.

@@ -1,27 +1,22 @@
 // Takes one small class through several weeks, as its professor would, with the real main.
 import server/scenarios { CommandResult, read_file, run_command, write_file }
+import ./course_files { CourseFile, Listed }
 import ./main
 
-const everyone = `"ann", "bob", "cy", "dee", "eve"`
+const everyone: List<Text> = ["ann", "bob", "cy", "dee", "eve"]
 
-fn enroll(students: Str) {
-  write_file(
-    "c/course.json",
-    """
-      \{
-        "name": "CS 101",
-        "time_zone": "America/New_York",
-        "free_days": 2,
-        "penalties": [10, 25, 50, 100],
-        "drop_lowest": false,
-        "students": [{students}],
-        "assignments": [
-          \{ "name": "hw1", "due": "2027-02-01 23:59", "weight": 1 },
-          \{ "name": "hw2", "due": "2027-02-15 23:59", "weight": 1 }
-        ]
-      }
-      """,
-  )
+fn enroll(take students: List<Text>) {
+  course = CourseFile {
+    free_days: 2,
+    drop_lowest: false,
+    students,
+    assignments: [
+      Listed { name: "hw1", due: "2027-02-01 23:59" },
+      Listed { name: "hw2", due: "2027-02-15 23:59" },
+    ],
+  }
+
+  write_file("c/course.json", course.json())
 }
 
 const submissions = "student,assignment,attempt,submitted"
@@ -66,7 +61,7 @@ fn second_week() -> CommandResult {
 // Dee and Eve have left. The whole term's export has new and differing rows for Dee.
 fn third_week() -> CommandResult {
   _ = second_week()
-  enroll(`"ann", "bob", "cy"`)
+  enroll(["ann", "bob", "cy"])
   write_rows("term.csv", "{submissions},percent", [
     "ann,hw1,1,2027-02-01 20:00,90",
     "bob,hw1,1,2027-02-03 10:00,85",
@@ -154,10 +149,10 @@ test "a row of theirs with a cell that can't be read is still refused" with scen
 test "an id with no records is refused, even if it was once in the course" with scenarios {
   scenarios.run(main.main, autostart: false, () => {
     _ = first_week()
-    enroll(`"ann", "fay"`)
+    enroll(["ann", "fay"])
     expect run_command("update c").exit_code == 0
 
-    enroll(`"ann"`)
+    enroll(["ann"])
     id = each("fay", "Dee", "zed")
     write_rows("new.csv", submissions, ["{id},hw1,1,2027-02-01 09:00"])
     ran = run_command("update c -s new.csv")
