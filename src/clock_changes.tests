@@ -1,12 +1,12 @@
 // Deadlines and submissions on the nights that the clocks change.
 import tzdata
 import zone
-import server/scenarios { read_file, run_command, write_file }
+import server/scenarios { CommandResult, run_command, write_file }
 import ./course { Course }
 import ./course_files { CourseFile, Listed }
 import ./gradebook { Gradebook, Student }
-import ./main
 import ./samples { given }
+import ./scenes { read_note, with_course }
 import ./sheets
 
 // In New York, 01:00 to 01:59 on November 7 begins at 05:00 UTC, and again at 06:00.
@@ -32,20 +32,14 @@ const rows = """
   dee,hw1,1,2027-11-07 01:45,100
   """
 
-const update = "update c -s rows.csv -m rows.csv"
-
-fn with_course(scene: fn()) {
-  scenarios.run(
-    main.main,
-    autostart: false,
-    files: [("c/course.json", class.json()), ("rows.csv", rows)],
-    scene,
-  )
+fn update(work: Str) -> CommandResult {
+  write_file("rows.csv", work)
+  run_command("update c -s rows.csv -m rows.csv")
 }
 
 test "a time that the clock shows twice means the later" with scenarios {
-  with_course(() => {
-    expect run_command(update).stdout.lines() == [
+  with_course(class, () => {
+    expect update(rows).stdout.lines() == [
       "Read 16 new records.",
       "Wrote 4 notes:",
       "  notes/001/ann.txt",
@@ -65,8 +59,8 @@ test "a time that the clock shows twice means the later" with scenarios {
 }
 
 test "a move from one 01:45 to the other is a correction" with scenarios {
-  with_course(() => {
-    _ = run_command(update)
+  with_course(class, () => {
+    _ = update(rows)
     write_file(
       "moved.csv",
       """
@@ -87,14 +81,13 @@ test "a move from one 01:45 to the other is a correction" with scenarios {
       "  notes/002/dee.txt",
     ]
 
-    expect read_file("c/notes/002/dee.txt")?.contains("hw1 went from 90% to 100%") == true
+    expect read_note("002/dee").contains("hw1 went from 90% to 100%")
   })
 }
 
 test "one run can't give both 01:45s for a submission" with scenarios {
-  with_course(() => {
-    write_file("rows.csv", "{rows}\nann,hw1,1,2027-11-07T06:45:00Z,100")
-    ran = run_command(update)
+  with_course(class, () => {
+    ran = update("{rows}\nann,hw1,1,2027-11-07T06:45:00Z,100")
     expect ran.exit_code == 1 and ran.stderr.contains("attempt 1 at hw1 is given as both")
   })
 }

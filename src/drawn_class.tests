@@ -2,7 +2,7 @@
 // goes unread or untold. The students are s0, s1 and so on, and there's one assignment.
 import server/scenarios { CommandResult, run_command, write_file }
 import ./course_files { CourseFile, Listed }
-import ./main
+import ./scenes { with_files, write_course }
 
 table Kind   | option: Str | header: Str {
   submission | "-s"        | "student,assignment,attempt,submitted"
@@ -28,7 +28,7 @@ fn update(students: [Int], rows: [Row]) -> CommandResult {
     assignments: [Listed { name: "hw", due: "2027-02-01 12:00" }],
   }
 
-  write_file("c/course.json", course.json())
+  write_course(course)
 
   var command = "update c"
   for file in in_order(rows).chunks_by(row => row.file_name()) {
@@ -69,7 +69,7 @@ fn note_list(batch: Str, students: [Int]) -> Text {
 }
 
 test "every file is read, however the rows are dealt" (class: List<Files>) with scenarios {
-  scenarios.run(main.main, autostart: false, () => {
+  with_files([], () => {
     everyone = numbers(class.size)
     expect update(everyone, first_rows(class)) == CommandResult {
       stdout: "Read {3 * class.size} new records.\n{note_list("001", everyone)}",
@@ -100,7 +100,7 @@ fn correction(kind: Kind, id: Str) -> Text {
 }
 
 test "the report has every correction, leaver and note" (class: List<Fate>) with scenarios {
-  scenarios.run(main.main, autostart: false, () => {
+  with_files([], () => {
     everyone = numbers(class.size)
     _ = update(everyone, first_rows(class.map(fate => fate.files)))
 
@@ -132,7 +132,7 @@ test "every wrong row is listed, in whichever file" (
   class: List<Files>,
   slips: List<(Kind, FileNumber)>,
 ) with scenarios {
-  scenarios.run(main.main, autostart: false, () => {
+  with_files([], () => {
     wrong = slips.map(((kind, file)) => {
       row = corrected_row(kind, Files { submission: file, mark: file, extension: file }, 0)
       Row { ..row, text: row.text.replace("s0", "zed") }
@@ -186,7 +186,7 @@ test "each wrong row is listed once, with its first problem, whichever options n
   slips: List<Slip>,
   options: List<(Kind, FileName)>,
 ) with scenarios {
-  scenarios.run(main.main, autostart: false, () => {
+  with_files([], () => {
     _ = update([0], first_rows([Files { submission: 0, mark: 0, extension: 0 }]))
     rows = slips.map(slip => "{slip.cells.replace("TIME", "2027-02-03 12:00")}\n").join("")
     for name in ["a.csv", "b.csv"] {

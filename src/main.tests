@@ -3,6 +3,7 @@ import server/scenarios {
   CommandResult, check_all_or_nothing, check_concurrent, read_file, run_command, write_file,
 }
 import ./samples { course_json }
+import ./scenes { refusal, with_files }
 
 const submissions = """
   student,assignment,attempt,submitted
@@ -12,14 +13,12 @@ const submissions = """
 
 const marks = "student,assignment,attempt,percent\nann,hw1,1,80\nbob,hw1,1,63\n"
 const extensions = "student,assignment,until\nann,hw1,2027-01-18 23:59\n"
-const first_update = "update cs -s s.csv -m m.csv"
+const first_update = "update c -s s.csv -m m.csv"
 
-fn with_course(scene: fn()) {
-  scenarios.run(
-    main,
-    autostart: false,
-    files: [
-      ("cs/course.json", course_json),
+fn with_sample(scene: fn()) {
+  with_files(
+    [
+      ("c/course.json", course_json),
       ("s.csv", submissions),
       ("m.csv", marks),
       ("e.csv", extensions),
@@ -28,22 +27,18 @@ fn with_course(scene: fn()) {
   )
 }
 
-fn refusal(problem: Str) -> CommandResult {
-  CommandResult { exit_code: 1, stderr: "latedays: {problem}\nlatedays: nothing was changed\n" }
-}
-
 test "each run writes notes only for those whose standing changed" with scenarios {
-  with_course(() => {
+  with_sample(() => {
     expect run_command(first_update) == CommandResult {
       stdout: "Read 4 new records.\nWrote 2 notes:\n  notes/001/ann.txt\n  notes/001/bob.txt\n",
     }
 
     expect run_command(first_update).stdout == "Read 0 new records.\nNobody's standing changed.\n"
-    expect run_command("update cs --extensions e.csv").stdout
+    expect run_command("update c --extensions e.csv").stdout
       == "Read 1 new record.\nWrote 1 note:\n  notes/002/ann.txt\n"
-    expect read_file("cs/notes/001/ann.txt")?.contains("spent 4 of your 5 free days") == true
-    expect read_file("cs/notes/002/ann.txt")?.contains("spent 1 of your 5 free days") == true
-    expect read_file("cs/notes/002/bob.txt") is none
+    expect read_file("c/notes/001/ann.txt")?.contains("spent 4 of your 5 free days") == true
+    expect read_file("c/notes/002/ann.txt")?.contains("spent 1 of your 5 free days") == true
+    expect read_file("c/notes/002/bob.txt") is none
   })
 }
 
@@ -52,35 +47,35 @@ const february = "--as-of 2027-02-10T23:59"
 fn first_line(command: Str) -> Text { run_command(command).stdout.cut('\n').0 }
 
 test "a date begins each report until another is given, which may be earlier" with scenarios {
-  with_course(() => {
+  with_sample(() => {
     expect first_line(first_update) == "Read 4 new records."
-    expect first_line(`update cs --as-of "2027-02-10 23:59"`) == "As of 2027-02-10 23:59."
-    expect first_line("update cs -e e.csv") == "As of 2027-02-10 23:59."
-    expect first_line(`update --as-of "2027-01-02 08:00:30" cs`) == "As of 2027-01-02 08:00."
-    expect first_line("update cs") == "As of 2027-01-02 08:00."
+    expect first_line(`update c --as-of "2027-02-10 23:59"`) == "As of 2027-02-10 23:59."
+    expect first_line("update c -e e.csv") == "As of 2027-02-10 23:59."
+    expect first_line(`update --as-of "2027-01-02 08:00:30" c`) == "As of 2027-01-02 08:00."
+    expect first_line("update c") == "As of 2027-01-02 08:00."
   })
 }
 
 test "a date that isn't written like a due time is a wrong option" with scenarios {
-  with_course(() => {
+  with_sample(() => {
     date = each("2027-03-05", "2027-02-30 10:00", "2027-03-05T10:00Z", "soon", "")
     ran = run_command("{first_update} --as-of \"{date}\"")
     expect ran.exit_code == 2 and ran.stdout == "" and ran.stderr.contains("--as-of")
-    expect read_file("cs/gradebook.json") is none
+    expect read_file("c/gradebook.json") is none
   })
 }
 
 test "a run that's refused doesn't save its date" with scenarios {
-  with_course(() => {
+  with_sample(() => {
     _ = run_command("{first_update} {february}")
     write_file("m.csv", marks + "cy,hw1,1,50\n")
     expect run_command("{first_update} --as-of 2027-05-01T00:00").exit_code == 1
-    expect first_line("update cs") == "As of 2027-02-10 23:59."
+    expect first_line("update c") == "As of 2027-02-10 23:59."
   })
 }
 
 test "a correction is reported" with scenarios {
-  with_course(() => {
+  with_sample(() => {
     _ = run_command(first_update)
     write_file("m.csv", marks.replace("63", "64"))
     expect run_command(first_update).stdout
@@ -89,57 +84,57 @@ test "a correction is reported" with scenarios {
 }
 
 test "one bad row keeps the whole run from being saved" with scenarios {
-  with_course(() => {
+  with_sample(() => {
     write_file("m.csv", marks + "cy,hw1,1,50\n")
     expect run_command(first_update) == refusal(`m.csv: line 4: the course has no student "cy"`)
-    expect read_file("cs/gradebook.json") is none and read_file("cs/notes/001/ann.txt") is none
+    expect read_file("c/gradebook.json") is none and read_file("c/notes/001/ann.txt") is none
   })
 }
 
 test "a wrong row is listed once, though two options name its file" with scenarios {
-  with_course(() => {
+  with_sample(() => {
     (row, problem) = each(
       ("zed,hw1,1,2027-01-19 10:00,80", `the course has no student "zed"`),
       ("ann,hw1,1,soon,80", "submitted: "),
     )
 
     write_file("work.csv", "student,assignment,attempt,submitted,percent\n{row}\n")
-    ran = run_command("update cs -s work.csv -m {each("work.csv", "./work.csv")}")
+    ran = run_command("update c -s work.csv -m {each("work.csv", "./work.csv")}")
     expect ran.exit_code == 1 and ran.stderr.starts_with("latedays: work.csv: line 2: {problem}")
     expect ran.stderr.lines()[1..] == ["latedays: nothing was changed"]
   })
 }
 
 test "a gradebook from before there were dates opens, and can be given one" with scenarios {
-  with_course(() => {
+  with_sample(() => {
     write_file(
-      "cs/gradebook.json",
+      "c/gradebook.json",
       `{"students":{"ann":{"entries":{"hw1":{"submissions":[[1,{"handed_in":"2027-01-19 10:00","mark":80.00}]]}},"standing":{"places":{"hw1":{"days":4,"score":80000000}},"days_left":1,"total":16.00}}},"last_batch":1,"outbox":[],"unreported":[]}`,
     )
-    expect run_command("update cs").stdout == "Read 0 new records.\nNobody's standing changed.\n"
+    expect run_command("update c").stdout == "Read 0 new records.\nNobody's standing changed.\n"
 
-    _ = run_command("update cs {february}")
-    expect read_file("cs/notes/002/ann.txt")?.contains("Your total went from 16% to 80%.") == true
+    _ = run_command("update c {february}")
+    expect read_file("c/notes/002/ann.txt")?.contains("Your total went from 16% to 80%.") == true
   })
 }
 
 test "a damaged gradebook is left as it is" with scenarios {
-  with_course(() => {
-    write_file("cs/gradebook.json", `{"students":`)
+  with_sample(() => {
+    write_file("c/gradebook.json", `{"students":`)
     ran = run_command(first_update)
     expect ran.exit_code == 1 and ran.stderr.contains("gradebook.json is damaged")
-    expect read_file("cs/gradebook.json") == `{"students":`
+    expect read_file("c/gradebook.json") == `{"students":`
   })
 }
 
 test "a mistake in course.json leaves the gradebook as it is" with scenarios {
-  with_course(() => {
+  with_sample(() => {
     _ = run_command(first_update)
-    saved = read_file("cs/gradebook.json")
-    write_file("cs/course.json", course_json.replace("hw3", "hw1"))
-    expect run_command("update cs -e e.csv")
+    saved = read_file("c/gradebook.json")
+    write_file("c/course.json", course_json.replace("hw3", "hw1"))
+    expect run_command("update c -e e.csv")
       == refusal(`course.json: the assignment "hw1" is listed twice`)
-    expect saved is not none and read_file("cs/gradebook.json") == saved
+    expect saved is not none and read_file("c/gradebook.json") == saved
   })
 }
 
@@ -150,37 +145,37 @@ fn newer_notes(name: Str) -> CommandResult {
 }
 
 test "an older gradebook doesn't overwrite newer notes" with scenarios {
-  with_course(() => {
+  with_sample(() => {
     _ = run_command(first_update)
-    write_file("cs/gradebook.json", `{}`)
+    write_file("c/gradebook.json", `{}`)
     expect run_command(first_update) == newer_notes("001")
   })
 }
 
-const every_command: [Str] = ["grades cs", "show cs ann", "update cs"]
+const every_command: [Str] = ["grades c", "show c ann", "update c"]
 
 test "every command notices that the gradebook is lost" with scenarios {
-  with_course(() => {
-    write_file("cs/notes/001/ann.txt", "CS 101: late days for ann\n")
+  with_sample(() => {
+    write_file("c/notes/001/ann.txt", "CS 101: late days for ann\n")
     expect run_command(each(every_command)) == newer_notes("001")
-    expect read_file("cs/gradebook.json") is none
+    expect read_file("c/gradebook.json") is none
   })
 }
 
 test "every command notices an older copy of the gradebook" with scenarios {
-  with_course(() => {
+  with_sample(() => {
     _ = run_command(first_update)
-    older = read_file("cs/gradebook.json") else panic("it was saved")
-    _ = run_command("update cs -e e.csv")
-    write_file("cs/gradebook.json", older)
+    older = read_file("c/gradebook.json") else panic("it was saved")
+    _ = run_command("update c -e e.csv")
+    write_file("c/gradebook.json", older)
     expect run_command(each(every_command)) == newer_notes("002")
-    expect read_file("cs/gradebook.json") == older
+    expect read_file("c/gradebook.json") == older
   })
 }
 
 test "a file where the next folder of notes would go stops just that update" with scenarios {
-  with_course(() => {
-    write_file("cs/notes/001", "")
+  with_sample(() => {
+    write_file("c/notes/001", "")
     expect run_command(each(every_command)).exit_code == 0
     expect run_command(first_update) == newer_notes("001")
   })
@@ -189,7 +184,7 @@ test "a file where the next folder of notes would go stops just that update" wit
 test "an update that's running or was cut short doesn't make the gradebook look old"
     with scenarios {
   set_time_limit(120s)
-  with_course(() => {
+  with_sample(() => {
     command = each(every_command)
     if each(true, false) {
       check_concurrent(command, first_update)
@@ -234,18 +229,18 @@ test "a command is refused if a folder of notes is later than the gradebook, and
   last: LastBatch,
   attempt: Attempt,
 ) with scenarios {
-  with_course(() => {
+  with_sample(() => {
     saved = "\{\"last_batch\":{last}}"
-    for name in ["cs", "bare"] {
+    for name in ["c", "bare"] {
       write_file("{name}/course.json", if attempt.is_course_wrong { "[]" } else { course_json })
       write_file("{name}/gradebook.json", saved)
     }
 
-    for one in found { write_file("cs/notes/{one.path}", "") }
-    ran = run_command(attempt.command.replace("DIR", "cs"))
+    for one in found { write_file("c/notes/{one.path}", "") }
+    ran = run_command(attempt.command.replace("DIR", "c"))
     if found.filter_map(one => one.number).filter(number => number > last).min() is some(lowest) {
       expect ran == newer_notes(lowest.zero_pad(3))
-      expect read_file("cs/gradebook.json") == saved
+      expect read_file("c/gradebook.json") == saved
     } else {
       expect ran == run_command(attempt.command.replace("DIR", "bare"))
     }
@@ -253,20 +248,20 @@ test "a command is refused if a folder of notes is later than the gradebook, and
 }
 
 test "an assignment with records can't be renamed" with scenarios {
-  with_course(() => {
+  with_sample(() => {
     _ = run_command(first_update)
-    write_file("cs/course.json", course_json.replace("hw1", "essay"))
-    expect run_command("update cs") == refusal(
+    write_file("c/course.json", course_json.replace("hw1", "essay"))
+    expect run_command("update c") == refusal(
       `course.json: "hw1" has records, so it has to stay. To cancel it, give it a weight of 0`
     )
   })
 }
 
 test "a student with records who has gone from the course is pointed out" with scenarios {
-  with_course(() => {
+  with_sample(() => {
     _ = run_command(first_update)
-    write_file("cs/course.json", course_json.replace("bob", "rob"))
-    expect run_command("update cs").stdout.lines() == [
+    write_file("c/course.json", course_json.replace("bob", "rob"))
+    expect run_command("update c").stdout.lines() == [
       "Read 0 new records.",
       "Left out bob, who has records but isn't in course.json.",
       "Nobody's standing changed.",
@@ -275,41 +270,41 @@ test "a student with records who has gone from the course is pointed out" with s
 }
 
 test "a withdrawn extension doesn't come back when the due date is brought forward" with scenarios {
-  with_course(() => {
+  with_sample(() => {
     _ = run_command("{first_update} -e e.csv")
     write_file("e.csv", extensions.replace("01-18", "01-15"))
-    _ = run_command("update cs -e e.csv")
-    write_file("cs/course.json", course_json.replace("2027-01-15", "2027-01-14"))
-    _ = run_command("update cs")
+    _ = run_command("update c -e e.csv")
+    write_file("c/course.json", course_json.replace("2027-01-15", "2027-01-14"))
+    _ = run_command("update c")
 
-    shown = run_command("show cs ann").stdout
+    shown = run_command("show c ann").stdout
     expect shown.contains("was 5 days late") and not shown.contains("extension")
   })
 }
 
 test "a missing file or a wrong option exits with 2" with scenarios {
-  with_course(() => {
-    expect run_command("update cs -m x.csv")
+  with_sample(() => {
+    expect run_command("update c -m x.csv")
       == CommandResult { exit_code: 2, stderr: "latedays: \"x.csv\": no such file or folder\n" }
-    expect run_command(each("update elsewhere", "update cs --grades m.csv", "")).exit_code == 2
+    expect run_command(each("update elsewhere", "update c --grades m.csv", "")).exit_code == 2
   })
 }
 
 test "show explains a student's days as their note did" with scenarios {
-  with_course(() => {
+  with_sample(() => {
     _ = run_command(first_update)
-    shown = run_command("show cs ann").stdout
-    note = read_file("cs/notes/001/ann.txt") else panic("Ann has a note")
+    shown = run_command("show c ann").stdout
+    note = read_file("c/notes/001/ann.txt") else panic("Ann has a note")
     expect shown.contains("hw1: 80%, with 4 free days")
     expect shown.lines().all(line => note.lines().has(line))
-    expect run_command("show cs cy") == refusal(`the course has no student "cy"`)
+    expect run_command("show c cy") == refusal(`the course has no student "cy"`)
   })
 }
 
 test "grades lists every student" with scenarios {
-  with_course(() => {
+  with_sample(() => {
     _ = run_command(first_update)
-    expect run_command("grades cs").stdout.lines() == [
+    expect run_command("grades c").stdout.lines() == [
       "student,total,days left,dropped,hw1 score,hw1 days,hw2 score,hw2 days,hw3 score,hw3 days,project score,project days",
       "ann,16.00,1,hw2,80.00,4,,0,,0,,0",
       "bob,12.60,5,hw2,63.00,0,,0,,0,,0",
@@ -318,26 +313,26 @@ test "grades lists every student" with scenarios {
 }
 
 test "reports wait for an update after the course changes" with scenarios {
-  with_course(() => {
+  with_sample(() => {
     _ = run_command(first_update)
-    write_file("cs/course.json", course_json.replace("60", "50"))
-    report = each("show cs ann", "grades cs")
+    write_file("c/course.json", course_json.replace("60", "50"))
+    report = each("show c ann", "grades c")
     expect run_command(report)
       == refusal("course.json has changed since the last update. Run update")
-    _ = run_command("update cs")
+    _ = run_command("update c")
     expect run_command(report).exit_code == 0
   })
 }
 
 table Concurrent | arguments: Str {
-  extend         | "update cs -e e.csv"
-  date           | "update cs --as-of 2027-03-01T00:00"
-  regrade        | "update cs -m regrade.csv"
-  grades         | "grades cs"
+  extend         | "update c -e e.csv"
+  date           | "update c --as-of 2027-03-01T00:00"
+  regrade        | "update c -m regrade.csv"
+  grades         | "grades c"
 }
 
 test "two commands at once act as if one ran after the other" with scenarios {
-  with_course(() => {
+  with_sample(() => {
     _ = run_command(first_update)
     write_file("regrade.csv", marks.replace("80", "85"))
     check_concurrent(each(Concurrent.all).arguments, each(Concurrent.all).arguments)
@@ -347,36 +342,36 @@ test "two commands at once act as if one ran after the other" with scenarios {
 // The notes aren't among what `grades` shows, so they're compared once the work has been finished.
 test "a crash or a failing disk loses no record and no note" with scenarios {
   set_time_limit(120s)
-  with_course(() => {
+  with_sample(() => {
     command = if each(true, false) {
       first_update
     } else {
       _ = run_command(first_update)
-      each("update cs -e e.csv", "update cs -e e.csv --as-of 2027-03-01T00:00")
+      each("update c -e e.csv", "update c -e e.csv --as-of 2027-03-01T00:00")
     }
 
-    check_all_or_nothing(command, reads: ["grades cs"])
+    check_all_or_nothing(command, reads: ["grades c"])
   })
 }
 
 test "notes that couldn't be written are written by the next run, beside its own" with scenarios {
-  with_course(() => {
-    scenarios.main_host().edit_disk(disk => disk.denied = ["cs/notes/001/bob.txt"])
+  with_sample(() => {
+    scenarios.main_host().edit_disk(disk => disk.denied = ["c/notes/001/bob.txt"])
     blocked = run_command(first_update)
     expect blocked.exit_code == 3 and blocked.stderr.contains("Run update again")
 
     scenarios.main_host().edit_disk(disk => disk.denied = [])
-    expect run_command("update cs -e e.csv").stdout
+    expect run_command("update c -e e.csv").stdout
       .ends_with("Wrote 3 notes:\n  notes/001/ann.txt\n  notes/001/bob.txt\n  notes/002/ann.txt\n")
-    expect read_file("cs/notes/001/bob.txt")?.contains("hw1: 63%") == true
+    expect read_file("c/notes/001/bob.txt")?.contains("hw1: 63%") == true
   })
 }
 
 test "a correction that was saved by a run that couldn't finish is still reported" with scenarios {
-  with_course(() => {
+  with_sample(() => {
     _ = run_command(first_update)
     write_file("m.csv", marks.replace("63", "6.3"))
-    scenarios.main_host().edit_disk(disk => disk.denied = ["cs/notes/002/bob.txt"])
+    scenarios.main_host().edit_disk(disk => disk.denied = ["c/notes/002/bob.txt"])
     expect run_command(first_update).exit_code == 3
 
     scenarios.main_host().edit_disk(disk => disk.denied = [])
@@ -392,7 +387,7 @@ test "a correction that was saved by a run that couldn't finish is still reporte
 }
 
 test "whatever stops a run, it or the next one reports its corrections and notes" with scenarios {
-  with_course(() => {
+  with_sample(() => {
     _ = run_command(first_update)
     write_file("m.csv", marks.replace("63", "6.3"))
 

@@ -1,7 +1,8 @@
 // Takes a small class through a term with dates, as its professor would, with the real main.
-import server/scenarios { CommandResult, read_file, run_command, write_file }
+import server/scenarios { CommandResult, run_command }
 import ./course_files { CourseFile, Listed }
-import ./main
+import ./samples { extensions_header, what_changed, work_header }
+import ./scenes { read_note, with_course, write_course, write_rows }
 
 const class = CourseFile {
   name: "CS 103",
@@ -15,13 +16,9 @@ const class = CourseFile {
   ],
 }
 
-fn with_course(scene: fn()) {
-  scenarios.run(main.main, autostart: false, files: [("c/course.json", class.json())], scene)
-}
-
 fn update(as_of: Str?, attempts: [Str] = [], extensions: [Str] = []) -> CommandResult {
-  write_file("r.csv", "student,assignment,attempt,submitted,percent\n{attempts.join("\n")}")
-  write_file("e.csv", "student,assignment,until\n{extensions.join("\n")}")
+  write_rows("r.csv", work_header, attempts)
+  write_rows("e.csv", extensions_header, extensions)
   option = as_of.map(date => " --as-of \"{date}\"") else ""
   run_command("update c{option} -s r.csv -m r.csv -e e.csv")
 }
@@ -88,50 +85,45 @@ fn report(as_of: Str, added: Int, batch: Str, students: [Str]) -> CommandResult 
   }
 }
 
-fn what_changed(name: Str) -> List<Text> {
-  note = read_file("c/notes/{name}.txt") else panic("there's such a note")
-  section = note.split_text("\n\n").get(2) else panic("a note has four sections")
-  section.lines()[1..].map(line => "{line.trim()}")
-}
-
 test "missing work brings a note, and having only open work doesn't" with scenarios {
-  with_course(() => {
+  with_course(class, () => {
     expect first_run() == report("2027-02-10 23:59", 10, "001", ["ann", "bob", "cy", "dee"])
-    expect what_changed("001/dee") == ["hw1 is now missing.", "You now have a total, of 0%."]
+    expect what_changed(read_note("001/dee"))
+      == ["hw1 is now missing.", "You now have a total, of 0%."]
   })
 }
 
 test "work that goes missing brings a note, even if the total stays the same" with scenarios {
-  with_course(() => {
+  with_course(class, () => {
     expect second_run() == report("2027-02-11 00:00", 0, "002", ["cy", "dee", "eve"])
-    expect what_changed(each("002/cy", "002/dee")) == ["hw2 is now missing."]
+    expect what_changed(read_note(each("002/cy", "002/dee"))) == ["hw2 is now missing."]
   })
 }
 
 test "so does missing work that's handed in or extended, but not open work" with scenarios {
-  with_course(() => {
+  with_course(class, () => {
     expect third_run() == report("2027-02-11 00:00", 7, "003", ["ann", "bob", "cy", "dee"])
-    expect what_changed(each("003/cy", "003/dee")) == ["hw2 is no longer missing."]
+    expect what_changed(read_note(each("003/cy", "003/dee"))) == ["hw2 is no longer missing."]
   })
 }
 
 test "a later date and new marks bring everyone a note" with scenarios {
-  with_course(() => {
+  with_course(class, () => {
     expect fourth_run() == report("2027-03-01 12:01", 18, "004", ["ann", "bob", "cy", "dee", "eve"])
   })
 }
 
 test "an earlier date can open missing work again" with scenarios {
-  with_course(() => {
+  with_course(class, () => {
     _ = second_run()
     expect update("2027-02-10 23:59") == report("2027-02-10 23:59", 0, "003", ["cy", "dee", "eve"])
-    expect what_changed("003/eve")
+    expect what_changed(read_note("003/eve"))
       == ["hw2 is no longer missing.", "Your total was 0%, and now you have none."]
   })
 }
 
 test "a new date alone brings no note, and nor does going from 0 to no total" with scenarios {
-  with_course(() => {
+  with_course(class, () => {
     _ = update(none)
     for date in ["2027-01-20 12:00", "2027-02-04 23:59"] {
       expect update(date).stdout.ends_with("Nobody's standing changed.\n")
@@ -141,19 +133,21 @@ test "a new date alone brings no note, and nor does going from 0 to no total" wi
 }
 
 test "a missing assignment that's renamed is reported under both names" with scenarios {
-  with_course(() => {
+  with_course(class, () => {
     _ = update("2027-02-10 23:59")
-    write_file("c/course.json", class.json().replace("hw1", "essay"))
+    var renamed = copy class
+    renamed.assignments[0].name = "essay"
+    write_course(renamed)
     expect run_command("grades c").exit_code == 1
 
     _ = update(none)
-    expect what_changed("002/ann")
+    expect what_changed(read_note("002/ann"))
       == ["essay is now missing.", "hw1 is no longer missing, as it's no longer in the course."]
   })
 }
 
 test "open and waiting work is left out of the total, and isn't dropped" with scenarios {
-  with_course(() => {
+  with_course(class, () => {
     _ = first_run()
     expect run_command("show c bob").stdout == """
       CS 103: late days for bob
@@ -180,7 +174,7 @@ test "open and waiting work is left out of the total, and isn't dropped" with sc
 }
 
 test "missing work counts as 0, and with only open work there's no total" with scenarios {
-  with_course(() => {
+  with_course(class, () => {
     _ = first_run()
     dee = run_command("show c dee").stdout
     expect dee.contains("your total is 0%.") and dee.contains("hw1: missing, so it scores 0%\n")
@@ -200,7 +194,7 @@ fn grade_rows() -> List<Text> {
 }
 
 test "grades scores missing work, and leaves a cell empty for what's left out" with scenarios {
-  with_course(() => {
+  with_course(class, () => {
     _ = first_run()
     expect grade_rows() == [
       "ann,95.00,1,hw1,40.00,0,90.00,0,95.00,2,,0,,0",
@@ -213,7 +207,7 @@ test "grades scores missing work, and leaves a cell empty for what's left out" w
 }
 
 test "records that are later than the saved date count as usual" with scenarios {
-  with_course(() => {
+  with_course(class, () => {
     _ = third_run()
     expect grade_rows() == [
       "ann,92.50,1,hw3,60.00,3,90.00,0,95.00,2,50.00,0,,0",
@@ -226,7 +220,7 @@ test "records that are later than the saved date count as usual" with scenarios 
 }
 
 test "at the end of term, only the work that's waiting is left out" with scenarios {
-  with_course(() => {
+  with_course(class, () => {
     _ = fourth_run()
     expect grade_rows() == [
       "ann,87.50,0,hw2,100.00,0,90.00,0,71.25,0,100.00,3,80.00,0",

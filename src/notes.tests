@@ -1,4 +1,4 @@
-import ./samples { book_with, course_json, given, sample_course }
+import ./samples { book_with, course_json, given, sample_course, what_changed }
 import ./sheets { Sheets }
 
 // Does what `update` does between loading the gradebook and saving it.
@@ -24,11 +24,6 @@ fn next_notes(rows: Sheets, course_text: Str = course_json) -> List<Note> {
   run(edit book, Course.parse(course_text), rows)
 }
 
-fn what_changed(notes: [Note]) -> List<Text> {
-  section = notes[0].text.split_text("\n\n").get(2) else panic("a note has four sections")
-  section.lines()[1..].map(line => "{line.trim()}")
-}
-
 test "a run that changes nothing writes no note, and starts no batch" {
   var book = settled_book()
   expect book.outbox.map(note => (note.batch, note.student)) == [(1, "ann"), (1, "bob")]
@@ -39,7 +34,7 @@ test "a run that changes nothing writes no note, and starts no batch" {
 test "only the student whose standing changed gets a note, which says why days moved" {
   notes = next_notes(given("ann,project,1,2027-04-18 09:00", "ann,project,1,90"))
   expect notes.map(note => (note.batch, note.student)) == [(2, "ann")]
-  expect what_changed(notes) == [
+  expect what_changed(notes[0].text) == [
     "hw1 went from 80% to 60%.",
     "hw1 gave up 2 days, to save more elsewhere.",
     "project has been marked.",
@@ -57,13 +52,13 @@ test "a note is the same whatever other students have done" {
 }
 
 test "days that come back have their reason" {
-  expect what_changed(next_notes(given(extensions: "ann,hw1,2027-01-18 23:59")))
+  expect what_changed(next_notes(given(extensions: "ann,hw1,2027-01-18 23:59"))[0].text)
     == ["hw1 gave back 3 days, as your extension leaves less to cover."]
-  expect what_changed(next_notes(given("ann,hw1,1,2027-01-18 10:00")))
+  expect what_changed(next_notes(given("ann,hw1,1,2027-01-18 10:00"))[0].text)
     == ["hw1 gave back 1 day, as it's less late than was recorded."]
 
   capped = course_json.replace(`"hw1",`, `"hw1", "cap": 3,`)
-  expect what_changed(next_notes(given(), capped))
+  expect what_changed(next_notes(given(), capped)[0].text)
     .has("hw1 gave back 1 day, as it can now take at most 3.")
 }
 
@@ -82,7 +77,7 @@ fn extended_book() -> Gradebook {
 
 fn changes_after_extension(rows: Sheets) -> List<Text> {
   var book = extended_book()
-  what_changed(run(edit book, sample_course(), rows))
+  what_changed(run(edit book, sample_course(), rows)[0].text)
 }
 
 test "a tie leaves the days where they were, under an extension from an earlier run" {
@@ -122,7 +117,7 @@ test "a total that's worked out under a lower cap isn't said to be that of the o
   notes = next_notes(given("ann,hw3,1,2027-03-16 10:00", "ann,hw3,1,90"), capped)
 
   // With all four days still on homework 1, it would be 32.2%.
-  expect what_changed(notes).last()
+  expect what_changed(notes[0].text).last()
     == "With your other days left as they were, your total would be 30.6%."
 }
 
@@ -130,7 +125,7 @@ test "a score that changes by too little to show isn't said to go from a figure 
   course = Course.parse(course_json.replace("10, 25, 50, 100", "90"))
   var book = book_with("ann,hw1,1,2027-01-30 10:00", "ann,hw1,1,80")
   _ = run(edit book, course)
-  expect what_changed(run(edit book, course, given(marks: "ann,hw1,1,80.01")))
+  expect what_changed(run(edit book, course, given(marks: "ann,hw1,1,80.01"))[0].text)
     == ["hw1 changed a little, and still rounds to 8%."]
 }
 
@@ -142,7 +137,8 @@ test "having no total isn't called a total of 0" {
 
 test "everyone hears of a new allowance" {
   notes = next_notes(given(), course_json.replace(`"students"`, `"free_days": 4, "students"`))
-  expect notes.size == 2 and what_changed(notes) == ["Your allowance went from 5 days to 4."]
+  expect notes.size == 2
+    and what_changed(notes[0].text) == ["Your allowance went from 5 days to 4."]
 }
 
 test "a student who has left the course keeps their records, and gets no note" {

@@ -1,7 +1,7 @@
 // Gives the real main a class whose extensions overlap. Lab 1 is due on February 2.
 import server/scenarios { CommandResult, run_command, write_file }
 import ./course_files { CourseFile, Listed }
-import ./main
+import ./scenes { extend, printed, with_course, write_course }
 
 const class = CourseFile {
   free_days: 3,
@@ -20,20 +20,16 @@ const work = """
 
 const no_news: [Str] = ["Read 0 new records.", "Nobody's standing changed."]
 
-fn printed(lines: [Str]) -> CommandResult { CommandResult { stdout: "{lines.join("\n")}\n" } }
-
 // A row is a cell and a day in February, as in "ann 03".
-fn extend(rows: [Str], options: Str = "") -> CommandResult {
-  lines = rows.map(row => "{row.replace(" ", ",lab1,2027-02-")} 17:00\n")
-  write_file("e.csv", "student,assignment,until\n{lines.join("")}")
-  run_command("update c -e e.csv {options}")
+fn lab1_rows(rows: [Str]) -> List<Text> {
+  rows.map(row => "{row.replace(" ", ",lab1,2027-02-")} 17:00")
 }
 
 // The scene begins with everyone's work marked, and tue extended to February 6.
-fn with_course(scene: fn()) {
-  scenarios.run(main.main, autostart: false, files: [("work.csv", work)], () => {
-    write_file("c/course.json", class.json())
-    expect extend(["section:tue 06"], "-s work.csv -m work.csv") == printed([
+fn with_overlaps(scene: fn()) {
+  with_course(class, () => {
+    write_file("work.csv", work)
+    expect extend(lab1_rows(["section:tue 06"]), "-s work.csv -m work.csv") == printed([
       "Read 8 new records.",
       "Wrote 3 notes:",
       "  notes/001/ann.txt",
@@ -50,19 +46,19 @@ fn grades(rows: [Str]) -> CommandResult {
 }
 
 test "a student's own row leaves them their section's extension" with scenarios {
-  with_course(() => {
-    expect extend([each("ann 03", "ann 02")]).stdout.starts_with("Read 1 new record.\n")
+  with_overlaps(() => {
+    expect extend(lab1_rows([each("ann 03", "ann 02")])).stdout.starts_with("Read 1 new record.\n")
     expect run_command("grades c")
       == grades(["ann,80.00,3,,80.00,0", "bob,90.00,3,,90.00,0", "cy,70.00,1,,70.00,2"])
   })
 }
 
 test "a section's extension is withdrawn from one student while it lists only them" with scenarios {
-  with_course(() => {
+  with_overlaps(() => {
     sections: Map<Text, List<Text>> = Map.of_pairs([("tue", ["ann"]), ("honors", ["cy", "bob"])])
-    write_file("c/course.json", CourseFile { ..class, sections }.json())
-    _ = extend(["section:tue 02"])
-    write_file("c/course.json", class.json())
+    write_course(CourseFile { ..class, sections })
+    _ = extend(lab1_rows(["section:tue 02"]))
+    write_course(class)
     expect run_command("grades c")
       == grades(["ann,72.00,0,,72.00,3", "bob,90.00,3,,90.00,0", "cy,70.00,1,,70.00,2"])
   })
@@ -71,24 +67,25 @@ test "a section's extension is withdrawn from one student while it lists only th
 // A student's own row used to do this.
 test "a section's extension that's saved as cut short stays so until its row is read"
     with scenarios {
-  with_course(() => {
+  with_overlaps(() => {
     write_file(
       "c/gradebook.json",
       `{"students":{"ann":{"entries":{"lab1":{"extension":"2027-02-03 17:00","section_rows":{"tue":{"until":"2027-02-06 17:00","is_granted":false}}}}}},"last_batch":1}`,
     )
 
-    _ = extend(["ann 03"], "-s work.csv -m work.csv")
+    _ = extend(lab1_rows(["ann 03"]), "-s work.csv -m work.csv")
     expect run_command("grades c").stdout.contains("ann,80.00,0,,80.00,3")
-    expect extend(["section:tue 06"]).stdout.contains("for lab1, from none to 2027-02-06 17:00.")
+    expect extend(lab1_rows(["section:tue 06"])).stdout
+      .contains("for lab1, from none to 2027-02-06 17:00.")
     expect run_command("grades c").stdout.contains("ann,80.00,3,,80.00,0")
   })
 }
 
 test "a withdrawal is reported, though a section's extension is as long" with scenarios {
-  with_course(() => {
+  with_overlaps(() => {
     day = each("06", "03")
-    _ = extend(["ann {day}"])
-    expect extend(["ann 02"]) == printed([
+    _ = extend(lab1_rows(["ann {day}"]))
+    expect extend(lab1_rows(["ann 02"])) == printed([
       "Read 0 new records.",
       "Corrected ann's extension for lab1, from 2027-02-{day} 17:00 to none.",
       "ann still has an extension for lab1 to 2027-02-06 17:00.",
@@ -98,24 +95,24 @@ test "a withdrawal is reported, though a section's extension is as long" with sc
 }
 
 test "a new row that a longer extension outlasts is pointed out, the first time" with scenarios {
-  with_course(() => {
-    expect extend(["bob 02", "ann 03"]) == printed([
+  with_overlaps(() => {
+    expect extend(lab1_rows(["bob 02", "ann 03"])) == printed([
       "Read 2 new records.",
       "bob still has an extension for lab1 to 2027-02-06 17:00.",
       "ann still has an extension for lab1 to 2027-02-06 17:00.",
       "Nobody's standing changed.",
     ])
 
-    expect extend(["bob 02", "ann 03"]) == printed(no_news)
+    expect extend(lab1_rows(["bob 02", "ann 03"])) == printed(no_news)
   })
 }
 
 test "a longer extension is pointed out after the corrections, and before a leaver" with scenarios {
-  with_course(() => {
+  with_overlaps(() => {
     sections: Map<Text, List<Text>> = Map.of_pairs([("tue", ["ann", "bob"]), ("honors", ["bob"])])
-    write_file("c/course.json", CourseFile { ..class, students: ["ann", "bob"], sections }.json())
-    _ = extend(["bob 03"])
-    expect extend(["ann 03", "bob 06"]) == printed([
+    write_course(CourseFile { ..class, students: ["ann", "bob"], sections })
+    _ = extend(lab1_rows(["bob 03"]))
+    expect extend(lab1_rows(["ann 03", "bob 06"])) == printed([
       "Read 1 new record.",
       "Corrected bob's extension for lab1, from 2027-02-03 17:00 to 2027-02-06 17:00.",
       "ann still has an extension for lab1 to 2027-02-06 17:00.",
@@ -126,13 +123,13 @@ test "a longer extension is pointed out after the corrections, and before a leav
 }
 
 test "after a lost report, only its corrections and notes are told again" with scenarios {
-  with_course(() => {
-    _ = extend(["ann 03"])
+  with_overlaps(() => {
+    _ = extend(lab1_rows(["ann 03"]))
     scenarios.main_host().edit_disk(disk => disk.denied = ["c/notes/002/cy.txt"])
-    expect extend(["ann 04", "cy 04"]).exit_code == 3
+    expect extend(lab1_rows(["ann 04", "cy 04"])).exit_code == 3
 
     scenarios.main_host().edit_disk(disk => disk.denied = [])
-    expect extend(["ann 04", "cy 04"]) == printed([
+    expect extend(lab1_rows(["ann 04", "cy 04"])) == printed([
       "Read 0 new records.",
       "Corrected ann's extension for lab1, from 2027-02-03 17:00 to 2027-02-04 17:00.",
       "Wrote 1 note:",
@@ -142,10 +139,10 @@ test "after a lost report, only its corrections and notes are told again" with s
 }
 
 test "one file has the whole term's rows, for students and sections that overlap" with scenarios {
-  with_course(() => {
-    _ = extend(["bob 02", "ann 03"])
-    _ = extend(["ann 02"])
-    expect extend(["section:honors 03", "section:tue 04", "ann 08"]) == printed([
+  with_overlaps(() => {
+    _ = extend(lab1_rows(["bob 02", "ann 03"]))
+    _ = extend(lab1_rows(["ann 02"]))
+    expect extend(lab1_rows(["section:honors 03", "section:tue 04", "ann 08"])) == printed([
       "Read 2 new records.",
       "Corrected ann's extension for lab1, from 2027-02-06 17:00 to 2027-02-04 17:00.",
       "Corrected bob's extension for lab1, from 2027-02-06 17:00 to 2027-02-04 17:00.",
@@ -157,7 +154,7 @@ test "one file has the whole term's rows, for students and sections that overlap
       "  notes/002/cy.txt",
     ])
 
-    expect extend(["ann 08", "section:tue 04", "section:honors 03"]) == printed(no_news)
+    expect extend(lab1_rows(["ann 08", "section:tue 04", "section:honors 03"])) == printed(no_news)
     expect run_command("grades c")
       == grades(["ann,80.00,3,,80.00,0", "bob,90.00,2,,90.00,1", "cy,70.00,2,,70.00,1"])
   })

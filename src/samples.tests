@@ -1,4 +1,4 @@
-// A small course that several modules' tests share.
+// A small course, and helpers for its rows and notes, that several modules' tests share.
 import ./course { Course, Percent, Weight }
 import ./gradebook { Gradebook }
 import ./scoring { Attempt, Work }
@@ -47,19 +47,32 @@ pub fn droppable(weight: Weight, attempts: [(Percent, Size)]) -> Work {
   Work { ..work(weight, attempts), can_drop: true }
 }
 
+pub const submissions_header = "student,assignment,attempt,submitted"
+pub const marks_header = "student,assignment,attempt,percent"
+pub const extensions_header = "student,assignment,until"
+
+// For one file that has both submissions and marks.
+pub const work_header = "student,assignment,attempt,submitted,percent"
+
 fn sheet(name: Str, header: Str, rows: Str) -> List<Sheet> {
   [Sheet { name, text: "{header}\n{rows}" }]
 }
 
 pub fn given(submissions: Str = "", marks: Str = "", extensions: Str = "") -> Sheets {
   Sheets {
-    submissions: sheet("s.csv", "student,assignment,attempt,submitted", submissions),
-    marks: sheet("m.csv", "student,assignment,attempt,percent", marks),
-    extensions: sheet("e.csv", "student,assignment,until", extensions),
+    submissions: sheet("s.csv", submissions_header, submissions),
+    marks: sheet("m.csv", marks_header, marks),
+    extensions: sheet("e.csv", extensions_header, extensions),
   }
 }
 
 // A gradebook with these rows in it, and no standings.
 pub fn book_with(submissions: Str = "", marks: Str = "", extensions: Str = "") -> Gradebook {
   sheets.read_into(Gradebook {}, sample_course(), given(submissions, marks, extensions)).book
+}
+
+// The lines under a note's "What changed".
+pub fn what_changed(note: Str) -> List<Text> {
+  section = note.split_text("\n\n").get(2) else panic("a note has four sections")
+  section.lines()[1..].map(line => "{line.trim()}")
 }

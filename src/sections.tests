@@ -1,7 +1,7 @@
 // Takes a small class with sections through a snow day, as its professor would, with the real main.
 import server/scenarios { CommandResult, read_file, run_command, write_file }
 import ./course_files { CourseFile, Listed }
-import ./main
+import ./scenes { extend, printed, with_course, write_course }
 
 const first_sections: Map<Text, List<Text>> =
   Map.of_pairs([("tue", ["bob", "ann"]), ("thu", ["cy"]), ("honors", ["ann", "cy"]), ("spare", [])])
@@ -14,19 +14,15 @@ const later_sections: Map<Text, List<Text>> = Map.of_pairs([
   ("spare", []),
 ])
 
-fn write_course(take sections: Map<Text, List<Text>>) {
-  course = CourseFile {
-    free_days: 3,
-    drop_lowest: false,
-    students: ["ann", "bob", "cy", "dee"],
-    sections,
-    assignments: [
-      Listed { name: "lab1", due: "2027-02-02 17:00", weight: 10, cap: 2 },
-      Listed { name: "hw1", due: "2027-02-09 23:59", weight: 10 },
-    ],
-  }
-
-  write_file("c/course.json", course.json())
+const class = CourseFile {
+  free_days: 3,
+  drop_lowest: false,
+  students: ["ann", "bob", "cy", "dee"],
+  sections: first_sections,
+  assignments: [
+    Listed { name: "lab1", due: "2027-02-02 17:00", weight: 10, cap: 2 },
+    Listed { name: "hw1", due: "2027-02-09 23:59", weight: 10 },
+  ],
 }
 
 const work = """
@@ -43,24 +39,15 @@ const header =
   "student,total,days left,dropped,counted,days waiting,lab1 score,lab1 days,hw1 score,hw1 days"
 
 const as_of = "As of 2027-02-12 09:00."
-const with_work = `--as-of "2027-02-12 09:00" -s work.csv -m work.csv`
 
-fn with_course(scene: fn()) {
-  scenarios.run(main.main, autostart: false, files: [("work.csv", work)], () => {
-    write_course(first_sections)
-    scene()
-  })
+// Reads everyone's work, together with these rows of extensions.
+fn first_run(rows: [Str]) -> CommandResult {
+  write_file("work.csv", work)
+  extend(rows, `--as-of "2027-02-12 09:00" -s work.csv -m work.csv`)
 }
-
-fn extend(rows: [Str], options: Str = "") -> CommandResult {
-  write_file("e.csv", "student,assignment,until\n{rows.join("\n")}\n")
-  run_command("update c -e e.csv {options}")
-}
-
-fn printed(lines: [Str]) -> CommandResult { CommandResult { stdout: "{lines.join("\n")}\n" } }
 
 fn granted() -> CommandResult {
-  extend(["section:tue,lab1,2027-02-04 17:00", "section:spare,hw1,2027-02-20 23:59"], with_work)
+  first_run(["section:tue,lab1,2027-02-04 17:00", "section:spare,hw1,2027-02-20 23:59"])
 }
 
 fn corrected() -> CommandResult {
@@ -70,7 +57,7 @@ fn corrected() -> CommandResult {
 
 fn read_again() -> CommandResult {
   _ = corrected()
-  write_course(later_sections)
+  write_course(CourseFile { ..class, sections: later_sections })
   extend(["section:tue,lab1,2027-02-03 17:00"])
 }
 
@@ -80,7 +67,7 @@ fn withdrawn() -> CommandResult {
 }
 
 test "a section's row is a new record for each of its students" with scenarios {
-  with_course(() => {
+  with_course(class, () => {
     expect granted() == printed([
       as_of,
       "Read 14 new records.",
@@ -102,7 +89,7 @@ test "a section's row is a new record for each of its students" with scenarios {
 }
 
 test "a correction is reported for each student, in the section's order" with scenarios {
-  with_course(() => {
+  with_course(class, () => {
     expect corrected() == printed([
       as_of,
       "Read 0 new records.",
@@ -115,10 +102,10 @@ test "a correction is reported for each student, in the section's order" with sc
 }
 
 test "editing the sections changes nobody's extension" with scenarios {
-  with_course(() => {
+  with_course(class, () => {
     _ = corrected()
     saved = read_file("c/gradebook.json")
-    write_course(each(later_sections, Map()))
+    write_course(CourseFile { ..class, sections: each(later_sections, Map()) })
     expect run_command("update c")
       == printed([as_of, "Read 0 new records.", "Nobody's standing changed."])
     expect read_file("c/gradebook.json") == saved
@@ -126,7 +113,7 @@ test "editing the sections changes nobody's extension" with scenarios {
 }
 
 test "someone who has joined gets the extension when its row is read again" with scenarios {
-  with_course(() => {
+  with_course(class, () => {
     expect read_again()
       == printed([as_of, "Read 1 new record.", "Wrote 1 note:", "  notes/003/dee.txt"])
   })
@@ -134,7 +121,7 @@ test "someone who has joined gets the extension when its row is read again" with
 
 test "a withdrawal leaves out someone who has moved, and a refused run saves nothing"
     with scenarios {
-  with_course(() => {
+  with_course(class, () => {
     expect withdrawn() == printed([
       as_of,
       "Read 0 new records.",
@@ -158,16 +145,16 @@ test "a withdrawal leaves out someone who has moved, and a refused run saves not
 }
 
 test "a section that lists someone who isn't a student is refused" with scenarios {
-  with_course(() => {
-    write_course(Map.of_pairs([("tue", ["ann", "zed"])]))
+  with_course(class, () => {
+    write_course(CourseFile { ..class, sections: Map.of_pairs([("tue", ["ann", "zed"])]) })
     ran = run_command("update c")
     expect ran.exit_code == 1 and ran.stdout == "" and ran.stderr.contains(`"zed"`)
   })
 }
 
 test "a snow day costs nothing to a student who has a longer extension" with scenarios {
-  with_course(() => {
-    _ = extend(["{each("ann", "section:honors")},lab1,2027-02-10 17:00"], with_work)
+  with_course(class, () => {
+    _ = first_run(["{each("ann", "section:honors")},lab1,2027-02-10 17:00"])
     shown = run_command("show c ann")
     expect shown.stdout.contains("Your extension to 2027-02-10 17:00 uses no free days.")
 

@@ -1,7 +1,8 @@
 // Takes one small class through several weeks, as its professor would, with the real main.
-import server/scenarios { CommandResult, read_file, run_command, write_file }
+import server/scenarios { CommandResult, run_command }
 import ./course_files { CourseFile, Listed }
-import ./main
+import ./samples { extensions_header, marks_header, submissions_header, work_header }
+import ./scenes { printed, with_files, write_course, write_rows }
 
 const everyone: List<Text> = ["ann", "bob", "cy", "dee", "eve"]
 
@@ -16,45 +17,38 @@ fn enroll(take students: List<Text>) {
     ],
   }
 
-  write_file("c/course.json", course.json())
+  write_course(course)
 }
-
-const submissions = "student,assignment,attempt,submitted"
-const marks = "student,assignment,attempt,percent"
-const extensions = "student,assignment,until"
-
-fn write_rows(name: Str, header: Str, rows: [Str]) {
-  write_file(name, "{header}\n{rows.join("\n")}\n")
-}
-
-fn printed(lines: [Str]) -> CommandResult { CommandResult { stdout: "{lines.join("\n")}\n" } }
 
 // There are two files of each kind.
 fn first_week() -> CommandResult {
   enroll(everyone)
-  write_rows("s1.csv", submissions, [
+  write_rows("s1.csv", submissions_header, [
     "ann,hw1,1,2027-02-01 20:00",
     "bob,hw1,1,2027-02-03 10:00",
     "cy,hw1,1,2027-02-04 10:00",
     "dee,hw1,1,2027-02-01 09:00",
     "eve,hw1,1,2027-02-02 09:00",
   ])
-  write_rows("s2.csv", submissions, ["ann,hw2,1,2027-02-16 10:00", "bob,hw2,1,2027-02-17 10:00"])
-  write_rows("m1.csv", marks, [
+  write_rows("s2.csv", submissions_header, [
+    "ann,hw2,1,2027-02-16 10:00",
+    "bob,hw2,1,2027-02-17 10:00",
+  ])
+  write_rows("m1.csv", marks_header, [
     "ann,hw1,1,90", "bob,hw1,1,80", "cy,hw1,1,70", "dee,hw1,1,60", "eve,hw1,1,100",
   ])
-  write_rows("m2.csv", marks, ["ann,hw2,1,80", "bob,hw2,1,100"])
-  write_rows("e1.csv", extensions, ["cy,hw1,2027-02-03 23:59"])
-  write_rows("e2.csv", extensions, ["bob,hw2,2027-02-17 23:59"])
+  write_rows("m2.csv", marks_header, ["ann,hw2,1,80", "bob,hw2,1,100"])
+  write_rows("e1.csv", extensions_header, ["cy,hw1,2027-02-03 23:59"])
+  write_rows("e2.csv", extensions_header, ["bob,hw2,2027-02-17 23:59"])
   run_command("update c -s s1.csv -s s2.csv -m m1.csv -m m2.csv -e e1.csv -e e2.csv")
 }
 
 // Every row is a correction.
 fn second_week() -> CommandResult {
   _ = first_week()
-  write_rows("s3.csv", submissions, ["ann,hw2,1,2027-02-15 22:00"])
-  write_rows("m3.csv", marks, ["bob,hw1,1,85", "dee,hw1,1,65"])
-  write_rows("e3.csv", extensions, ["cy,hw1,2027-02-04 23:59"])
+  write_rows("s3.csv", submissions_header, ["ann,hw2,1,2027-02-15 22:00"])
+  write_rows("m3.csv", marks_header, ["bob,hw1,1,85", "dee,hw1,1,65"])
+  write_rows("e3.csv", extensions_header, ["cy,hw1,2027-02-04 23:59"])
   run_command("update c -s s3.csv -m m3.csv -e e3.csv")
 }
 
@@ -62,7 +56,7 @@ fn second_week() -> CommandResult {
 fn third_week() -> CommandResult {
   _ = second_week()
   enroll(["ann", "bob", "cy"])
-  write_rows("term.csv", "{submissions},percent", [
+  write_rows("term.csv", work_header, [
     "ann,hw1,1,2027-02-01 20:00,90",
     "bob,hw1,1,2027-02-03 10:00,85",
     "cy,hw1,1,2027-02-04 10:00,70",
@@ -72,12 +66,12 @@ fn third_week() -> CommandResult {
     "dee,hw2,1,2027-02-15 12:00,75",
     "cy,hw2,1,2027-02-15 12:00,90",
   ])
-  write_rows("e4.csv", extensions, ["dee,hw2,2027-02-20 23:59"])
+  write_rows("e4.csv", extensions_header, ["dee,hw2,2027-02-20 23:59"])
   run_command("update c -s term.csv -m term.csv -e e4.csv")
 }
 
 test "both files of each kind are read, and all five notes are listed" with scenarios {
-  scenarios.run(main.main, autostart: false, () => {
+  with_files([], () => {
     expect first_week() == printed([
       "Read 16 new records.",
       "Wrote 5 notes:",
@@ -91,7 +85,7 @@ test "both files of each kind are read, and all five notes are listed" with scen
 }
 
 test "all four corrections are reported" with scenarios {
-  scenarios.run(main.main, autostart: false, () => {
+  with_files([], () => {
     expect second_week() == printed([
       "Read 0 new records.",
       "Corrected the time of ann's attempt 1 at hw2, from 2027-02-16 10:00 to 2027-02-15 22:00.",
@@ -108,7 +102,7 @@ test "all four corrections are reported" with scenarios {
 }
 
 test "a student who has left has their rows skipped, and their records kept" with scenarios {
-  scenarios.run(main.main, autostart: false, () => {
+  with_files([], () => {
     expect third_week() == printed([
       "Read 2 new records.",
       "Left out dee, who has records but isn't in course.json.",
@@ -131,13 +125,13 @@ test "a student who has left has their rows skipped, and their records kept" wit
 }
 
 test "a row of theirs with a cell that can't be read is still refused" with scenarios {
-  scenarios.run(main.main, autostart: false, () => {
+  with_files([], () => {
     _ = third_week()
     (option, header, row, column) = each(
-      ("-s", submissions, "dee,hw1,1,soon", "submitted"),
-      ("-s", submissions, "dee,hw1,0,2027-02-01 09:00", "attempt"),
-      ("-m", marks, "dee,hw1,1,101", "percent"),
-      ("-e", extensions, "dee,hw1,2027-02-20", "until"),
+      ("-s", submissions_header, "dee,hw1,1,soon", "submitted"),
+      ("-s", submissions_header, "dee,hw1,0,2027-02-01 09:00", "attempt"),
+      ("-m", marks_header, "dee,hw1,1,101", "percent"),
+      ("-e", extensions_header, "dee,hw1,2027-02-20", "until"),
     )
 
     write_rows("bad.csv", header, [row])
@@ -147,24 +141,24 @@ test "a row of theirs with a cell that can't be read is still refused" with scen
 }
 
 test "an id with no records is refused, even if it was once in the course" with scenarios {
-  scenarios.run(main.main, autostart: false, () => {
+  with_files([], () => {
     _ = first_week()
     enroll(["ann", "fay"])
     expect run_command("update c").exit_code == 0
 
     enroll(["ann"])
     id = each("fay", "Dee", "zed")
-    write_rows("new.csv", submissions, ["{id},hw1,1,2027-02-01 09:00"])
+    write_rows("new.csv", submissions_header, ["{id},hw1,1,2027-02-01 09:00"])
     ran = run_command("update c -s new.csv")
     expect ran.exit_code == 1 and ran.stderr.contains("the course has no student \"{id}\"")
   })
 }
 
 test "all three wrong rows are listed" with scenarios {
-  scenarios.run(main.main, autostart: false, () => {
+  with_files([], () => {
     _ = third_week()
     enroll(everyone)
-    write_rows("bad.csv", submissions, [
+    write_rows("bad.csv", submissions_header, [
       "ann,hw9,1,2027-02-15 12:00",
       "bob,hw2,2,soon",
       "eve,hw2,1,2027-02-15 12:00",

@@ -2,8 +2,8 @@
 // what it prints and writes by the model alone.
 import random
 import server/scenarios { CommandResult, read_file, run_command, write_file }
-import ./main
 import ./model { Piece, Plan, Record, Rules, Standing, Try }
+import ./scenes { with_files }
 import ./terms { Term, decimal }
 import ./truths { Facts, check_text }
 
@@ -146,7 +146,7 @@ fn check_term(seed: u64, uses_dates: Bool) -> List<Text> {
 
 test "every run of a term agrees with the model" (seed: u64) with scenarios {
   set_time_limit(120s)
-  scenarios.run(main.main, autostart: false, () => { _ = check_term(seed, each(false, true)) })
+  with_files([], () => { _ = check_term(seed, each(false, true)) })
 }
 
 // Some of these are rare. If a change to the drawing loses one, try more seeds.
@@ -194,11 +194,7 @@ test "the drawn terms reach everything that a note can say" with scenarios {
   var written = List<Text>()
   for seed in 0..30 {
     for uses_dates in [false, true] {
-      scenarios.run(
-        main.main,
-        autostart: false,
-        () => written.append(check_term(u64(seed), uses_dates)),
-      )
+      with_files([], () => written.append(check_term(u64(seed), uses_dates)))
     }
   }
 
@@ -206,7 +202,7 @@ test "the drawn terms reach everything that a note can say" with scenarios {
 }
 
 test "a student's notes are those that they'd get alone in the course" (seed: u64) with scenarios {
-  scenarios.run(main.main, autostart: false, () => {
+  with_files([], () => {
     var rng = random.new(seed)
     var term = Term.start(edit rng, each(false, true))
     student = if rng.below(2) == 0 { "ann" } else { "bob" }
@@ -223,7 +219,7 @@ test "a student's notes are those that they'd get alone in the course" (seed: u6
 
 test "a section's extension is scored and worded like a student's own" (seed: u64) with scenarios {
   set_time_limit(120s)
-  scenarios.run(main.main, autostart: false, () => {
+  with_files([], () => {
     var rng = random.new(seed)
     var term = Term.start(edit rng, each(false, true))
     for _ in 0..runs_per_term {
@@ -242,7 +238,7 @@ test "a section's extension is scored and worded like a student's own" (seed: u6
 }
 
 test "the rows of a student who has left only add a line to the report" (seed: u64) with scenarios {
-  scenarios.run(main.main, autostart: false, () => {
+  with_files([], () => {
     var rng = random.new(seed)
     var term = Term.start(edit rng, each(false, true)), with_records = Set<Text>()
     for _ in 0..runs_per_term {
@@ -303,7 +299,7 @@ fn GoodNews.apply(self, edit record: Record, due: Int, as_of: Int?) {
 
 // This doesn't ask the model, which could share a mistake in the rules.
 test "good news never costs a student anything" (seed: u64, news: GoodNews) with scenarios {
-  scenarios.run(main.main, autostart: false, () => {
+  with_files([], () => {
     var rng = random.new(seed)
     var term = Term.start(edit rng, each(false, true))
 
@@ -331,7 +327,7 @@ test "good news never costs a student anything" (seed: u64, news: GoodNews) with
 // Nor does this, which checks rule 6 of NOTES.md.
 test "a total is that of a course with no date, and no open or waiting work" (seed: u64)
     with scenarios {
-  scenarios.run(main.main, autostart: false, () => {
+  with_files([], () => {
     var rng = random.new(seed)
     var term = Term.start(edit rng, uses_dates: true)
     for run in 0..runs_per_term {
@@ -371,7 +367,7 @@ test "a total is that of a course with no date, and no open or waiting work" (se
 
 // Nor does this. Marks change no lateness and no limit, so a day only leaves to be spent elsewhere.
 test "marks alone never hand a day back" (seed: u64) with scenarios {
-  scenarios.run(main.main, autostart: false, () => {
+  with_files([], () => {
     var rng = random.new(seed)
     var term = Term.start(edit rng, each(false, true))
     for _ in 0..runs_per_term {
