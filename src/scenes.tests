@@ -2,7 +2,7 @@
 import server/scenarios { CommandResult, read_file, run_command, write_file }
 import ./course_files { CourseFile }
 import ./main
-import ./samples { extensions_header }
+import ./samples { course_json, extensions_header, marks_header, submissions_header }
 
 // Runs the scene on a machine that has these files and no others.
 pub fn with_files(files: [(Str, [u8])], scene: fn()) {
@@ -11,6 +11,26 @@ pub fn with_files(files: [(Str, [u8])], scene: fn()) {
 
 pub fn with_course(course: CourseFile, scene: fn()) {
   with_files([("c/course.json", course.json())], scene)
+}
+
+const sample_submissions =
+  "{submissions_header}\nann,hw1,1,2027-01-19 10:00\nbob,hw1,1,2027-01-15 10:00"
+
+pub const sample_marks = "{marks_header}\nann,hw1,1,80\nbob,hw1,1,63\n"
+pub const sample_extensions = "{extensions_header}\nann,hw1,2027-01-18 23:59\n"
+pub const first_update = "update c -s s.csv -m m.csv"
+
+// The scene begins with the sample course, and a file of each kind of row that hasn't been read.
+pub fn with_sample(scene: fn()) {
+  with_files(
+    [
+      ("c/course.json", course_json),
+      ("s.csv", sample_submissions),
+      ("m.csv", sample_marks),
+      ("e.csv", sample_extensions),
+    ],
+    scene,
+  )
 }
 
 pub fn write_course(course: CourseFile) { write_file("c/course.json", course.json()) }

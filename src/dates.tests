@@ -1,8 +1,41 @@
-// Takes a small class through a term with dates, as its professor would, with the real main.
-import server/scenarios { CommandResult, run_command }
+// Gives the real main a date with `--as-of`, and then takes a small class through a term with
+// dates.
+import server/scenarios { CommandResult, read_file, run_command, write_file }
 import ./course_files { CourseFile, Listed }
 import ./samples { extensions_header, what_changed, work_header }
-import ./scenes { read_note, with_course, write_course, write_rows }
+import ./scenes {
+  first_update, read_note, sample_marks, with_course, with_sample, write_course, write_rows,
+}
+
+fn first_line(command: Str) -> Text { run_command(command).stdout.cut('\n').0 }
+
+test "a date begins each report until another is given, which may be earlier" with scenarios {
+  with_sample(() => {
+    expect first_line(first_update) == "Read 4 new records."
+    expect first_line(`update c --as-of "2027-02-10 23:59"`) == "As of 2027-02-10 23:59."
+    expect first_line("update c -e e.csv") == "As of 2027-02-10 23:59."
+    expect first_line(`update --as-of "2027-01-02 08:00:30" c`) == "As of 2027-01-02 08:00."
+    expect first_line("update c") == "As of 2027-01-02 08:00."
+  })
+}
+
+test "a date that isn't written like a due time is a wrong option" with scenarios {
+  with_sample(() => {
+    date = each("2027-03-05", "2027-02-30 10:00", "2027-03-05T10:00Z", "soon", "")
+    ran = run_command("{first_update} --as-of \"{date}\"")
+    expect ran.exit_code == 2 and ran.stdout == "" and ran.stderr.contains("--as-of")
+    expect read_file("c/gradebook.json") is none
+  })
+}
+
+test "a run that's refused doesn't save its date" with scenarios {
+  with_sample(() => {
+    _ = run_command("{first_update} --as-of 2027-02-10T23:59")
+    write_file("m.csv", sample_marks + "cy,hw1,1,50\n")
+    expect run_command("{first_update} --as-of 2027-05-01T00:00").exit_code == 1
+    expect first_line("update c") == "As of 2027-02-10 23:59."
+  })
+}
 
 const class = CourseFile {
   name: "CS 103",
