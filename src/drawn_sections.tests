@@ -49,10 +49,23 @@ fn Policy.named_by(self, cell: Str) -> List<Text>? {
   if cell.strip_prefix("section:") is some(name) { @sections.get(name) } else { [cell] }
 }
 
-fn draw_rows(edit rng: Rng, most: Int) -> List<Row> {
+// A term of runs, before each of which the policy may be edited.
+data Runs { rng: Rng, policy: Policy = Policy {}, started: Int = 0 }
+
+fn Runs.new(seed: u64) -> Runs { Runs { rng: random.new(seed) } }
+
+// Returns false once the term is over.
+fn Runs.start_next(edit self) -> Bool {
+  if @started == runs_per_term { return false }
+  if @started == 0 or @rng.below(3) == 0 { @policy.edit_one(edit @rng) }
+  @started += 1
+  true
+}
+
+fn Runs.draw_rows(edit self, most: Int) -> List<Row> {
   cells = everyone + section_names.map(name => "section:{name}")
-  List.filled_by(1 + rng.below(most), _ => {
-    Row { cell: cells[rng.below(cells.size)], until: 14 + rng.below(6) }
+  List.filled_by(1 + @rng.below(most), _ => {
+    Row { cell: cells[@rng.below(cells.size)], until: 14 + @rng.below(6) }
   })
 }
 
@@ -122,12 +135,11 @@ fn Model.after(self, policy: Policy, rows: [Row]) -> Model? {
 }
 
 test "rows for sections and students agree with the model" (seed: u64) {
-  var rng = random.new(seed), policy = Policy {}, book = Gradebook {}, model = Model {}
-  for run in 0..runs_per_term {
-    if run == 0 or rng.below(3) == 0 { policy.edit_one(edit rng) }
-    rows = draw_rows(edit rng, most: 3)
-    found = read_rows(book, policy, rows)
-    expected = model.after(policy, rows)
+  var runs = Runs(seed), book = Gradebook {}, model = Model {}
+  while runs.start_next() {
+    rows = runs.draw_rows(most: 3)
+    found = read_rows(book, runs.policy, rows)
+    expected = model.after(runs.policy, rows)
     expect (found is none) == (expected is none)
 
     imported = found else continue
@@ -142,35 +154,35 @@ test "rows for sections and students agree with the model" (seed: u64) {
 
 // The tests from here on don't ask the model, which could share a mistake in the rules.
 test "reading the last run's rows again changes nothing" (seed: u64) {
-  var rng = random.new(seed), policy = Policy {}, book = Gradebook {}
-  for run in 0..runs_per_term {
-    if run == 0 or rng.below(3) == 0 { policy.edit_one(edit rng) }
-    rows = draw_rows(edit rng, most: 3)
-    book = read_rows(book, policy, rows)?.book else continue
+  var runs = Runs(seed), book = Gradebook {}
+  while runs.start_next() {
+    rows = runs.draw_rows(most: 3)
+    book = read_rows(book, runs.policy, rows)?.book else continue
 
     // Only a cell's last withdrawal is saved, so one at an old due date is refused once it's
     // replaced.
     has_replaced_row = rows.any(row => {
-      row.until < policy.due and rows.has(Row { ..row, until: policy.due })
+      row.until < runs.policy.due and rows.has(Row { ..row, until: runs.policy.due })
     })
 
-    expect read_rows(book, policy, rows) == if has_replaced_row { none } else { Imported { book } }
+    expect read_rows(book, runs.policy, rows)
+      == if has_replaced_row { none } else { Imported { book } }
   }
 }
 
 test "a section's rows never leave a student worse off than having none of them" (seed: u64) {
-  var rng = random.new(seed), policy = Policy {}, book = Gradebook {}
-  for run in 0..runs_per_term {
-    if run == 0 or rng.below(3) == 0 { policy.edit_one(edit rng) }
-    book = read_rows(book, policy, draw_rows(edit rng, most: 1))?.book else book
+  var runs = Runs(seed), book = Gradebook {}
+  while runs.start_next() {
+    rows = runs.draw_rows(most: 1)
+    book = read_rows(book, runs.policy, rows)?.book else book
 
     // A new section is given an extension, which is then corrected or withdrawn.
-    member = rng.below(2)
-    var snowed = copy policy, later = copy book
+    member = runs.rng.below(2)
+    var snowed = copy runs.policy, later = copy book
     snowed.sections["snow"] = [everyone[member]]
-    due = policy.course().assignments[0].due
+    due = runs.policy.course().assignments[0].due
     for _ in 0..3 {
-      row = Row { cell: "section:snow", until: policy.due + rng.below(5) }
+      row = Row { cell: "section:snow", until: runs.policy.due + runs.rng.below(5) }
       later = read_rows(later, snowed, [row])?.book else panic("that row is right")
       deadlines = [book, later].map(one => one.student(everyone[member]).entry("hw1").deadline(due))
       expect "{deadlines[1]}" == ["{deadlines[0]}", time_text(row.until)].max()
@@ -181,18 +193,17 @@ test "a section's rows never leave a student worse off than having none of them"
 
 // Each cell's rows are also read into a gradebook of their own, where no other row can harm them.
 test "a student's deadline is the latest that any cell's rows would give alone" (seed: u64) {
-  var rng = random.new(seed), policy = Policy {}, book = Gradebook {}
+  var runs = Runs(seed), book = Gradebook {}
   var alone = Map<Text, Gradebook>()
-  for run in 0..runs_per_term {
-    if run == 0 or rng.below(3) == 0 { policy.edit_one(edit rng) }
-    rows = draw_rows(edit rng, most: 1)
+  while runs.start_next() {
+    rows = runs.draw_rows(most: 1)
     edit own_book = alone.get_or_insert(rows[0].cell, Gradebook {})
-    own_book = read_rows(own_book, policy, rows)?.book else own_book
-    book = read_rows(book, policy, rows)?.book else book
+    own_book = read_rows(own_book, runs.policy, rows)?.book else own_book
+    book = read_rows(book, runs.policy, rows)?.book else book
 
     for id in everyone {
-      expect deadline_in(book, policy, id)
-        == alone.map((_, one) => deadline_in(one, policy, id)).max()
+      expect deadline_in(book, runs.policy, id)
+        == alone.map((_, one) => deadline_in(one, runs.policy, id)).max()
     }
   }
 }
@@ -213,10 +224,10 @@ fn saved_extensions(book: Gradebook) -> Map<(Text, Text), Text> {
 }
 
 test "the news of a run is exactly what it changed in the saved extensions" (seed: u64) {
-  var rng = random.new(seed), policy = Policy {}, book = Gradebook {}
-  for run in 0..runs_per_term {
-    if run == 0 or rng.below(3) == 0 { policy.edit_one(edit rng) }
-    imported = read_rows(book, policy, draw_rows(edit rng, most: 3)) else continue
+  var runs = Runs(seed), book = Gradebook {}
+  while runs.start_next() {
+    rows = runs.draw_rows(most: 3)
+    imported = read_rows(book, runs.policy, rows) else continue
     (before, after) = (saved_extensions(book), saved_extensions(imported.book))
     changes = before.filter_map((key, was) => {
       if after[key] == was { return none }
@@ -230,28 +241,27 @@ test "the news of a run is exactly what it changed in the saved extensions" (see
 }
 
 test "a run gives the deadlines that a run for each cell would, in any order" (seed: u64) {
-  var rng = random.new(seed), policy = Policy {}, book = Gradebook {}
-  for run in 0..runs_per_term {
-    if run == 0 or rng.below(3) == 0 { policy.edit_one(edit rng) }
-    var rows = draw_rows(edit rng, most: 4)
-    together = read_rows(book, policy, rows)?.book
+  var runs = Runs(seed), book = Gradebook {}
+  while runs.start_next() {
+    var rows = runs.draw_rows(most: 4)
+    together = read_rows(book, runs.policy, rows)?.book
 
     // The cells take their turns in a drawn order, and it's none if any of them is refused.
     var by_cell = rows.group_by(row => row.cell).values(), apart: Gradebook? = copy book
-    rng.shuffle(edit by_cell)
+    runs.rng.shuffle(edit by_cell)
     for turn in by_cell {
-      if apart is some(so_far) { apart = read_rows(so_far, policy, turn)?.book }
+      if apart is some(so_far) { apart = read_rows(so_far, runs.policy, turn)?.book }
     }
 
     expect (together is none) == (apart is none)
 
-    rng.shuffle(edit rows)
-    shuffled = read_rows(book, policy, rows)?.book
+    runs.rng.shuffle(edit rows)
+    shuffled = read_rows(book, runs.policy, rows)?.book
     book = together else continue
     for other in [apart, shuffled] {
       accepted = other else continue
       for id in everyone {
-        expect deadline_in(accepted, policy, id) == deadline_in(book, policy, id)
+        expect deadline_in(accepted, runs.policy, id) == deadline_in(book, runs.policy, id)
       }
     }
   }

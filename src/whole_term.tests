@@ -1,6 +1,6 @@
 // Runs the real main through whole terms, in which the course is edited between runs, and judges
-// what it prints and writes by the model alone.
-import random
+// what it prints and writes. The first two tests do that by the model, and the rest without it.
+import random { Rng }
 import server/scenarios { CommandResult, read_file, run_command, write_file }
 import ./model { Piece, Plan, Record, Rules, Standing, Try }
 import ./scenes { with_files }
@@ -8,6 +8,24 @@ import ./terms { Term, decimal }
 import ./truths { Facts, check_text }
 
 const runs_per_term = 20
+
+// A drawn term, a run at a time.
+data Runs { rng: Rng, term: Term, left: Int = runs_per_term }
+
+fn Runs.new(seed: u64, uses_dates: Bool) -> Runs {
+  var rng = random.new(seed)
+  term = Term.start(edit rng, uses_dates)
+  Runs { rng, term }
+}
+
+// Returns the term as it is for the next run and as it was before, or none once it's over.
+fn Runs.next(edit self) -> (Term, Term)? {
+  if @left == 0 { return none }
+  @left -= 1
+  earlier = copy @term
+  @term.advance(edit @rng)
+  (@term, earlier)
+}
 
 // Runs `update` on the course in `folder`, and returns the notes that it wrote, by student.
 fn update(folder: Str, term: Term, earlier: Term) -> Map<Text, Text> {
@@ -102,11 +120,8 @@ fn check_plan(pieces: [Piece], allowance: Int, previous: Plan, plan: Plan) {
 
 // Returns all the notes of the term.
 fn check_term(seed: u64, uses_dates: Bool) -> List<Text> {
-  var rng = random.new(seed)
-  var term = Term.start(edit rng, uses_dates), latest = Map<Text, Facts>(), written = List<Text>()
-  for _ in 0..runs_per_term {
-    earlier = copy term
-    term.advance(edit rng)
+  var runs = Runs(seed, uses_dates), latest = Map<Text, Facts>(), written = List<Text>()
+  while runs.next() is some((term, earlier)) {
     notes = update("cs", term, earlier)
     expect notes.all((student, _) => term.enrolled.has(student))
 
@@ -140,7 +155,7 @@ fn check_term(seed: u64, uses_dates: Bool) -> List<Text> {
     }
   }
 
-  expect update("cs", term, term).is_empty()
+  expect update("cs", runs.term, runs.term).is_empty()
   written
 }
 
@@ -203,12 +218,9 @@ test "the drawn terms reach everything that a note can say" with scenarios {
 
 test "a student's notes are those that they'd get alone in the course" (seed: u64) with scenarios {
   with_files([], () => {
-    var rng = random.new(seed)
-    var term = Term.start(edit rng, each(false, true))
-    student = if rng.below(2) == 0 { "ann" } else { "bob" }
-    for _ in 0..runs_per_term {
-      earlier = copy term
-      term.advance(edit rng)
+    var runs = Runs(seed, each(false, true))
+    student = if runs.rng.below(2) == 0 { "ann" } else { "bob" }
+    while runs.next() is some((term, earlier)) {
       alone = Term { ..term, enrolled: term.enrolled.filter(id => id == student) }
       expect update("cs", term, earlier).get(student)
         == update("alone", alone, earlier).get(student)
@@ -220,11 +232,8 @@ test "a student's notes are those that they'd get alone in the course" (seed: u6
 test "a section's extension is scored and worded like a student's own" (seed: u64) with scenarios {
   set_time_limit(120s)
   with_files([], () => {
-    var rng = random.new(seed)
-    var term = Term.start(edit rng, each(false, true))
-    for _ in 0..runs_per_term {
-      earlier = copy term
-      term.advance(edit rng)
+    var runs = Runs(seed, each(false, true))
+    while runs.next() is some((term, earlier)) {
       sectioned = Term { ..term, uses_sections: true }
       own = run_update("own", term, earlier, term.rows_since(earlier))
       expect run_update("by", sectioned, earlier, sectioned.rows_since(earlier)) == own
@@ -239,18 +248,15 @@ test "a section's extension is scored and worded like a student's own" (seed: u6
 
 test "the rows of a student who has left only add a line to the report" (seed: u64) with scenarios {
   with_files([], () => {
-    var rng = random.new(seed)
-    var term = Term.start(edit rng, each(false, true)), with_records = Set<Text>()
-    for _ in 0..runs_per_term {
-      earlier = copy term
-      term.advance(edit rng)
+    var runs = Runs(seed, each(false, true)), with_records = Set<Text>()
+    while runs.next() is some((term, earlier)) {
       var rows = term.rows_since(earlier)
       cut = run_update("cut", term, earlier, rows)
 
       var expected = copy cut.stdout
       for student in with_records {
-        if term.enrolled.has(student) or rng.below(4) == 0 { continue }
-        terms.add_stray_rows(edit rows, student, edit rng)
+        if term.enrolled.has(student) or runs.rng.below(4) == 0 { continue }
+        terms.add_stray_rows(edit rows, student, edit runs.rng)
         left_out = "Left out {student}, who has records but isn't in course.json.\n"
         expect expected.contains(left_out)
         expected = expected.replace(left_out, "{left_out}Skipped {student}'s rows.\n")
@@ -297,20 +303,16 @@ fn GoodNews.apply(self, edit record: Record, due: Int, as_of: Int?) {
   }
 }
 
-// This doesn't ask the model, which could share a mistake in the rules.
+// This checks rule 5 of NOTES.md without the model, which could share a mistake in the rules.
 test "good news never costs a student anything" (seed: u64, news: GoodNews) with scenarios {
   with_files([], () => {
-    var rng = random.new(seed)
-    var term = Term.start(edit rng, each(false, true))
+    var runs = Runs(seed, each(false, true))
 
     // Little is open or missing by the end of a whole term.
-    runs = if term.uses_dates { 1 + rng.below(runs_per_term) } else { runs_per_term }
-    for _ in 0..runs {
-      earlier = copy term
-      term.advance(edit rng)
-      _ = update("cs", term, earlier)
-    }
+    if runs.term.uses_dates { runs.left = 1 + runs.rng.below(runs_per_term) }
+    while runs.next() is some((term, earlier)) { _ = update("cs", term, earlier) }
 
+    var term = take runs.term
     for task in copy term.rules.tasks {
       earlier = copy term
       total_before = first_total()
@@ -324,15 +326,12 @@ test "good news never costs a student anything" (seed: u64, news: GoodNews) with
   })
 }
 
-// Nor does this, which checks rule 6 of NOTES.md.
+// This checks rule 6 of NOTES.md without the model, by comparing the program with itself.
 test "a total is that of a course with no date, and no open or waiting work" (seed: u64)
     with scenarios {
   with_files([], () => {
-    var rng = random.new(seed)
-    var term = Term.start(edit rng, uses_dates: true)
-    for run in 0..runs_per_term {
-      earlier = copy term
-      term.advance(edit rng)
+    var runs = Runs(seed, uses_dates: true)
+    while runs.next() is some((term, earlier)) {
       _ = update("cs", term, earlier)
       if term.rules.as_of is none { continue }
 
@@ -359,25 +358,23 @@ test "a total is that of a course with no date, and no open or waiting work" (se
         if record.extension is some(until) and until < task.due { record.extension = none }
       }
 
-      _ = update("cut{run}", cut, start)
-      expect first_grades("cut{run}")["total"] == grades["total"]
+      _ = update("cut{runs.left}", cut, start)
+      expect first_grades("cut{runs.left}")["total"] == grades["total"]
     }
   })
 }
 
-// Nor does this. Marks change no lateness and no limit, so a day only leaves to be spent elsewhere.
+// Marks change no lateness and no limit, so a day only leaves to be spent elsewhere. Checking that
+// needs no model.
 test "marks alone never hand a day back" (seed: u64) with scenarios {
   with_files([], () => {
-    var rng = random.new(seed)
-    var term = Term.start(edit rng, each(false, true))
-    for _ in 0..runs_per_term {
-      earlier = copy term
-      term.advance(edit rng)
+    var runs = Runs(seed, each(false, true))
+    while runs.next() is some((term, earlier)) {
       _ = update("cs", term, earlier)
 
-      (unmarked, left_before) = (copy term, days_left())
-      term.mark_again(edit rng)
-      _ = update("cs", term, unmarked)
+      left_before = days_left()
+      runs.term.mark_again(edit runs.rng)
+      _ = update("cs", runs.term, earlier: term)
       expect days_left() <= left_before
     }
   })
