@@ -7,7 +7,7 @@ import ./course_files { CourseFile, Listed }
 import ./gradebook { Gradebook, Student }
 import ./samples { given }
 import ./scenes { read_note, with_course }
-import ./sheets
+import ./records
 
 // In New York, 01:00 to 01:59 on November 7 begins at 05:00 UTC, and again at 06:00.
 const class = CourseFile {
@@ -166,7 +166,7 @@ fn Change.found_lateness(self, due: Int, until: Int) -> List<Int> {
 
   course = @course(due)
   files = given(submissions, marks, "ann,quiz,{time_text(until)}")
-  ann = sheets.read_into(Gradebook {}, course, files).book.student("ann")
+  ann = records.read_into(Gradebook {}, course, files).book.student("ann")
   ann.works(Student {}, course, as_of: none)[0].attempts.map(attempt => attempt.days_late)
 }
 
@@ -189,9 +189,9 @@ test "in any zone, a new time is a correction exactly if it's another moment" {
   for change in every_kind_of_change() {
     course = change.course(due: change.at)
     for (saved_moment, saved) in change.stamps() {
-      book = sheets.read_into(Gradebook {}, course, given("ann,quiz,1,{saved}")).book
+      book = records.read_into(Gradebook {}, course, given("ann,quiz,1,{saved}")).book
       for (moment, stamp) in change.stamps() {
-        corrections = sheets.read_into(book, course, given("ann,quiz,1,{stamp}")).corrections
+        corrections = records.read_into(book, course, given("ann,quiz,1,{stamp}")).corrections
         expect corrections.size == if moment == saved_moment { 0 } else { 1 }
       }
     }

@@ -4,7 +4,7 @@ import random { Rng }
 import ./course { Course }
 import ./gradebook { Gradebook }
 import ./samples { given, json_with_sections }
-import ./sheets { Imported }
+import ./records { Imported }
 
 const everyone: List<Text> = ["ann", "bob"]
 const section_names: List<Text> = ["tue", "thu"]
@@ -72,7 +72,7 @@ fn Runs.draw_rows(edit self, most: Int) -> List<Row> {
 // It's none if the run is refused.
 fn read_rows(book: Gradebook, policy: Policy, rows: [Row]) -> Imported? {
   text = rows.map(row => "{row.cell},hw1,{time_text(row.until)}").join("\n")
-  sheets.read_into(book, policy.course(), given(extensions: text)) catch _ { return none }
+  records.read_into(book, policy.course(), given(extensions: text)) catch _ { return none }
 }
 
 fn extension_in(book: Gradebook, id: Str) -> Text {

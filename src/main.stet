@@ -8,16 +8,17 @@ import ./gradebook { Gradebook }
 import ./notes
 import ./reports
 import ./refusal { Refused }
-import ./sheets { Extension, Imported, Sheet, Sheets }
+import ./records { Extension, Imported, Sheets }
+import ./sheets { Sheet }
 import ./times { WallTime }
 
 // What's saved is the reallocation of the gradebook that was loaded, once the rows have been read.
 // Its notes only leave the outbox once they've been written.
 claim before folder.save_gradebook(_, book) {
   last folder.load returned (course, saved)
-    and last sheets.read_into returned imported
-    and sheets.only_adds_records(imported.book, saved)
-    and sheets.only_changes_class(imported.book, saved, course)
+    and last records.read_into returned imported
+    and records.only_adds_records(imported.book, saved)
+    and records.only_changes_class(imported.book, saved, course)
     and notes.are_updated(book, imported.book, saved, course)
     and (notes.are_all_notes(book.outbox, imported.book, saved, course)
       or (book.outbox.is_empty()
@@ -28,7 +29,7 @@ claim before folder.save_gradebook(_, book) {
 // Notes and corrections stay saved until they've been reported, or nobody would know of them.
 claim before folder.save_gradebook(_, book) {
   last folder.load returned (course, saved)
-    and last sheets.read_into returned imported
+    and last records.read_into returned imported
     and (has_all_news(book, imported, saved, course)
       or (last print_report(_, reported, _, _, _) returned _
         and has_all_news(reported, imported, saved, course)))
@@ -50,7 +51,7 @@ claim before folder.write_notes(_, written) {
 }
 
 // The rows that are read are those of every file that the command line names, with its date.
-claim before sheets.read_into(_, _, rows) {
+claim before records.read_into(_, _, rows) {
   last cli.read<Options>(_, _, _, _, _) returned options
     and options.command is :update(_, inputs)
     and rows.as_of == inputs.as_of
@@ -130,7 +131,7 @@ fn update(course_folder: Path, inputs: Inputs) {
 
   _lock = io.lock("{course_folder}/")
   (course, saved) = folder.load(course_folder)
-  var imported = sheets.read_into(saved, course, rows)
+  var imported = records.read_into(saved, course, rows)
   if not notes.reallocate_all(edit imported.book, saved, course).is_empty() {
     folder.check_batch_is_new(course_folder, imported.book.last_batch)
   }

@@ -1,10 +1,10 @@
 import ./samples { book_with, course_json, given, sample_course, what_changed }
-import ./sheets { Sheets }
+import ./records { Sheets }
 
 // Does what `update` does between loading the gradebook and saving it.
 fn run(edit book: Gradebook, course: Course, rows: Sheets = Sheets {}) -> List<Note> {
   earlier = copy book
-  book = sheets.read_into(book, course, rows).book
+  book = records.read_into(book, course, rows).book
   reallocate_all(edit book, earlier, course)
 }
 

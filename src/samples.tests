@@ -2,7 +2,8 @@
 import ./course { Course, Percent, Weight }
 import ./gradebook { Gradebook }
 import ./scoring { Attempt, Work }
-import ./sheets { Sheet, Sheets }
+import ./records { Sheets }
+import ./sheets { Sheet }
 
 // It's written out by hand, so that a test can edit its text, even into something invalid.
 pub const course_json = """
@@ -68,7 +69,13 @@ pub fn given(submissions: Str = "", marks: Str = "", extensions: Str = "") -> Sh
 
 // A gradebook with these rows in it, and no standings.
 pub fn book_with(submissions: Str = "", marks: Str = "", extensions: Str = "") -> Gradebook {
-  sheets.read_into(Gradebook {}, sample_course(), given(submissions, marks, extensions)).book
+  records.read_into(Gradebook {}, sample_course(), given(submissions, marks, extensions)).book
+}
+
+// Why the files are refused, or nothing if they aren't.
+pub fn problems_with(book: Gradebook, course: Course, files: Sheets) -> List<Text> {
+  _ = records.read_into(book, course, files) catch e { return e.problems }
+  []
 }
 
 // The lines under a note's "What changed".
