@@ -4,10 +4,11 @@ import zone
 import server/scenarios { CommandResult, run_command, write_file }
 import ./course { Course }
 import ./course_files { CourseFile, Listed }
+import ./coursework
 import ./gradebook { Gradebook, Student }
+import ./records
 import ./samples { given }
 import ./scenes { read_note, with_course }
-import ./records
 
 // In New York, 01:00 to 01:59 on November 7 begins at 05:00 UTC, and again at 06:00.
 const class = CourseFile {
@@ -167,7 +168,8 @@ fn Change.found_lateness(self, due: Int, until: Int) -> List<Int> {
   course = @course(due)
   files = given(submissions, marks, "ann,quiz,{time_text(until)}")
   ann = records.read_into(Gradebook {}, course, files).book.student("ann")
-  ann.works(Student {}, course, as_of: none)[0].attempts.map(attempt => attempt.days_late)
+  coursework.works(ann, Student {}, course, as_of: none)[0].attempts
+    .map(attempt => attempt.days_late)
 }
 
 test "in any zone, earlier work is never more days late, and a deadline is its last moment" {

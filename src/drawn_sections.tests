@@ -2,9 +2,10 @@
 // are judged by a plain model, and by the harm that must never happen. A time is a day in January.
 import random { Rng }
 import ./course { Course }
+import ./coursework
 import ./gradebook { Gradebook }
-import ./samples { given, json_with_sections }
 import ./records { Imported }
+import ./samples { given, json_with_sections }
 
 const everyone: List<Text> = ["ann", "bob"]
 const section_names: List<Text> = ["tue", "thu"]
@@ -80,7 +81,7 @@ fn extension_in(book: Gradebook, id: Str) -> Text {
 }
 
 fn deadline_in(book: Gradebook, policy: Policy, id: Str) -> Text {
-  "{book.student(id).entry("hw1").deadline(policy.course().assignments[0].due)}"
+  "{coursework.deadline(book.student(id).entry("hw1"), policy.course().assignments[0].due)}"
 }
 
 fn Model.extension(self, id: Str) -> Text {
@@ -184,7 +185,9 @@ test "a section's rows never leave a student worse off than having none of them"
     for _ in 0..3 {
       row = Row { cell: "section:snow", until: runs.policy.due + runs.rng.below(5) }
       later = read_rows(later, snowed, [row])?.book else panic("that row is right")
-      deadlines = [book, later].map(one => one.student(everyone[member]).entry("hw1").deadline(due))
+      deadlines = [book, later].map(
+        one => coursework.deadline(one.student(everyone[member]).entry("hw1"), due)
+      )
       expect "{deadlines[1]}" == ["{deadlines[0]}", time_text(row.until)].max()
       expect later.student(everyone[1 - member]) == book.student(everyone[1 - member])
     }

@@ -1,5 +1,6 @@
 // The two figures that go with a student's total, once the course has a date.
 import ./course { Assignment, Course, Days, Hundredths, Percent }
+import ./coursework
 import ./gradebook { Entry, Student }
 import ./scoring { Work }
 import ./times
@@ -29,7 +30,7 @@ pub fn days_waiting(course: Course, student: Student, plan: [Days]) -> Int {
 }
 
 fn most_days_late_unmarked(course: Course, assignment: Assignment, entry: Entry) -> Int {
-  deadline = entry.deadline(assignment.due)
+  deadline = coursework.deadline(entry, assignment.due)
   entry.submissions.values()
       .filter(submission => submission.mark is none)
       .map(submission => times.days_late(submission.handed_in.counts_as(course.zone), deadline))

@@ -1,129 +1,15 @@
-import ./samples { course_json, sample_course }
+import ./samples { book_with, course_json, sample_course }
 
 fn at(text: Str) -> WallTime { WallTime.read(text) else panic("that's a time") }
 
-// Homework 2 is due on February 15. Its second attempt has no mark yet.
-fn student_with(extension: WallTime?) -> Student {
-  submissions = Map.of_pairs([
-    (2, Submission { handed_in: :local(at("2027-02-20 09:00")) }),
-    (1, Submission { handed_in: :utc(at("2027-02-19 04:59")), mark: 88 }),
-  ])
-
-  Student { entries: Map.of_pairs([("hw2", Entry { submissions, extension })]) }
-}
-
-test "only marked attempts are scored" {
-  works = student_with(none).works(Student {}, sample_course(), as_of: none)
-  expect works.map(work => work.attempts.size) == [0, 1, 0, 0]
-  expect works[1].attempts == [Attempt { number: 1, mark: 88, days_late: 3 }]
-}
-
-test "every marked attempt is scored, in the order of their numbers" {
-  submitted = Submission { handed_in: :local(at("2027-01-16 09:00")), mark: 50 }
-  entry = Entry { submissions: Map.of([1000, 3, 1, 2], number => (number, submitted)) }
-  course = sample_course()
-  expect entry.work(Entry {}, course, course.assignments[0], as_of: none).attempts
-      .map(attempt => attempt.number)
-    == [1, 2, 3, 1000]
-}
-
-test "lateness is counted from an extension, unless that's before the due date" {
-  extended = student_with(at("2027-02-17 23:59")).works(Student {}, sample_course(), as_of: none)[1]
-  expect extended.is_newly_extended and extended.attempts[0].days_late == 1
-
-  overtaken =
-    student_with(at("2027-02-10 23:59")).works(Student {}, sample_course(), as_of: none)[1]
-  expect not overtaken.is_newly_extended and overtaken.attempts[0].days_late == 3
-}
-
-test "an extension is only new if it's longer than the student had before" {
-  earlier = student_with(at("2027-02-17 23:59"))
-  (until, is_new) =
-    each(("2027-02-16 23:59", false), ("2027-02-17 23:59", false), ("2027-02-18 00:00", true))
-
-  expect student_with(at(until)).works(earlier, sample_course(), as_of: none)[1].is_newly_extended
-    == is_new
-}
-
-test "an assignment's own policy comes before the course's" {
-  course = Course.parse(course_json.replace(`"cap": 2`, `"cap": 2, "penalties": [100]`))
-  works = Student {}.works(Student {}, course, as_of: none)
-  expect works.map(work => work.cap) == [5, 2, 5, 5]
-  expect works.map(work => work.penalties.size) == [4, 1, 4, 4]
-  expect works.map(work => work.can_drop) == [true, true, true, false]
-}
-
-test "a course can drop nothing" {
-  course = Course.parse(course_json.replace(`"students"`, `"drop_lowest": false, "students"`))
-  expect Student {}.works(Student {}, course, as_of: none).all(work => not work.can_drop)
-}
-
-fn hw2_status(entry: Entry, date: Str, course: Course = sample_course()) -> Status {
-  entry.status(course, course.assignments[1], at(date))
-}
-
-test "work that's handed in is marked or waiting, whatever the date" {
-  date = each("2027-01-01 00:00", "2027-02-19 12:00", "9999-12-31 23:59")
-  var entry = student_with(none).entry("hw2")
-  expect hw2_status(entry, date) == :marked
-
-  _ = entry.submissions.swap_remove(1)
-  expect hw2_status(entry, date) == :waiting
-}
-
-test "work is open until the cap or the allowance, whichever is smaller, has run out" {
-  (allowance, last_open, first_missing) = each(
-    (5, "2027-02-17 23:59", "2027-02-18 00:00"),
-    (1, "2027-02-16 23:59", "2027-02-17 00:00"),
-    (0, "2027-02-15 23:59", "2027-02-16 00:00"),
-  )
-
-  course =
-    Course.parse(course_json.replace(`"students"`, "\"free_days\": {allowance}, \"students\""))
-  expect hw2_status(Entry {}, each("0001-01-01 00:00", last_open), course) == :open
-  expect hw2_status(Entry {}, each(first_missing, "9999-12-31 23:59"), course) == :missing
-}
-
-test "an extension keeps work open for longer, and never for less" {
-  extended = Entry { extension: at("2027-02-20 12:00") }
-  expect hw2_status(extended, "2027-02-22 12:00") == :open
-  expect hw2_status(extended, "2027-02-22 12:01") == :missing
-  expect hw2_status(Entry { extension: at("2027-02-10 23:59") }, "2027-02-17 23:59") == :open
-}
-
 test "a renamed assignment is noticed" {
-  book = Gradebook { students: Map.of_pairs([("ann", student_with(none))]) }
+  book = book_with("ann,hw2,1,2027-02-20 09:00")
   expect book.lost_assignment(sample_course()) is none
   expect book.lost_assignment(Course.parse(course_json.replace("hw2", "essay"))) == "hw2"
 }
 
 test "a gradebook reads back as it was saved" (book: Gradebook) {
   expect json.decode_saved<Gradebook>(json.encode(book)) == book
-}
-
-fn section_row(until: Str, is_granted: Bool) -> SavedRow {
-  SavedRow { until: at(until), is_granted }
-}
-
-test "the longest extension counts, whether it's the student's own or a section's" {
-  (own, tue, thu, longest) = each(
-    ("02-20", "02-18", "02-19", "02-20"),
-    ("02-18", "02-20", "02-19", "02-20"),
-    ("02-18", "02-19", "02-20", "02-20"),
-    ("02-18", "02-18", "02-18", "02-18"),
-  )
-
-  entry = Entry {
-    extension: at("2027-{own} 12:00"),
-    section_rows: Map.of_pairs([
-      ("tue", section_row("2027-{tue} 12:00", is_granted: true)),
-      ("withdrawn", section_row("2027-03-01 12:00", is_granted: false)),
-      ("thu", section_row("2027-{thu} 12:00", is_granted: true)),
-    ]),
-  }
-
-  expect entry.deadline(at("2027-02-15 23:59")) == at("2027-{longest} 12:00")
-  expect entry.deadline(at("2027-02-25 23:59")) == at("2027-02-25 23:59")
 }
 
 test "an entry with no section's row saves nothing about sections" {

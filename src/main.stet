@@ -6,9 +6,9 @@ import ./course { Course }
 import ./folder
 import ./gradebook { Gradebook }
 import ./notes
-import ./reports
-import ./refusal { Refused }
 import ./records { Extension, Imported, Sheets }
+import ./refusal { Refused }
+import ./reports
 import ./sheets { Sheet }
 import ./times { WallTime }
 

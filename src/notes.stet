@@ -1,6 +1,7 @@
 // Brings everyone's standing up to date, and words a note for each student whose standing changed.
 import ./allocation
 import ./course { Course, Percent }
+import ./coursework
 import ./gradebook { Entry, Gradebook, Note, Standing, Student }
 import ./review { Review }
 import ./statement { day_count, percent, score_text }
@@ -226,7 +227,8 @@ fn moves(
     as_before = Entry { ..was, submissions: student.entry(assignment.name).submissions }
     reason = if usable == work.cap {
       "it can now take at most {work.cap}"
-    } else if as_before.work(was, course, assignment, found.as_of).most_days_late() > usable {
+    } else if coursework.work(as_before, was, course, assignment, found.as_of).most_days_late()
+        > usable {
       "your extension leaves less to cover"
     } else {
       "it's less late than was recorded"

@@ -1,5 +1,5 @@
-import ./samples { book_with, course_json, given, sample_course, what_changed }
 import ./records { Sheets }
+import ./samples { book_with, course_json, given, sample_course, what_changed }
 
 // Does what `update` does between loading the gradebook and saving it.
 fn run(edit book: Gradebook, course: Course, rows: Sheets = Sheets {}) -> List<Note> {
@@ -200,7 +200,8 @@ test "the saved standings keep the rules through a whole term" (events: List<Eve
         expect days <= max((latest.get((who, task)) else 0) - (granted.get((who, task)) else 0), 0)
       }
 
-      works = book.student(who.name).works(earlier.student(who.name), course, as_of: none)
+      works =
+        coursework.works(book.student(who.name), earlier.student(who.name), course, as_of: none)
       unmoved = course.assignments.map(assignment => before.days_on(assignment.name))
       expect totals.total(works, unmoved).percent() is some(total) and now.total >= total
     }

@@ -1,6 +1,7 @@
 // Reallocates one student's days, and compares the outcome with their saved standing.
 import ./allocation { Allocation, only_covers_lateness, reaches, within_limits }
 import ./course { Course, Days }
+import ./coursework
 import ./gradebook { Place, Standing, Student }
 import ./scoring { Work }
 import ./times { WallTime }
@@ -58,7 +59,7 @@ pub fn Review.has_changed(self) -> Bool {
 // `earlier` is the student as they were before this run's rows were read.
 pub fn review(course: Course, student: Student, earlier: Student, as_of: WallTime?) -> Review {
   // It starts from the student's own records and saved days. A new student has spent none.
-  claim gradebook.are_works_of(result.works, student, earlier, course, as_of)
+  claim coursework.are_works_of(result.works, student, earlier, course, as_of)
   claim result.as_of == as_of
   claim result.before
     == (student.standing else Standing { days_left: course.free_days, has_total: as_of is none })
@@ -67,7 +68,7 @@ pub fn review(course: Course, student: Student, earlier: Student, as_of: WallTim
   // The new standing is the answer for those.
   claim result.allocation == allocation.reallocate(result.works, course.free_days, result.previous)
   claim shows(result.now, course, result.works, result.allocation)
-  claim gradebook.are_missing(result.now.missing, student, course, as_of)
+  claim coursework.are_missing(result.now.missing, student, course, as_of)
 
   // So SPEC.md's rules hold from the one standing to the other.
   spec days_before = plan_of(course, result.before)
@@ -92,17 +93,17 @@ pub fn review(course: Course, student: Student, earlier: Student, as_of: WallTim
 
   // Work that's open or waiting holds no days, is never dropped, and adds nothing to the total.
   claim every at, assignment in course.assignments {
-    if not gradebook.is_counted(student.entry(assignment.name), course, assignment, as_of) {
+    if not coursework.is_counted(student.entry(assignment.name), course, assignment, as_of) {
       days_now[at] == 0 and total.dropped != at and result.works[at].weight == 0
     }
   }
 
-  works = student.works(earlier, course, as_of)
+  works = coursework.works(student, earlier, course, as_of)
   before = student.standing else Standing { days_left: course.free_days, has_total: as_of is none }
   previous = course.assignments.map(assignment => before.days_on(assignment.name))
   chosen = allocation.reallocate(works, course.free_days, previous)
   Review {
-    now: standing(course, works, chosen, student.missing(course, as_of)),
+    now: standing(course, works, chosen, coursework.missing(student, course, as_of)),
     as_of,
     works,
     previous,
@@ -155,7 +156,7 @@ pub proof fn a_finished_term_needs_no_date(
   date: WallTime,
 ) {
   require every assignment in course.assignments {
-    gradebook.is_counted(student.entry(assignment.name), course, assignment, date)
+    coursework.is_counted(student.entry(assignment.name), course, assignment, date)
   }
 
   claim if review(course, student, earlier, date) returns dated {
@@ -165,5 +166,6 @@ pub proof fn a_finished_term_needs_no_date(
     }
   }
 
-  prove student.works(earlier, course, date) == student.works(earlier, course, none)
+  prove coursework.works(student, earlier, course, date)
+    == coursework.works(student, earlier, course, none)
 }

@@ -1,8 +1,8 @@
 // A small course, and helpers for its rows and notes, that several modules' tests share.
 import ./course { Course, Percent, Weight }
 import ./gradebook { Gradebook }
-import ./scoring { Attempt, Work }
 import ./records { Sheets }
+import ./scoring { Attempt, Work }
 import ./sheets { Sheet }
 
 // It's written out by hand, so that a test can edit its text, even into something invalid.

@@ -1,6 +1,6 @@
 // Most of these use files of marks, which are read after Ann's first attempt has been saved.
-import ./gradebook { Gradebook }
 import ./course { Percent }
+import ./gradebook { Gradebook }
 import ./records { Imported, Sheets }
 import ./samples { book_with, given, problems_with, sample_course }
 

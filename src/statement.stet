@@ -1,8 +1,9 @@
 // Explains to one student where their days sit and why. It's only ever given that student's
 // records.
 import ./course { Assignment, Course, Days, Hundredths }
+import ./coursework { Status }
 import ./figures
-import ./gradebook { Entry, Status, Student }
+import ./gradebook { Entry, Student }
 import ./review { Review }
 import ./scoring { Attempt, Score, Work }
 
@@ -57,7 +58,7 @@ pub fn details(course: Course, student: Student, review: Review) -> Text {
     work = review.works[at]
     days = review.allocation.plan[at]
     is_dropped = review.allocation.total.dropped == at
-    status = review.as_of.map(date => entry.status(course, assignment, date))
+    status = review.as_of.map(date => coursework.status(entry, course, assignment, date))
     text.add("  {assignment.name}: {headline(assignment, entry, status, work, days)}\n")
 
     var lines = attempt_lines(assignment, entry, work, days)
@@ -93,7 +94,10 @@ pub fn details(course: Course, student: Student, review: Review) -> Text {
 fn headline(assignment: Assignment, entry: Entry, status: Status?, work: Work, days: Days) -> Text {
   if status is some(:waiting) { return "waiting for a mark" }
   if status is some(:missing) { return "missing, so it scores 0%" }
-  if status is some(:open) { return "open, due {entry.deadline(assignment.due)}" }
+  if status is some(:open) {
+    return "open, due {coursework.deadline(entry, assignment.due)}"
+  }
+
   if entry.submissions.is_empty() { return "nothing handed in" }
   if work.attempts.is_empty() { return "no mark yet" }
   "{score_text(work.score(days))}, with {if days == 0 { "no free days" } else { free_days(days) }}"
@@ -101,7 +105,7 @@ fn headline(assignment: Assignment, entry: Entry, status: Status?, work: Work, d
 
 fn attempt_lines(assignment: Assignment, entry: Entry, work: Work, days: Days) -> List<Text> {
   var lines = List<Text>()
-  deadline = entry.deadline(assignment.due)
+  deadline = coursework.deadline(entry, assignment.due)
   if deadline != assignment.due {
     lines.push("Your extension to {deadline} uses no free days.")
   }
