@@ -1,16 +1,21 @@
-import ./gradebook { SavedRow, Submission }
+import ./gradebook { SavedRow, Source, Submission }
 import ./samples { course_json, sample_course }
 
 fn at(text: Str) -> WallTime { WallTime.read(text) else panic("that's a time") }
 
+fn granted(until: Str) -> SavedRow { SavedRow { until: at(until), is_granted: true } }
+
+fn extended_to(until: Str) -> Entry { Entry { extensions: Map.of_pairs([(:own, granted(until))]) } }
+
 // Homework 2 is due on February 15. Its second attempt has no mark yet.
-fn student_with(extension: WallTime?) -> Student {
+fn student_with(extension: Str?) -> Student {
   submissions = Map.of_pairs([
     (2, Submission { handed_in: :local(at("2027-02-20 09:00")) }),
     (1, Submission { handed_in: :utc(at("2027-02-19 04:59")), mark: 88 }),
   ])
 
-  Student { entries: Map.of_pairs([("hw2", Entry { submissions, extension })]) }
+  entry = extension.map(until => extended_to(until)) else Entry {}
+  Student { entries: Map.of_pairs([("hw2", Entry { ..entry, submissions })]) }
 }
 
 test "only marked attempts are scored" {
@@ -29,21 +34,19 @@ test "every marked attempt is scored, in the order of their numbers" {
 }
 
 test "lateness is counted from an extension, unless that's before the due date" {
-  extended =
-    works(student_with(at("2027-02-17 23:59")), Student {}, sample_course(), as_of: none)[1]
+  extended = works(student_with("2027-02-17 23:59"), Student {}, sample_course(), as_of: none)[1]
   expect extended.is_newly_extended and extended.attempts[0].days_late == 1
 
-  overtaken =
-    works(student_with(at("2027-02-10 23:59")), Student {}, sample_course(), as_of: none)[1]
+  overtaken = works(student_with("2027-02-10 23:59"), Student {}, sample_course(), as_of: none)[1]
   expect not overtaken.is_newly_extended and overtaken.attempts[0].days_late == 3
 }
 
 test "an extension is only new if it's longer than the student had before" {
-  earlier = student_with(at("2027-02-17 23:59"))
+  earlier = student_with("2027-02-17 23:59")
   (until, is_new) =
     each(("2027-02-16 23:59", false), ("2027-02-17 23:59", false), ("2027-02-18 00:00", true))
 
-  expect works(student_with(at(until)), earlier, sample_course(), as_of: none)[1].is_newly_extended
+  expect works(student_with(until), earlier, sample_course(), as_of: none)[1].is_newly_extended
     == is_new
 }
 
@@ -87,14 +90,10 @@ test "work is open until the cap or the allowance, whichever is smaller, has run
 }
 
 test "an extension keeps work open for longer, and never for less" {
-  extended = Entry { extension: at("2027-02-20 12:00") }
+  extended = extended_to("2027-02-20 12:00")
   expect hw2_status(extended, "2027-02-22 12:00") == :open
   expect hw2_status(extended, "2027-02-22 12:01") == :missing
-  expect hw2_status(Entry { extension: at("2027-02-10 23:59") }, "2027-02-17 23:59") == :open
-}
-
-fn section_row(until: Str, is_granted: Bool) -> SavedRow {
-  SavedRow { until: at(until), is_granted }
+  expect hw2_status(extended_to("2027-02-10 23:59"), "2027-02-17 23:59") == :open
 }
 
 test "the longest extension counts, whether it's the student's own or a section's" {
@@ -106,11 +105,11 @@ test "the longest extension counts, whether it's the student's own or a section'
   )
 
   entry = Entry {
-    extension: at("2027-{own} 12:00"),
-    section_rows: Map.of_pairs([
-      ("tue", section_row("2027-{tue} 12:00", is_granted: true)),
-      ("withdrawn", section_row("2027-03-01 12:00", is_granted: false)),
-      ("thu", section_row("2027-{thu} 12:00", is_granted: true)),
+    extensions: Map.of_pairs([
+      (:own, granted("2027-{own} 12:00")),
+      (:section("tue"), granted("2027-{tue} 12:00")),
+      (:section("withdrawn"), SavedRow { until: at("2027-03-01 12:00"), is_granted: false }),
+      (:section("thu"), granted("2027-{thu} 12:00")),
     ]),
   }
 

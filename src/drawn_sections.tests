@@ -3,7 +3,7 @@
 import random { Rng }
 import ./course { Course }
 import ./coursework
-import ./gradebook { Gradebook }
+import ./gradebook { Gradebook, Source }
 import ./records { Imported }
 import ./samples { given, json_with_sections }
 
@@ -211,15 +211,12 @@ test "a student's deadline is the latest that any cell's rows would give alone" 
   }
 }
 
-// Each extension that the gradebook has a row for, by its student and its cell.
-fn saved_extensions(book: Gradebook) -> Map<(Text, Text), Text> {
-  var saved = Map<(Text, Text), Text>()
+// Each extension that the gradebook has a row for, by its student and its source.
+fn saved_extensions(book: Gradebook) -> Map<(Text, Source), Text> {
+  var saved = Map<(Text, Source), Text>()
   for id in everyone {
-    entry = book.student(id).entry("hw1")
-    if entry.withdrawal is not none { saved[(id, id)] = "none" }
-    if entry.extension is some(until) { saved[(id, id)] = "{until}" }
-    for name, row in entry.section_rows {
-      saved[(id, "section:{name}")] = if row.is_granted { "{row.until}" } else { "none" }
+    for source, row in book.student(id).entry("hw1").extensions {
+      saved[(id, source)] = if row.is_granted { "{row.until}" } else { "none" }
     }
   }
 

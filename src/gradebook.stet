@@ -4,22 +4,22 @@ import ./course { Course, Days, Percent }
 import ./scoring { Score }
 import ./times { Stamp, WallTime }
 
+part entry_format
+
 pub data Submission { handed_in: Stamp, mark: Percent? = none }
 
 // What a row of extensions came to. One that grants nothing is kept too, as it may be read again.
 pub data SavedRow { until: WallTime, is_granted: Bool }
 
-// One student's record for one assignment. Submissions are found by their attempt's number. What
-// each section gave is kept apart, by the section's name, so that a row can't take away time that
-// came from elsewhere.
+// Where an extension came from: the student's own row, or a row for the section of that name.
+pub type Source = own | section(Text)
+
+// One student's record for one assignment. Submissions are found by their attempt's number. Each
+// source's last row is kept apart, so that a row can't take away time that came from elsewhere.
 pub data Entry {
   submissions: Map<Int, Submission> = Map(),
-  extension: WallTime? = none,   // From the student's own row.
-  withdrawal: WallTime? = none,  // The time in the row that withdrew it, which may be read again.
-  section_rows: Map<Text, SavedRow> = Map(),
+  extensions: Map<Source, SavedRow> = Map(),
 }
-
-pub Entry is Json { omits_defaults = true }
 
 pub data Place { days: Days, score: Score }
 
@@ -90,13 +90,12 @@ pub fn Gradebook.lost_assignment(self, course: Course) -> Text? {
   none
 }
 
-// Whether the student's own row, or a section's, gives them an extension to that time.
+// Whether some source gives the student an extension to that time.
 spec fn grants(entry: Entry, until: WallTime) -> Bool {
-  entry.extension == until
-    or any _, row in entry.section_rows { row.is_granted and row.until == until }
+  any _, row in entry.extensions { row.is_granted and row.until == until }
 }
 
-// The extension that counts, of the student's own and their sections'.
+// The extension that counts, from whichever source.
 pub fn Entry.longest_extension(self) -> WallTime? {
   claim every until: WallTime {
     if grants(self, until) {
@@ -106,8 +105,8 @@ pub fn Entry.longest_extension(self) -> WallTime? {
 
   claim if result is some(longest) { grants(self, longest) }
 
-  var longest = @extension
-  for _, row in @section_rows {
+  var longest: WallTime? = none
+  for _, row in @extensions {
     is_longer =
       longest is none or (longest is some(until) and row.until.minutes() > until.minutes())
     if row.is_granted and is_longer { longest = row.until }
@@ -116,40 +115,21 @@ pub fn Entry.longest_extension(self) -> WallTime? {
   longest
 }
 
-// The section's last row, or the student's own if `section` is none.
-pub fn Entry.last_row(self, section: Str?) -> SavedRow? {
-  if section is some(name) { return @section_rows.get(name) }
-  SavedRow { until: try (@extension else @withdrawal), is_granted: @extension is not none }
-}
-
-// Whether nothing has changed but the section's row, or the student's own if `section` is none.
-pub spec fn only_changes_row(now: Entry, was: Entry, section: Str?) -> Bool {
-  identical(now.submissions, was.submissions)
-    and (section is none or (now.extension == was.extension and now.withdrawal == was.withdrawal))
-    and every other: Text {
-      section == other or now.section_rows.get(other) == was.section_rows.get(other)
-    }
-}
-
-// Saves the section's row, or the student's own if `section` is none.
-pub fn Entry.set_row(edit self, section: Str?, row: SavedRow) {
-  claim @last_row(section) == row
-  claim every name: Text {
-    @section_rows.has(name) == (section == name or (old @section_rows).has(name))
+// Whether nothing has changed but that source's row.
+pub spec fn only_changes_row(now: Entry, was: Entry, source: Source) -> Bool {
+  identical(now.submissions, was.submissions) and every other: Source {
+    other == source or now.extensions.get(other) == was.extensions.get(other)
   }
+}
 
-  claim only_changes_row(self, old self, section)
+pub fn Entry.set_row(edit self, source: Source, row: SavedRow) {
+  claim @extensions.get(source) == row
+  claim only_changes_row(self, old self, source)
 
   // A row that's read again changes nothing.
-  claim if (old self).last_row(section) == row {
+  claim if (old @extensions).get(source) == row {
     @longest_extension() == (old self).longest_extension()
   }
 
-  if section is some(name) {
-    @section_rows[name] = row
-    return
-  }
-
-  @extension = if row.is_granted { row.until } else { none }
-  @withdrawal = if row.is_granted { none } else { row.until }
+  @extensions[source] = row
 }

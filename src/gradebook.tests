@@ -12,7 +12,17 @@ test "a gradebook reads back as it was saved" (book: Gradebook) {
   expect json.decode_saved<Gradebook>(json.encode(book)) == book
 }
 
-test "an entry with no section's row saves nothing about sections" {
-  expect json.encode(Entry { extension: at("2027-02-20 12:00") })
-    == `{"extension":"2027-02-20 12:00"}`
+test "each kind of row is written and read as it was by earlier versions" {
+  (source, is_granted, text) = each(
+    (Source.own, true, `{"extension":"TIME"}`),
+    (Source.own, false, `{"withdrawal":"TIME"}`),
+    (Source.section("own"), true, `{"section_rows":{"own":{"until":"TIME","is_granted":true}}}`),
+    (Source.section("tue"), false, `{"section_rows":{"tue":{"until":"TIME","is_granted":false}}}`),
+  )
+
+  saved = text.replace("TIME", "2027-02-20 12:00")
+  row = SavedRow { until: at("2027-02-20 12:00"), is_granted }
+  entry = Entry { extensions: Map.of_pairs([(source, row)]) }
+  expect json.encode(entry) == saved
+  expect json.decode<Entry>(saved) == entry
 }

@@ -1,7 +1,7 @@
 // The rules by which rows of submissions, marks and extensions go into the gradebook.
 import csv
 import ./course { Course, Percent }
-import ./gradebook { Entry, Gradebook, SavedRow, Student, Submission }
+import ./gradebook { Entry, Gradebook, SavedRow, Source, Student, Submission }
 import ./sheets { BadRow, Problems, Sheet, each_row }
 import ./times { Stamp, WallTime }
 
@@ -32,24 +32,19 @@ SubmissionRow is csv.Csv
 MarkRow is csv.Csv
 ExtensionRow is csv.Csv
 
-// `given` has what the rows so far have said, by the section that they name, if any, and their
+// `given` has what the rows so far have said, by their source, if they're extensions, and their
 // subject. `changes` has each new or correcting row of extensions, once for each of its students.
 type Importer {
   course: read Course,
   imported: Imported,
-  given: Map<(Text?, Text), Text> = Map(),
+  given: Map<(Source?, Text), Text> = Map(),
   changes: List<Extension> = [],
 }
-
-spec fn extension_row(entry: Entry) -> WallTime? { entry.extension else entry.withdrawal }
 
 // Whether every submission, mark and extension is still there, though it may have been corrected or
 // withdrawn.
 spec fn keeps_records(now: Entry, was: Entry) -> Bool {
-  (extension_row(was) is none or extension_row(now) is not none)
-    and (every section: Text {
-      not was.section_rows.has(section) or now.section_rows.has(section)
-    })
+  (every source: Source { not was.extensions.has(source) or now.extensions.has(source) })
     and every number, saved in was.submissions {
       now.submissions.get(number) is some(kept) and (saved.mark is none or kept.mark is not none)
     }
@@ -78,17 +73,17 @@ spec fn changes_nothing(now: Imported, was: Imported) -> Bool {
   identical(now.book, was.book) and now.added == was.added and now.corrections == was.corrections
 }
 
-// Whether only those students have changed, and only in what the section gave them, or in their own
-// extensions if `section` is none.
-spec fn only_changes_rows(now: Gradebook, was: Gradebook, students: [Text], section: Str?) -> Bool {
+// Whether only those students have changed, and only in what that source gave them.
+spec fn only_changes_rows(
+  now: Gradebook,
+  was: Gradebook,
+  students: [Text],
+  source: Source,
+) -> Bool {
   every id: Text {
     if students.has(id) {
       every name: Text {
-        gradebook.only_changes_row(
-          now.student(id).entry(name),
-          was.student(id).entry(name),
-          section,
-        )
+        gradebook.only_changes_row(now.student(id).entry(name), was.student(id).entry(name), source)
       }
     } else {
       identical(now.student(id), was.student(id))
@@ -96,12 +91,11 @@ spec fn only_changes_rows(now: Gradebook, was: Gradebook, students: [Text], sect
   }
 }
 
-// Whether each saved extension that has changed has a correction, with its old and new times. It's
-// the student's own if `section` is none.
+// Whether each saved extension that has changed has a correction, with its old and new times.
 spec fn tells_of_extensions(corrections: [Text], now: Gradebook, was: Gradebook) -> Bool {
-  every id: Text, name: Text, section: Text? {
-    if was.student(id).entry(name).last_row(section) is some(before) {
-      now.student(id).entry(name).last_row(section) is some(after)
+  every id: Text, name: Text, source: Source {
+    if was.student(id).entry(name).extensions.get(source) is some(before) {
+      now.student(id).entry(name).extensions.get(source) is some(after)
         and (row_text(before) == row_text(after)
           or corrections.has(
             correction(extension_subject(id, name), row_text(before), row_text(after))
@@ -212,61 +206,66 @@ fn Importer.add_extension(edit self, row: ExtensionRow) {
 
   // A row changes nobody whom it doesn't name, and takes nothing away that it didn't give.
   claim if section_in(row.student, @course) is some(name) {
-    only_changes_rows(@imported.book, old @imported.book, @course.sections.get(name) else [], name)
+    only_changes_rows(
+      @imported.book,
+      old @imported.book,
+      @course.sections.get(name) else [],
+      :section(name),
+    )
   } else {
-    only_changes_rows(@imported.book, old @imported.book, [row.student], none)
+    only_changes_rows(@imported.book, old @imported.book, [row.student], :own)
   }
 
   if @skip_if_left(row.student) { return }
-  section = section_in(row.student, @course)
+  source = source_of(row.student, @course)
   students = students_in(row.student, @course)
   due = due_time(row.assignment, @course)
   if students.is_empty() { _ = row.outcome(due, last: none) }
 
   // Everyone is checked first, so that a wrong row doesn't make a later one look wrong too.
   for id in students {
-    now = row.outcome(due, @entry(id, row.assignment).last_row(section))
-    @check_agrees(section, extension_subject(id, row.assignment), row_text(now))
+    now = row.outcome(due, @entry(id, row.assignment).extensions.get(source))
+    @check_agrees(source, extension_subject(id, row.assignment), row_text(now))
   }
 
-  @save_extensions(students, section, row, due)
+  @save_extensions(students, source, row, due)
 }
 
-// Saves the row as the section's for each of the students, or as their own if `section` is none.
+// Saves the row as that source's, for each of the students.
 fn Importer.save_extensions(
   edit self,
   students: [Text],
-  section: Str?,
+  source: Source,
   row: ExtensionRow,
   due: WallTime,
 ) {
   claim only_adds_records(@imported.book, old @imported.book)
-  claim only_changes_rows(@imported.book, old @imported.book, students, section)
+  claim only_changes_rows(@imported.book, old @imported.book, students, source)
   claim tells_of_extensions(@imported.corrections, @imported.book, old @imported.book)
 
   for id in students {
     invariant only_adds_records(@imported.book, old @imported.book)
-    invariant only_changes_rows(@imported.book, old @imported.book, students, section)
+    invariant only_changes_rows(@imported.book, old @imported.book, students, source)
     invariant tells_of_extensions(@imported.corrections, @imported.book, old @imported.book)
 
     // An extension that has changed has this row's time, so it can't change a second time.
-    invariant every other: Text, name: Text, source: Text? {
-      saved = @imported.book.student(other).entry(name).last_row(source)
-      saved == (old @imported.book).student(other).entry(name).last_row(source)
+    invariant every other: Text, name: Text, from: Source {
+      saved = @imported.book.student(other).entry(name).extensions.get(from)
+      saved == (old @imported.book).student(other).entry(name).extensions.get(from)
         or (saved is some(changed)
           and changed.until == row.until
           and (changed.is_granted or row.until.minutes() <= due.minutes()))
     }
 
     edit entry = @imported.book.entry(id, row.assignment)
-    last = entry.last_row(section)
+    last = entry.extensions.get(source)
     now = row.outcome(due, last)
-    entry.set_row(section, now)
+    entry.set_row(source, now)
 
     subject = extension_subject(id, row.assignment)
     before = last.map(saved => row_text(saved))
     @count(subject, before, row_text(now))
-    @given[(section, subject)] = row_text(now)
+    @given[(source, subject)] = row_text(now)
     if before != row_text(now) {
       @changes.push(Extension { student: id, assignment: row.assignment, until: row.until })
     }
@@ -296,6 +295,10 @@ fn row_text(row: SavedRow) -> Text {
 // The section that a `student` cell names. In a course with none, it's just an unknown student.
 fn section_in(cell: Str, course: Course) -> Str? {
   if course.sections.is_empty() { none } else { cell.strip_prefix("section:") }
+}
+
+fn source_of(cell: Str, course: Course) -> Source {
+  if section_in(cell, course) is some(name) { :section(name) } else { :own }
 }
 
 // The students whom an extension's `student` cell names.
@@ -353,8 +356,8 @@ fn Importer.record(edit self, subject: Str, before: Text?, now: Str) {
 
 // Rows of one run can't correct each other, since nothing says which of them is right. A student's
 // own extension and each of their sections' are separate records, so those rows can differ.
-fn Importer.check_agrees(self, section: Str?, subject: Str, now: Str) {
-  if @given.get((section, subject)) is some(was) and was != now {
+fn Importer.check_agrees(self, source: Source?, subject: Str, now: Str) {
+  if @given.get((source, subject)) is some(was) and was != now {
     fail BadRow { reason: "{subject} is given as both {was} and {now}" }
   }
 }

@@ -16,7 +16,8 @@ test "each kind of row is recorded" {
   imported = first_run()
   expect imported.added == 3 and imported.corrections.is_empty()
   expect anns_entry(imported).submissions[1].mark == 88.5
-  expect anns_entry(imported).extension == WallTime.read("2027-01-16 23:59")
+  expect anns_entry(imported).extensions.keys() == [:own]
+  expect anns_entry(imported).longest_extension() == WallTime.read("2027-01-16 23:59")
 }
 
 test "rows that are already saved change nothing, and a blank mark erases nothing" {
