@@ -148,7 +148,7 @@ test "rows for sections and students agree with the model" (seed: u64) {
     book = imported.book
     expect (imported.added, imported.corrections) == (model.added, model.corrections)
     for id in everyone { expect extension_in(book, id) == model.extension(id) }
-    expect imported.longer.map(kept => "{kept.student} {kept.assignment} {kept.until}")
+    expect imported.longer.map((id, until) => "{id.student} {id.assignment} {until}")
       == model.outlasting().map(id => "{id} hw1 {model.extension(id)}")
   }
 }

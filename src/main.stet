@@ -6,7 +6,7 @@ import ./course { Course }
 import ./folder
 import ./gradebook { Gradebook }
 import ./notes
-import ./records { Extension, Imported, Sheets }
+import ./records { EntryId, Imported, Sheets }
 import ./refusal { Refused }
 import ./reports
 import ./sheets { Sheet }
@@ -157,7 +157,7 @@ fn print_report(
   course: Course,
   book: Gradebook,
   added: Int,
-  longer: [Extension],
+  longer: Map<EntryId, WallTime>,
   skipped: Set<Text>,
 ) {
   claim if succeeds {
@@ -173,14 +173,14 @@ fn report_lines(
   course: Course,
   book: Gradebook,
   added: Int,
-  longer: [Extension],
+  longer: Map<EntryId, WallTime>,
   skipped: Set<Text>,
 ) -> List<Text> {
   // It leaves nothing out.
   claim if book.as_of is some(date) { result.has("As of {date}.") }
   claim every correction in book.unreported { result.has("Corrected {correction}.") }
-  claim every kept in longer {
-    result.has("{kept.student} still has an extension for {kept.assignment} to {kept.until}.")
+  claim every entry, until in longer {
+    result.has("{entry.student} still has an extension for {entry.assignment} to {until}.")
   }
 
   claim every note in book.outbox { result.has("  {folder.note_name(note)}") }
@@ -194,8 +194,8 @@ fn report_lines(
   if book.as_of is some(date) { lines.push("As of {date}.") }
   lines.push("Read {added.with_noun("new record", "new records")}.")
   for correction in book.unreported { lines.push("Corrected {correction}.") }
-  for kept in longer {
-    lines.push("{kept.student} still has an extension for {kept.assignment} to {kept.until}.")
+  for entry, until in longer {
+    lines.push("{entry.student} still has an extension for {entry.assignment} to {until}.")
   }
 
   // They may have left, but their id may also have been changed by mistake.

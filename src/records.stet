@@ -12,14 +12,16 @@ pub data Sheets {
   as_of: WallTime? = none,  // When they were exported, if the professor said.
 }
 
-pub data Extension { student: Text, assignment: Text, until: WallTime }
+// Names one student's entry for one assignment.
+pub data EntryId { student: Text, assignment: Text }
 
 pub data Imported {
   book: Gradebook,
   added: Int = 0,
   corrections: List<Text> = [],  // It describes each saved record that a row replaced.
-  longer: List<Extension> = [],  // The longest extensions that outlast a new or correcting row.
-  skipped: Set<Text> = Set(),    // The students who have left, but had rows.
+  // The longest extension, where it outlasts a changed one.
+  longer: Map<EntryId, WallTime> = Map(),
+  skipped: Set<Text> = Set(),  // The students who have left, but had rows.
 }
 
 type AttemptNumber = Int where it >= 1
@@ -32,13 +34,21 @@ SubmissionRow is csv.Csv
 MarkRow is csv.Csv
 ExtensionRow is csv.Csv
 
-// `given` has what the rows so far have said, by their source, if they're extensions, and their
-// subject. `changes` has each new or correcting row of extensions, once for each of its students.
+// Names one thing that a row can set. Each source's extension is a record of its own.
+type Record =
+  | time(EntryId, AttemptNumber)
+  | mark(EntryId, AttemptNumber)
+  | extension(EntryId, Source)
+
+// A record's saved value, if it has one, and the value that a row gives it. Both are written as the
+// report would write them, and a row changes the record if they differ.
+data Reading { record: Record, before: Text?, now: Text }
+
 type Importer {
   course: read Course,
   imported: Imported,
-  given: Map<(Source?, Text), Text> = Map(),
-  changes: List<Extension> = [],
+  given: Map<Record, Text> = Map(),                    // The values in this run's rows so far.
+  changed_extensions: List<(EntryId, WallTime)> = [],  // Each new or corrected one's row's time.
 }
 
 // Whether every submission, mark and extension is still there, though it may have been corrected or
@@ -94,14 +104,18 @@ spec fn only_changes_rows(
 // Whether each saved extension that has changed has a correction, with its old and new times.
 spec fn tells_of_extensions(corrections: [Text], now: Gradebook, was: Gradebook) -> Bool {
   every id: Text, name: Text, source: Source {
+    record = Record.extension(EntryId { student: id, assignment: name }, source)
     if was.student(id).entry(name).extensions.get(source) is some(before) {
       now.student(id).entry(name).extensions.get(source) is some(after)
         and (row_text(before) == row_text(after)
-          or corrections.has(
-            correction(extension_subject(id, name), row_text(before), row_text(after))
-          ))
+          or corrections.has(correction(record, row_text(before), row_text(after))))
     }
   }
+}
+
+spec fn correction_owed(reading: Reading) -> Text? {
+  was = try reading.before
+  if was == reading.now { none } else { correction(reading.record, was, reading.now) }
 }
 
 // Returns the gradebook with every row in it but those of students who have left, or fails with all
@@ -125,36 +139,33 @@ pub fn read_into(take book: Gradebook, course: Course, files: Sheets) -> Importe
 
   each_row<MarkRow>(files.marks, edit problems, row => {
     invariant only_adds_records(importer.imported.book, old book)
-    invariant only_changes_class(importer.imported.book, old book, course)  // As for the others.
+    invariant only_changes_class(importer.imported.book, old book, course)
 
     importer.add_mark(row)
   })
 
   each_row<ExtensionRow>(files.extensions, edit problems, row => {
     invariant only_adds_records(importer.imported.book, old book)
-    invariant only_changes_class(importer.imported.book, old book, course)  // As for the others.
+    invariant only_changes_class(importer.imported.book, old book, course)
 
     importer.add_extension(row)
   })
 
   problems.refuse_if_any()
   importer.imported.book.as_of = as_of
-  importer.imported.longer = longer_extensions(importer.imported.book, importer.changes)
+  importer.imported.longer = longer_extensions(importer.imported.book, importer.changed_extensions)
   importer.imported
 }
 
-// The longest extension of each student for whom it ends later than one of the changes, in the
-// order of those changes.
-fn longer_extensions(book: Gradebook, changes: [Extension]) -> List<Extension> {
-  var longer = Set<Extension>()
-  for change in changes {
-    entry = book.students.get(change.student)?.entries.get(change.assignment)
-    if entry?.longest_extension() is some(until) and until.minutes() > change.until.minutes() {
-      longer.add(Extension { ..change, until })
-    }
+// The longest extension of each entry in which it ends later than a changed one, in their order.
+fn longer_extensions(book: Gradebook, changed: [(EntryId, WallTime)]) -> Map<EntryId, WallTime> {
+  var longer = Map<EntryId, WallTime>()
+  for (id, until) in changed {
+    longest = saved_entry(book, id)?.longest_extension() else continue
+    if longest.minutes() > until.minutes() { longer[id] = longest }
   }
 
-  longer.keys()
+  longer
 }
 
 fn Importer.add_submission(edit self, row: SubmissionRow) {
@@ -165,12 +176,12 @@ fn Importer.add_submission(edit self, row: SubmissionRow) {
   }
 
   if @skip_if_left(row.student) { return }
-  saved = @entry(row.student, row.assignment).submissions.get(row.attempt)
-  @record(
-    "the time of {row.student}'s attempt {row.attempt} at {row.assignment}",
-    saved.map(submission => submission.handed_in.text_in(@course.zone)),
-    row.submitted.text_in(@course.zone),
-  )
+  id = EntryId { student: row.student, assignment: row.assignment }
+  check_names(id, @course)
+  saved = saved_entry(@imported.book, id)?.submissions.get(row.attempt)
+  before = saved.map(submission => submission.handed_in.text_in(@course.zone))
+  now = row.submitted.text_in(@course.zone)
+  @take_in([Reading { record: :time(id, row.attempt), before, now }])
 
   submission = Submission { handed_in: row.submitted, mark: saved?.mark }
   @imported.book.entry(row.student, row.assignment).submissions[row.attempt] = submission
@@ -184,12 +195,13 @@ fn Importer.add_mark(edit self, row: MarkRow) {
   }
 
   if @skip_if_left(row.student) { return }
-  entry = @entry(row.student, row.assignment)
+  id = EntryId { student: row.student, assignment: row.assignment }
+  check_names(id, @course)
   mark = row.percent else return  // It hasn't been marked yet.
-  attempt = "{row.student}'s attempt {row.attempt} at {row.assignment}"
-  saved = entry.submissions.get(row.attempt)
-    else fail BadRow { reason: "{attempt} has no submission" }
-  @record("the mark for {attempt}", saved.mark.map(percent => "{percent}"), "{mark}")
+  saved = saved_entry(@imported.book, id)?.submissions.get(row.attempt)
+    else fail BadRow { reason: "{attempt_name(id, row.attempt)} has no submission" }
+  before = saved.mark.map(percent => "{percent}")
+  @take_in([Reading { record: :mark(id, row.attempt), before, now: "{mark}" }])
 
   submission = Submission { ..saved, mark }
   @imported.book.entry(row.student, row.assignment).submissions[row.attempt] = submission
@@ -219,77 +231,80 @@ fn Importer.add_extension(edit self, row: ExtensionRow) {
   if @skip_if_left(row.student) { return }
   source = source_of(row.student, @course)
   students = students_in(row.student, @course)
-  due = due_time(row.assignment, @course)
-  if students.is_empty() { _ = row.outcome(due, last: none) }
+  due = @course.assignment(row.assignment)?.due else fail no_such_assignment(row.assignment)
+  ids = students.map(student => EntryId { student, assignment: row.assignment })
+  saved = ids.map(id => saved_entry(@imported.book, id)?.extensions.get(source))
+  row.check_not_early(due, saved)
 
-  // Everyone is checked first, so that a wrong row doesn't make a later one look wrong too.
-  for id in students {
-    now = row.outcome(due, @entry(id, row.assignment).extensions.get(source))
-    @check_agrees(source, extension_subject(id, row.assignment), row_text(now))
-  }
+  outcomes = saved.map(last => row.outcome(due, last))
+  readings = List.filled_by(ids.size, at => Reading {
+    record: :extension(ids[at], source),
+    before: saved[at].map(last => row_text(last)),
+    now: row_text(outcomes[at]),
+  })
 
-  @save_extensions(students, source, row, due)
-}
-
-// Saves the row as that source's, for each of the students.
-fn Importer.save_extensions(
-  edit self,
-  students: [Text],
-  source: Source,
-  row: ExtensionRow,
-  due: WallTime,
-) {
-  claim only_adds_records(@imported.book, old @imported.book)
-  claim only_changes_rows(@imported.book, old @imported.book, students, source)
-  claim tells_of_extensions(@imported.corrections, @imported.book, old @imported.book)
-
-  for id in students {
-    invariant only_adds_records(@imported.book, old @imported.book)
-    invariant only_changes_rows(@imported.book, old @imported.book, students, source)
-    invariant tells_of_extensions(@imported.corrections, @imported.book, old @imported.book)
-
-    // An extension that has changed has this row's time, so it can't change a second time.
-    invariant every other: Text, name: Text, from: Source {
-      saved = @imported.book.student(other).entry(name).extensions.get(from)
-      saved == (old @imported.book).student(other).entry(name).extensions.get(from)
-        or (saved is some(changed)
-          and changed.until == row.until
-          and (changed.is_granted or row.until.minutes() <= due.minutes()))
-    }
-
-    edit entry = @imported.book.entry(id, row.assignment)
-    last = entry.extensions.get(source)
-    now = row.outcome(due, last)
-    entry.set_row(source, now)
-
-    subject = extension_subject(id, row.assignment)
-    before = last.map(saved => row_text(saved))
-    @count(subject, before, row_text(now))
-    @given[(source, subject)] = row_text(now)
-    if before != row_text(now) {
-      @changes.push(Extension { student: id, assignment: row.assignment, until: row.until })
-    }
+  @take_in(readings)
+  for at, id in ids {
+    @imported.book.entry(id.student, id.assignment).set_row(source, outcomes[at])
+    if readings[at].before != readings[at].now { @changed_extensions.push((id, row.until)) }
   }
 }
 
-// What the row comes to, for a student whose last row of the kind was `last`.
-fn ExtensionRow.outcome(self, due: WallTime, last: SavedRow?) -> SavedRow {
-  // Such a date is a slip, unless it was saved before the due date moved.
-  if @until.minutes() < due.minutes() and last?.until != @until {
+// A time before the due date is a slip, unless it was saved before the due date moved. `saved` has
+// the last row from the same source for each student whom this one names, who may be nobody.
+fn ExtensionRow.check_not_early(self, due: WallTime, saved: [SavedRow?]) {
+  is_repeat = not saved.is_empty() and saved.all(last => last?.until == @until)
+  if @until.minutes() < due.minutes() and not is_repeat {
     fail BadRow { reason: "{@until} is before {@assignment} is due, at {due}" }
   }
+}
 
-  // A row that gives no more time withdraws the extension, unless it's that extension's own row.
+// What the row comes to, for a student whose last row from the same source was `last`. One that
+// gives no more time withdraws the extension, unless it's that extension's own row.
+fn ExtensionRow.outcome(self, due: WallTime, last: SavedRow?) -> SavedRow {
   granted = SavedRow { until: @until, is_granted: true }
   SavedRow { until: @until, is_granted: @until.minutes() > due.minutes() or last == granted }
 }
 
-fn extension_subject(student: Str, assignment: Str) -> Text {
-  "{student}'s extension for {assignment}"
+// Returns true if the student's row is to be skipped. An export of the whole term still has the
+// rows of those who have left, and their records are kept as they were in case they come back.
+fn Importer.skip_if_left(edit self, student: Str) -> Bool {
+  has_left = @imported.book.has_left(student, @course)
+  if has_left { @imported.skipped.add(student) }
+  has_left
 }
 
-fn row_text(row: SavedRow) -> Text {
-  if row.is_granted { "{row.until}" } else { "none" }
+// Counts each of one row's records as new or corrected, or fails if an earlier row disagrees. Rows
+// of one run can't correct each other, since nothing says which of them is right.
+fn Importer.take_in(edit self, readings: [Reading]) {
+  claim if succeeds {
+    @imported.corrections
+      == old @imported.corrections + readings.filter_map(reading => correction_owed(reading))
+  } else {
+    @imported.corrections == old @imported.corrections
+  }
+
+  // They're all checked first, so that a wrong row doesn't make a later one look wrong too.
+  for reading in readings {
+    if @given.get(reading.record) is some(was) and was != reading.now {
+      fail BadRow { reason: "{reading.record.name()} is given as both {was} and {reading.now}" }
+    }
+  }
+
+  for reading in readings {
+    @given[reading.record] = reading.now
+    if reading.before is some(was) {
+      if was != reading.now {
+        @imported.corrections.push(correction(reading.record, was, reading.now))
+      }
+    } else {
+      @imported.added += 1
+    }
+  }
+}
+
+fn saved_entry(book: Gradebook, id: EntryId) -> read Entry? {
+  book.students.get(id.student)?.entries.get(id.assignment)
 }
 
 // The section that a `student` cell names. In a course with none, it's just an unknown student.
@@ -321,60 +336,30 @@ fn check_student(cell: Str, course: Course) {
   fail BadRow { reason: "the course has no student \"{cell}\"" }
 }
 
-fn due_time(assignment: Str, course: Course) -> WallTime {
-  course.assignment(assignment)?.due
-    else fail BadRow { reason: "the course has no assignment \"{assignment}\"" }
+fn check_names(id: EntryId, course: Course) {
+  check_student(id.student, course)
+  if course.assignment(id.assignment) is none { fail no_such_assignment(id.assignment) }
 }
 
-// Returns true if the student's row is to be skipped. An export of the whole term still has the
-// rows of those who have left, and their records are kept as they were in case they come back.
-fn Importer.skip_if_left(edit self, student: Str) -> Bool {
-  has_left = @imported.book.has_left(student, @course)
-  if has_left { @imported.skipped.add(student) }
-  has_left
+fn no_such_assignment(name: Str) -> BadRow {
+  BadRow { reason: "the course has no assignment \"{name}\"" }
 }
 
-// What the gradebook has so far. It fails for a name that isn't in the course.
-fn Importer.entry(self, student: Str, assignment: Str) -> Entry {
-  check_student(student, @course)
-  _ = due_time(assignment, @course)
-  @imported.book.students.get(student)?.entries.get(assignment) else Entry {}
-}
-
-// Takes in a row that sets one record to `now`.
-fn Importer.record(edit self, subject: Str, before: Text?, now: Str) {
-  claim if succeeds and before is some(was) and was != now {
-    @imported.corrections == old @imported.corrections + [correction(subject, was, now)]
-  } else {
-    @imported.corrections == old @imported.corrections
-  }
-
-  @check_agrees(none, subject, now)
-  @count(subject, before, now)
-  @given[(none, subject)] = now
-}
-
-// Rows of one run can't correct each other, since nothing says which of them is right. A student's
-// own extension and each of their sections' are separate records, so those rows can differ.
-fn Importer.check_agrees(self, source: Source?, subject: Str, now: Str) {
-  if @given.get((source, subject)) is some(was) and was != now {
-    fail BadRow { reason: "{subject} is given as both {was} and {now}" }
+// What the report and the refusals call it.
+fn Record.name(self) -> Text {
+  match self {
+    :time(id, attempt) => "the time of {attempt_name(id, attempt)}"
+    :mark(id, attempt) => "the mark for {attempt_name(id, attempt)}"
+    :extension(id, _) => "{id.student}'s extension for {id.assignment}"
   }
 }
 
-fn correction(subject: Str, was: Str, now: Str) -> Text { "{subject}, from {was} to {now}" }
+fn attempt_name(id: EntryId, attempt: AttemptNumber) -> Text {
+  "{id.student}'s attempt {attempt} at {id.assignment}"
+}
 
-// Counts a record as new or as corrected.
-fn Importer.count(edit self, subject: Str, before: Text?, now: Str) {
-  claim if before is some(was) and was != now {
-    @imported.corrections == old @imported.corrections + [correction(subject, was, now)]
-  } else {
-    @imported.corrections == old @imported.corrections
-  }
+fn correction(record: Record, was: Str, now: Str) -> Text { "{record.name()}, from {was} to {now}" }
 
-  if before is some(was) {
-    if was != now { @imported.corrections.push(correction(subject, was, now)) }
-  } else {
-    @imported.added += 1
-  }
+fn row_text(row: SavedRow) -> Text {
+  if row.is_granted { "{row.until}" } else { "none" }
 }

@@ -203,6 +203,6 @@ test "a longer extension is pointed out for each assignment that it's on" {
   rows = "section:tue,hw1,2027-02-20 23:59\nsection:tue,hw2,2027-02-20 23:59"
   book = read_into(Gradebook {}, with_sections(), given(extensions: rows)).book
   shorter = given(extensions: "ann,hw2,2027-02-18 23:59\nann,hw1,2027-02-18 23:59")
-  expect read_into(book, with_sections(), shorter).longer.map(kept => kept.assignment)
+  expect read_into(book, with_sections(), shorter).longer.map((id, _) => id.assignment)
     == ["hw2", "hw1"]
 }
