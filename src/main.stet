@@ -6,6 +6,7 @@ import ./course { Course }
 import ./folder
 import ./gradebook { Gradebook }
 import ./notes
+import ./reallocation
 import ./records { EntryId, Imported, Sheets }
 import ./refusal { Refused }
 import ./reports
@@ -19,11 +20,11 @@ claim before folder.save_gradebook(_, book) {
     and last records.read_into returned imported
     and records.only_adds_records(imported.book, saved)
     and records.only_changes_class(imported.book, saved, course)
-    and notes.are_updated(book, imported.book, saved, course)
-    and (notes.are_all_notes(book.outbox, imported.book, saved, course)
+    and reallocation.are_updated(book, imported.book, saved, course)
+    and (reallocation.are_all_notes(book.outbox, imported.book, saved, course)
       or (book.outbox.is_empty()
         and last folder.write_notes(_, written) returned _
-        and notes.are_all_notes(written, imported.book, saved, course)))
+        and reallocation.are_all_notes(written, imported.book, saved, course)))
 }
 
 // Notes and corrections stay saved until they've been reported, or nobody would know of them.
@@ -41,7 +42,7 @@ spec fn has_all_news(
   saved: Gradebook,
   course: Course,
 ) -> Bool {
-  notes.are_all_notes(book.outbox, imported.book, saved, course)
+  reallocation.are_all_notes(book.outbox, imported.book, saved, course)
     and book.unreported == saved.unreported + imported.corrections
 }
 
@@ -132,7 +133,7 @@ fn update(course_folder: Path, inputs: Inputs) {
   _lock = io.lock("{course_folder}/")
   (course, saved) = folder.load(course_folder)
   var imported = records.read_into(saved, course, rows)
-  if not notes.reallocate_all(edit imported.book, saved, course).is_empty() {
+  if not reallocation.reallocate_all(edit imported.book, saved, course).is_empty() {
     folder.check_batch_is_new(course_folder, imported.book.last_batch)
   }
 
