@@ -7,7 +7,7 @@ import ./folder
 import ./gradebook { Gradebook }
 import ./notes
 import ./reallocation
-import ./records { EntryId, Imported, Sheets }
+import ./records { Imported, Sheets }
 import ./refusal { Refused }
 import ./reports
 import ./sheets { Sheet }
@@ -32,8 +32,8 @@ claim before folder.save_gradebook(_, book) {
   last folder.load returned (course, saved)
     and last records.read_into returned imported
     and (has_all_news(book, imported, saved, course)
-      or (last print_report(_, reported, _, _, _) returned _
-        and has_all_news(reported, imported, saved, course)))
+      or (last reports.print_update(_, reported) returned _
+        and has_all_news(reported.book, imported, saved, course)))
 }
 
 spec fn has_all_news(
@@ -143,7 +143,7 @@ fn update(course_folder: Path, inputs: Inputs) {
   // There may also be notes and corrections from a run that was cut short.
   {
     folder.write_notes(course_folder, imported.book.outbox)
-    print_report(course, imported.book, imported.added, imported.longer, imported.skipped)
+    reports.print_update(course, imported)
     if not imported.book.outbox.is_empty() or not imported.book.unreported.is_empty() {
       imported.book.outbox.clear()
       imported.book.unreported.clear()
@@ -152,69 +152,6 @@ fn update(course_folder: Path, inputs: Inputs) {
   } catch cause {
     fail Unfinished { cause }
   }
-}
-
-fn print_report(
-  course: Course,
-  book: Gradebook,
-  added: Int,
-  longer: Map<EntryId, WallTime>,
-  skipped: Set<Text>,
-) {
-  claim if succeeds {
-    any io.write_stdout(text) returned _ {
-      text == "{report_lines(course, book, added, longer, skipped).join("\n")}\n".bytes
-    }
-  }
-
-  io.write_stdout("{report_lines(course, book, added, longer, skipped).join("\n")}\n")
-}
-
-fn report_lines(
-  course: Course,
-  book: Gradebook,
-  added: Int,
-  longer: Map<EntryId, WallTime>,
-  skipped: Set<Text>,
-) -> List<Text> {
-  // It leaves nothing out.
-  claim if book.as_of is some(date) { result.has("As of {date}.") }
-  claim every correction in book.unreported { result.has("Corrected {correction}.") }
-  claim every entry, until in longer {
-    result.has("{entry.student} still has an extension for {entry.assignment} to {until}.")
-  }
-
-  claim every note in book.outbox { result.has("  {folder.note_name(note)}") }
-  claim every id, _ in book.students {
-    if book.has_left(id, course) {
-      result.has("Left out {id}, who has records but isn't in course.json.")
-    }
-  }
-
-  var lines = List<Text>()
-  if book.as_of is some(date) { lines.push("As of {date}.") }
-  lines.push("Read {added.with_noun("new record", "new records")}.")
-  for correction in book.unreported { lines.push("Corrected {correction}.") }
-  for entry, until in longer {
-    lines.push("{entry.student} still has an extension for {entry.assignment} to {until}.")
-  }
-
-  // They may have left, but their id may also have been changed by mistake.
-  for id, _ in book.students {
-    if book.has_left(id, course) {
-      lines.push("Left out {id}, who has records but isn't in course.json.")
-      if skipped.has(id) { lines.push("Skipped {id}'s rows.") }
-    }
-  }
-
-  if book.outbox.is_empty() {
-    lines.push("Nobody's standing changed.")
-  } else {
-    lines.push("Wrote {book.outbox.size.with_noun("note", "notes")}:")
-    for note in book.outbox { lines.push("  {folder.note_name(note)}") }
-  }
-
-  lines
 }
 
 fn run(command: Command) {

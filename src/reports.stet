@@ -1,12 +1,68 @@
-// What `show` and `grades` print.
+// What `update`, `show` and `grades` print.
 import csv
+import io
 import ./course { Course }
 import ./figures
+import ./folder
 import ./gradebook { Gradebook }
+import ./records { Imported }
 import ./refusal { refused }
 import ./review { Review }
 import ./scoring
 import ./statement
+
+// `imported.book` is the gradebook that was saved, with the notes and corrections that are waiting.
+pub fn print_update(course: Course, imported: Imported) {
+  claim if succeeds {
+    any io.write_stdout(text) returned _ {
+      text == "{update_lines(course, imported).join("\n")}\n".bytes
+    }
+  }
+
+  io.write_stdout("{update_lines(course, imported).join("\n")}\n")
+}
+
+fn update_lines(course: Course, imported: Imported) -> List<Text> {
+  // It leaves nothing out.
+  claim if imported.book.as_of is some(date) { result.has("As of {date}.") }
+  claim every correction in imported.book.unreported { result.has("Corrected {correction}.") }
+  claim every entry, until in imported.longer {
+    result.has("{entry.student} still has an extension for {entry.assignment} to {until}.")
+  }
+
+  claim every note in imported.book.outbox { result.has("  {folder.note_name(note)}") }
+  claim every id, _ in imported.book.students {
+    if imported.book.has_left(id, course) {
+      result.has("Left out {id}, who has records but isn't in course.json.")
+    }
+  }
+
+  book = imported.book
+  var lines = List<Text>()
+  if book.as_of is some(date) { lines.push("As of {date}.") }
+  lines.push("Read {imported.added.with_noun("new record", "new records")}.")
+  for correction in book.unreported { lines.push("Corrected {correction}.") }
+  for entry, until in imported.longer {
+    lines.push("{entry.student} still has an extension for {entry.assignment} to {until}.")
+  }
+
+  // They may have left, but their id may also have been changed by mistake.
+  for id, _ in book.students {
+    if book.has_left(id, course) {
+      lines.push("Left out {id}, who has records but isn't in course.json.")
+      if imported.skipped.has(id) { lines.push("Skipped {id}'s rows.") }
+    }
+  }
+
+  if book.outbox.is_empty() {
+    lines.push("Nobody's standing changed.")
+  } else {
+    lines.push("Wrote {book.outbox.size.with_noun("note", "notes")}:")
+    for note in book.outbox { lines.push("  {folder.note_name(note)}") }
+  }
+
+  lines
+}
 
 pub fn student(course: Course, book: Gradebook, id: Str) -> Text {
   if not course.students.has(id) { fail refused("the course has no student \"{id}\"") }
