@@ -3,31 +3,30 @@ import io
 import json
 import ./course { Course }
 import ./gradebook { Gradebook, Note }
-import ./refusal { Refused, refused }
+import ./refusal { refused }
 
 pub fn load(folder: Path) -> (Course, Gradebook) {
   book = load_gradebook(folder)
   source = io.read("{folder}/course.json")
-  policy = Course.parse(source) catch e { fail refused("course.json: {e.reason}") }
-  if book.lost_assignment(policy) is some(name) {
+  course = Course.parse(source) catch e { fail refused("course.json: {e.reason}") }
+  if book.lost_assignment(course) is some(name) {
     fail refused(
       "course.json: \"{name}\" has records, so it has to stay. To cancel it, give it a weight of 0"
     )
   }
 
-  (policy, book)
+  (course, book)
 }
 
-// It's refused if notes/ shows that the gradebook was lost, or replaced by an older one.
-pub fn load_gradebook(folder: Path) -> Gradebook {
+// Fails as `load` would if the gradebook is lost, older or damaged, which only reading it can show.
+pub fn check_gradebook(folder: Path) { _ = load_gradebook(folder) }
+
+fn load_gradebook(folder: Path) -> Gradebook {
   // An update saves the gradebook before it makes a batch's folder. So with the folders listed
   // first, one that's running now can't make the gradebook look old.
-  batches = batches_in_notes(folder)
+  found = list_numbered(folder)
   book = read_gradebook(folder)
-  if batches.filter(batch => batch > book.last_batch).min() is some(batch) {
-    fail newer_notes(batch)
-  }
-
+  check_numbered(found, book, new_notes: [])
   book
 }
 
@@ -48,32 +47,37 @@ fn batch_name(batch: Int) -> Text { batch.zero_pad(3) }
 // The note's file, from the course's folder.
 pub fn note_name(note: Note) -> Text { "notes/{batch_name(note.batch)}/{note.student}.txt" }
 
-// The batches that have a folder, or a link in its place.
-fn batches_in_notes(folder: Path) -> List<Int> {
+// Something in notes/ that has a batch's name. A link counts as a folder.
+data Numbered { batch: Int, is_folder: Bool }
+
+fn list_numbered(folder: Path) -> List<Numbered> {
   entries = io.list("{folder}/notes") catch io.Error { reason: :missing | :not_folder, .. } {
     return []
   }
 
   entries.filter_map(entry => {
     batch = try entry.name.to_int()
-    if entry.name == batch_name(batch) and entry.stat.kind is :folder | :link {
-      batch
-    } else {
-      none
-    }
+    if entry.name != batch_name(batch) { return none }
+    Numbered { batch, is_folder: entry.stat.kind is :folder | :link }
   })
 }
 
-fn newer_notes(batch: Int) -> Refused {
-  name = batch_name(batch)
-  refused(
+// A folder that's later than the gradebook's last shows that the gradebook was lost, or replaced by
+// an older one. A file shows nothing, so it only matters if it's where new notes have to go.
+fn check_numbered(found: [Numbered], saved: Gradebook, new_notes: [Note]) {
+  newer = found.filter(one => {
+    if one.is_folder { one.batch > saved.last_batch } else { one.batch == new_notes.first()?.batch }
+  })
+
+  name = batch_name(newer.map(one => one.batch).min() else return)
+  fail refused(
     "notes/{name} is newer than the gradebook. Restore gradebook.json, or move the newer notes away"
   )
 }
 
-// Loading only looks for folders, but a file with a new batch's name would be in the way too.
-pub fn check_batch_is_new(folder: Path, batch: Int) {
-  if io.exists("{folder}/notes/{batch_name(batch)}") { fail newer_notes(batch) }
+// `new_notes` are the batch that follows the last of the gradebook that was loaded.
+pub fn check_room_for(folder: Path, saved: Gradebook, new_notes: [Note]) {
+  check_numbered(list_numbered(folder), saved, new_notes)
 }
 
 // Writing a note again gives the same file, so this can be repeated after a crash.

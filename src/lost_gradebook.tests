@@ -55,6 +55,13 @@ test "a file where the next folder of notes would go stops just that update" wit
   })
 }
 
+test "a file with another batch's name stops nothing" with scenarios {
+  with_sample(() => {
+    write_file("c/notes/{each("000", "002")}", "")
+    expect run_command(first_update).exit_code == 0
+  })
+}
+
 test "an update that's running or was cut short doesn't make the gradebook look old"
     with scenarios {
   set_time_limit(120s)

@@ -109,6 +109,20 @@ fn read_sheets(files: [cli.File]) -> List<Sheet> {
   })
 }
 
+// This comes before the lock is taken, so a file that's slow to read holds up no other run, and one
+// that's missing is named even if the course's folder is missing too.
+fn read_inputs(inputs: Inputs, course_folder: Path) -> Sheets {
+  Sheets {
+    submissions: read_sheets(inputs.submissions),
+    marks: read_sheets(inputs.marks),
+    extensions: read_sheets(inputs.extensions),
+    as_of: inputs.as_of,
+  } catch unreadable {
+    folder.check_gradebook(course_folder)  // Its problems come before any other.
+    fail unreadable
+  }
+}
+
 fn update(course_folder: Path, inputs: Inputs) {
   // A run that succeeds has saved its work, and has nothing left to write or report.
   claim if succeeds {
@@ -120,51 +134,44 @@ fn update(course_folder: Path, inputs: Inputs) {
   // A run that's refused has saved nothing.
   claim if fails Refused(_) { folder.save_gradebook never called }
 
-  rows = Sheets {
-    submissions: read_sheets(inputs.submissions),
-    marks: read_sheets(inputs.marks),
-    extensions: read_sheets(inputs.extensions),
-    as_of: inputs.as_of,
-  } catch e {
-    _ = folder.load_gradebook(course_folder)  // A lost gradebook comes before any other problem.
-    fail e
-  }
-
+  rows = read_inputs(inputs, course_folder)
   _lock = io.lock("{course_folder}/")
   (course, saved) = folder.load(course_folder)
+
   var imported = records.read_into(saved, course, rows)
-  if not reallocation.reallocate_all(edit imported.book, saved, course).is_empty() {
-    folder.check_batch_is_new(course_folder, imported.book.last_batch)
-  }
-
+  new_notes = reallocation.reallocate_all(edit imported.book, saved, course)
   imported.book.unreported.extend(imported.corrections)
-  folder.save_gradebook(course_folder, imported.book)
 
-  // There may also be notes and corrections from a run that was cut short.
-  {
-    folder.write_notes(course_folder, imported.book.outbox)
-    reports.print_update(course, imported)
-    if not imported.book.outbox.is_empty() or not imported.book.unreported.is_empty() {
-      imported.book.outbox.clear()
-      imported.book.unreported.clear()
-      folder.save_gradebook(course_folder, imported.book)
-    }
-  } catch cause {
-    fail Unfinished { cause }
-  }
+  folder.check_room_for(course_folder, saved, new_notes)
+  folder.save_gradebook(course_folder, imported.book)
+  deliver_news(course_folder, course, imported) catch cause { fail Unfinished { cause } }
+}
+
+// Writes the notes and prints the report, and only then takes them out of the saved gradebook. They
+// may include notes and corrections from a run that was cut short.
+fn deliver_news(course_folder: Path, course: Course, take imported: Imported) {
+  folder.write_notes(course_folder, imported.book.outbox)
+  reports.print_update(course, imported)
+  if imported.book.outbox.is_empty() and imported.book.unreported.is_empty() { return }
+
+  folder.save_gradebook(course_folder, Gradebook {
+    ..take imported.book,
+    outbox: [],
+    unreported: [],
+  })
 }
 
 fn run(command: Command) {
   match command {
-    :update(course, inputs) => update(course.path(), inputs)
-    :show(course, id) => {
-      (policy, book) = folder.load(course.path())
-      text = reports.student(policy, book, id)
+    :update(course_folder, inputs) => update(course_folder.path(), inputs)
+    :show(course_folder, id) => {
+      (course, book) = folder.load(course_folder.path())
+      text = reports.student(course, book, id)
       io.with_stdout(print => print(text))
     }
-    :grades(course) => {
-      (policy, book) = folder.load(course.path())
-      text = reports.grades(policy, book)
+    :grades(course_folder) => {
+      (course, book) = folder.load(course_folder.path())
+      text = reports.grades(course, book)
       io.with_stdout(print => print(text))
     }
   }
