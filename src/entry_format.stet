@@ -11,11 +11,15 @@ data EntryInFile {
 
 pub EntryInFile is Json { omits_defaults = true }
 
+spec fn has_own_row(saved: EntryInFile, row: SavedRow?) -> Bool {
+  row?.until == (saved.extension else saved.withdrawal)
+    and (row?.is_granted == true) == (saved.extension is not none)
+}
+
 // Whether the two have the same submissions, and the same row from every source.
 spec fn means(saved: EntryInFile, entry: Entry) -> Bool {
   identical(saved.submissions, entry.submissions)
-    and entry.extensions.get(:own)?.until == (saved.extension else saved.withdrawal)
-    and (entry.extensions.get(:own)?.is_granted == true) == (saved.extension is not none)
+    and has_own_row(saved, entry.extensions.get(:own))
     and every name: Text {
       entry.extensions.get(:section(name)) == saved.section_rows.get(name)
     }
@@ -27,6 +31,17 @@ pub Entry is StandIn {
 
     var saved = EntryInFile { submissions: @submissions }
     for source, row in @extensions {
+      invariant every name: Text {
+        saved.section_rows.get(name)
+          == if _rest.has(:section(name)) { none } else { @extensions.get(:section(name)) }
+      }
+
+      invariant if _rest.has(:own) {
+        saved.extension is none and saved.withdrawal is none
+      } else {
+        has_own_row(saved, @extensions.get(:own))
+      }
+
       match source {
         :own if row.is_granted => saved.extension = row.until
         :own => saved.withdrawal = row.until

@@ -245,6 +245,8 @@ fn Importer.add_extension(edit self, row: ExtensionRow) {
 
   @take_in(readings)
   for at, id in ids {
+    invariant only_changes_rows(@imported.book, old @imported.book, students, source)
+
     @imported.book.entry(id.student, id.assignment).set_row(source, outcomes[at])
     if readings[at].before != readings[at].now { @changed_extensions.push((id, row.until)) }
   }
