@@ -146,7 +146,7 @@ pub fn read_into(take book: Gradebook, course: Course, files: Sheets) -> Importe
 
   each_row<ExtensionRow>(files.extensions, edit problems, row => {
     invariant only_adds_records(importer.imported.book, old book)
-    invariant only_changes_class(importer.imported.book, old book, course)
+    invariant only_changes_class(importer.imported.book, old book, course)  // As for any other row.
 
     importer.add_extension(row)
   })
