@@ -55,8 +55,7 @@ fn parse(text: Str) -> zone.ParsedTime? {
 fn without_leap_second(text: Str) -> Text {
   start = 1 + (text.find_in(date_end) else return text)
   end = text.skip(start, clock_chars)
-  digits = text[start..end].replace(":", "")
-  if digits.size != 6 or not text[..end].ends_with("60") { return text }
+  if not text[..end].ends_with("60") or text[start..end].replace(":", "").size != 6 { return text }
   "{text[..end - 2]}59{text[end..]}"
 }
 
