@@ -3,6 +3,19 @@ import server/scenarios { read_file, run_command, write_file }
 import ./course_files { CourseFile, Listed }
 import ./scenes { extend, printed, refusal, with_course, with_sample, write_course }
 
+// The first version had no withdrawals, and saved one as an extension to the due date.
+test "a gradebook from the first version opens, with its extensions" with scenarios {
+  with_sample(() => {
+    write_file(
+      "c/gradebook.json",
+      `{"students":{"ann":{"entries":{"hw1":{"submissions":[[1,{"handed_in":"2027-01-19 10:00","mark":80.00}]],"extension":"2027-01-18 23:59"},"hw2":{"submissions":[],"extension":"2027-02-15 23:59"}},"standing":{"places":{"hw1":{"days":1,"score":80000000}},"days_left":4,"total":16.00}}},"last_batch":1,"outbox":[]}`,
+    )
+
+    expect extend(["ann,hw1,2027-01-18 23:59", "ann,hw2,2027-02-15 23:59"])
+      == printed(["Read 0 new records.", "Nobody's standing changed."])
+  })
+}
+
 test "a gradebook from before there were dates opens, and can be given one" with scenarios {
   with_sample(() => {
     write_file(

@@ -15,11 +15,11 @@ pub data Sheets {
 // Names one student's entry for one assignment.
 pub data EntryId { student: Text, assignment: Text }
 
+// `longer` has the longest extension of each entry in which that outlasts a new or corrected one.
 pub data Imported {
   book: Gradebook,
   added: Int = 0,
   corrections: List<Text> = [],  // It describes each saved record that a row replaced.
-  // The longest extension, where it outlasts a changed one.
   longer: Map<EntryId, WallTime> = Map(),
   skipped: Set<Text> = Set(),  // The students who have left, but had rows.
 }
@@ -44,11 +44,13 @@ type Record =
 // report would write them, and a row changes the record if they differ.
 data Reading { record: Record, before: Text?, now: Text }
 
+// `given` has the value that this run's rows have given each record so far. `changed_extensions`
+// has each extension that they added or corrected, with the time in its row.
 type Importer {
   course: read Course,
   imported: Imported,
-  given: Map<Record, Text> = Map(),                    // The values in this run's rows so far.
-  changed_extensions: List<(EntryId, WallTime)> = [],  // Each new or corrected one's row's time.
+  given: Map<Record, Text> = Map(),
+  changed_extensions: List<(EntryId, WallTime)> = [],
 }
 
 // Whether every submission, mark and extension is still there, though it may have been corrected or
@@ -157,7 +159,7 @@ pub fn read_into(take book: Gradebook, course: Course, files: Sheets) -> Importe
   importer.imported
 }
 
-// The longest extension of each entry in which it ends later than a changed one, in their order.
+// They come in the order of the changes that they outlast.
 fn longer_extensions(book: Gradebook, changed: [(EntryId, WallTime)]) -> Map<EntryId, WallTime> {
   var longer = Map<EntryId, WallTime>()
   for (id, until) in changed {
