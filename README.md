@@ -1,20 +1,70 @@
 # latedays
 
-Keeps a course's free late days across the term. Each run reads new submissions, marks and
-extensions into a saved gradebook, moves every student's days to where they save the most credit,
-and writes a private note to each student whose standing changed.
+latedays is a command for a professor who gives each student some free late days.
 
-## Try it
+Late work normally loses part of its mark, and loses more for each day that it's late. A **free late
+day** cancels one day of lateness on one assignment. Each student has only a few for the whole term, so
+it matters where they're spent, and the best choice changes as more work is marked.
 
-Build it with `stet build`, which writes tmp/main. Then, from the project's top:
+This program makes the choice for them. Each time you run it, it reads new submissions, marks and
+extensions into a saved gradebook, and moves every student's free days to where they give the highest
+total. It then writes a private note to each student whose standing changed, such as by a new score or
+a day that moved, to say where their days are and why.
 
-    tmp/main update example --as-of "2027-03-14 09:00" -s example/march-submissions.csv -m example/march-marks.csv
-    tmp/main update example --as-of "2027-05-10 09:00" -s example/may-submissions.csv -m example/may-marks.csv -e example/may-extensions.csv
-    cat example/notes/002/ann.txt
-    tmp/main show example bob
-    tmp/main grades example
+## An example
 
-Ann's note says, among other things:
+Build the program with `stet build`, which writes tmp/main. Run the commands below from the project's
+top.
+
+A course is a folder with a course.json in it. The one in [example/](example/course.json) has three
+students, who have 5 free days each. It has three homeworks, of which one is dropped, and a
+project that weighs as much as all three. Work loses 10% of its mark for one day late, 25% for two, 50%
+for three and all of it after that.
+
+In March, you export the work so far. example/march-submissions.csv begins like this:
+
+    student,assignment,attempt,submitted
+    ann,hw1,1,2027-02-01 10:15
+    ann,hw2,1,2027-02-19 22:40
+    ann,hw2,2,2027-02-21 18:05
+
+The marks for those attempts begin example/march-marks.csv:
+
+    student,assignment,attempt,percent
+    ann,hw1,1,80
+    ann,hw2,1,60
+    ann,hw2,2,95
+
+`update` reads both files. Its `--as-of` says when you exported them.
+
+    $ tmp/main update example --as-of "2027-03-14 09:00" -s example/march-submissions.csv -m example/march-marks.csv
+    As of 2027-03-14 09:00.
+    Read 18 new records.
+    Wrote 3 notes:
+      notes/001/ann.txt
+      notes/001/bob.txt
+      notes/001/cy.txt
+
+Ann was three days late with hw1, and two with her better attempt at hw2, so her five days cover both.
+In May she hands in the project three days late, and Bob is granted an extension for hw2.
+
+    $ tmp/main update example --as-of "2027-05-10 09:00" -s example/may-submissions.csv -m example/may-marks.csv -e example/may-extensions.csv
+    As of 2027-05-10 09:00.
+    Read 7 new records.
+    Wrote 3 notes:
+      notes/002/ann.txt
+      notes/002/bob.txt
+      notes/002/cy.txt
+
+Her days now save more on the project, so three of them move there, and hw1 becomes her dropped score.
+Her note begins as follows, and goes on to explain each assignment.
+
+    $ head -n 13 example/notes/002/ann.txt
+    CS 101: late days for ann
+
+    You have spent 5 of your 5 free days, and have 0 left.
+    As of 2027-05-10 09:00, your total is 87.8%.
+    So far, 100% of the course is counted.
 
     What changed
       hw1 went from 80% to 40%.
@@ -24,9 +74,22 @@ Ann's note says, among other things:
       Your total went from 87.5% to 87.8%.
       With your days left as they were, your total would be 64%.
 
-A course is a folder. You write its course.json, and `update` keeps gradebook.json and notes/ beside
-that. Each run's notes go in a new numbered folder, one file for each student, for you to send. Only
-you can read those files. `show` explains one student's days, and `grades` prints everyone's as CSV.
+`grades` prints the whole class as CSV.
+
+    $ tmp/main grades example
+    student,total,days left,dropped,counted,days waiting,hw1 score,hw1 days,hw2 score,hw2 days,hw3 score,hw3 days,project score,project days
+    ann,87.80,0,hw1,100.00,0,40.00,0,95.00,2,74.00,0,90.00,3
+    bob,86.30,5,hw3,100.00,0,88.00,0,91.50,0,79.00,0,84.00,0
+    cy,83.20,5,hw3,100.00,0,97.00,0,85.00,0,0.00,0,78.00,0
+
+Bob has all five days left, because his extension gave back the two that he had spent on hw2. Cy never
+handed in hw3, so it scores 0 and is dropped. To have one student's days explained, run
+`tmp/main show example bob`. To start again, remove example/gradebook.json and example/notes.
+
+## The course's folder
+
+You write course.json, and `update` keeps gradebook.json and notes/ beside it. Each run's notes go in a
+new numbered folder, with one file for each student, for you to send. Only you can read those files.
 
 If notes/ has a numbered folder that's later than the gradebook's last, the gradebook has been lost or
 replaced by an older copy. All three commands then refuse to run, and name the lowest such folder.
@@ -49,7 +112,7 @@ Start from [example/course.json](example/course.json). After you edit it, run `u
 
 ## Input files
 
-They're CSV with a header line. Other columns are ignored, and each option can be repeated.
+The input files are CSV with a header line. Other columns are ignored, and each option can be repeated.
 
 | Option | Columns |
 |-|-|
@@ -105,7 +168,7 @@ A student can have an extension of their own and one from each section, and **th
   section to list only them, read its withdrawal, and put the list back. If they're still in the
   section, reading the row that granted it gives it to them again.
 - One run can have a student's row beside their sections', in any order, so one file can do for the
-  whole term. Two rows that disagree for the same student, or for the same section, are refused.
+  whole term. Those are separate records, so their times can differ.
 
 A row that changes a saved extension gets a `Corrected` line for each student whose copy it changes, in
 the section's order. That has the old and new times of that extension, whether or not it's the longest.
@@ -153,82 +216,118 @@ In `grades`, missing work scores `0.00`. Work that's left out, and no total, are
   date is late enough, everyone who didn't hand it in gets a note.
 - **The zone `EST` has no summer time.** Use a place's name, such as `America/New_York`.
 
-## What's proved, and what's tested
+## Speed
 
-**Proved.** Whenever `update` saves the gradebook, these hold for each student in the course:
+The time that a run takes depends on the allowance, as well as on the size of the class. With 5,000
+students and 30 assignments, `grades` took half a second with 5 free days, and 13 seconds with 366.
+`update` does the same work, and also reads the rows and writes the notes.
 
-- Their scores come from all of their marked attempts, with the course's weights, penalties, caps and
-  drop. Lateness is counted exactly, from the due date or the end of the longest extension that they
-  still have.
-- If the course has a date, exactly the right work is listed as missing. Open and waiting work has no
-  weight, takes no days and is never dropped.
-- They spend no more than their allowance, or than any assignment's cap.
-- No other placing of days within those limits, and no other allowed drop, gives a higher total. That
-  includes leaving the days where they were.
-- A day is only spent where some attempt is late by that day. In the run in which an extension moves
-  their deadline later, it has to be the attempt that counts.
-- On a tie, their days stay where they were, except for any that a cap or the last rule gives back. If
-  the rest no longer fit the allowance, they may move too.
-- Once all of their work is marked or missing, their total is exactly what it would be without a date.
-  Their days may still sit elsewhere, since a tie leaves them where earlier runs put them.
-- They get one note if their standing changed, and none otherwise. It's worded from the course and
-  their own records, and from nobody else's.
+## What's proved, and what's only tested
 
-It's also proved that:
+What's proved has been checked by Stet's prover for every input. What's only tested has been tried on
+examples, many of them drawn at random.
 
+### The promises of SPEC.md
+
+These are proved for each student in the course, whenever `update` saves the gradebook:
+
+- **They spend no more whole days than their allowance, or than any assignment's cap.**
+- **Moving their days never gives a lower total than leaving them would.** In fact, no other placing of
+  days within those limits, and no other allowed drop, gives a higher one.
+- **A tie leaves their days where they were,** except for any that a cap or the next promise gives back.
+  If the rest no longer fit the allowance, they may move too.
+- **An extension never uses up a free day.** A day is only spent where some attempt is late by that day,
+  counting from the end of their longest extension. In the run in which an extension moves their
+  deadline later, it has to be the attempt that counts.
+- **They get one note if their standing changed, and none otherwise.** It's worded from the course and
+  their own records, and from nobody else's. That what it says is true is only tested.
+
+The proofs begin once course.json and gradebook.json have been read, and end where the gradebook and
+the notes are handed over to be written. They take dates and time zones on trust, and don't show that a
+run finishes or that valid input is accepted. The ranges of marks, weights and days, the order of
+penalty steps and the form of ids and names are checked whenever they're read.
+
+### Scores and totals
+
+It's proved that:
+
+- a student's scores come from all of their marked attempts, with the course's weights, penalties, caps
+  and drop, and that lateness is counted exactly from their own deadline;
 - the date that's saved and used is the one on the command line, or else the one that was saved before;
+- if there's a date, exactly the right work is listed as missing, and open and waiting work has no
+  weight, takes no days and is never dropped;
+- once all of a student's work is marked or missing, their total is exactly what it would be without a
+  date. Their days may still sit elsewhere, since a tie leaves them where earlier runs put them.
+
+It's only tested that:
+
+- as few days as possible move when some must;
+- an extension, a better mark or another attempt never lowers a total at the same date, apart from a
+  first mark once there's a date;
+- earlier work is never more days late than later work, even as the clocks change. That's tried at each
+  kind of change that any zone has from 2010 to 2030.
+
+### Reading rows
+
+It's proved that:
+
 - the whole text of every file on the command line is handed to the code that reads rows;
 - no submission or mark is deleted, and an extension is at most corrected or marked as withdrawn;
-- a section's row changes nothing for anyone outside the section. For those in it, it leaves alone
-  their submissions, their marks, their own extensions and what other sections gave them;
-- a student's own row of extensions changes nothing for anyone else, and leaves alone their submissions,
-  their marks and all that their sections gave them;
-- as a row of extensions is read, each saved extension whose time it changes, or that it withdraws or
-  gives back, gets a correction. How the times are written, and that later rows of the run leave the
-  correction in the list, are only tested;
+- a row of extensions changes nothing for anyone but the student, or the section's students, that it
+  names. For them, it changes only their own extensions or only what that section gave, as the case may
+  be;
+- as such a row is read, each saved extension that it changes, withdraws or gives back gets a
+  correction;
 - a student who isn't in the course keeps exactly the records and the standing that they had, and gets
-  no new note;
+  no new note.
+
+It's only tested that:
+
+- every row is reached, the saved times, marks and extensions are the ones that your rows gave, and a
+  record only changes when a row says so;
+- every wrong row is found, and is listed once;
+- a section's row is matched to the right section, reaches each student there, and is then scored and
+  worded like a student's own;
+- a run's new records and corrections are exactly what changed, with the right times, and the right
+  students are said to still have an extension;
+- the order of a run's extension rows changes no deadline, and reading the last run's rows again changes
+  nothing;
+- a run with the rows of a student who has left gives the same gradebook and notes as one without.
+
+### Saving and reporting
+
+It's proved that:
+
+- a run that's refused has saved nothing, and every problem that it's refused for is handed over to be
+  printed;
 - a note is saved before it's written, and stays saved until writing it has succeeded;
-- notes, and the corrections that were found, stay saved until a report of them all has been printed;
-- a run that's refused has saved nothing, and every problem that it's refused for is handed over to
-  be printed.
+- notes, and the corrections that were found, stay saved until a report of them all has been printed.
 
-**Where the proofs stop.** They begin once course.json and gradebook.json have been read, and end
-where the gradebook and the notes are handed over to be written. They don't show that the saved times,
-marks and extensions are the ones that your rows gave, or that a record only changes when a row says
-so. That's only tested. They take dates and time zones on trust, and don't show that a run finishes or
-that valid input is accepted.
+It's only tested that:
 
-**Checked as it runs.** The ranges of marks, weights and days, the order of penalty steps and the form
-of ids and names are checked whenever they're read.
+- each figure and reason in the notes, `show` and `grades` is right. Random terms of 20 runs, with two
+  students and up to four assignments, are compared with a separate model that tries every placing of
+  days;
+- a note goes in the right file, and tells nothing of the class list;
+- the rest of `update`'s report is right, including who was left out and whose rows were skipped;
+- a crash, a power cut, a failing disk or a second run at the same time loses no record and no note.
+  These are simulated;
+- a lost or older gradebook is noticed, but never because of an `update` that's running or was cut short;
+- gradebooks that earlier versions saved still open, and mean the same.
 
-**Only tested.**
+## Working on the program
 
-- Reading and writing the files: reaching every row, finding the wrong rows and the corrections, and
-  putting each note in the right file.
-- That a run with the rows of a student who has left gives the same gradebook and notes as one without.
-- Which section a row names, that it reaches each student there, and who `still has` an extension.
-  Random rows are compared with a separate model, while the sections and the due date are edited.
-- That the order of a run's extension rows changes no deadline, and that its new records and corrections
-  are exactly what changed in the saved extensions.
-- That each wrong row is listed once, and that a lost or older gradebook is noticed, but never because
-  of an `update` that's running or was cut short.
-- That reading the last run's rows again changes nothing, and that notes, `show` and `grades` treat a
-  section's extension like a student's own.
-- That earlier work is never more days late than later work, even as the clocks change. It's tried at
-  each kind of change that any zone has from 2010 to 2030.
-- The rest of what `update`'s report says, including who was left out and whose rows were skipped.
-- What the notes, `show` and `grades` say, including how much is counted and the days waiting. Random
-  terms of 20 runs, with and without dates and with the course edited between runs, are compared with
-  a separate model that tries every placing of days. Each figure has to be the model's, and each
-  reason has to be true. These terms have two students and up to four assignments.
-- That a note tells nothing of the class list: it has to be the note that the student would get alone
-  in the course.
-- That as few days as possible move when some must, and that an extension, a better mark or another
-  attempt never lowers a total at the same date, apart from a first mark once there's a date.
-- That a crash, a power cut, a failing disk or a second run at the same time loses no record and no
-  note. These are simulated.
+[NOTES.md](NOTES.md) has the rules that must always hold, and the smaller ones that aren't given here.
+To check a change, run `stet prove --thorough` and then `stet test --thorough --scripts`.
 
-A class of 5,000 with 30 assignments takes a few seconds.
+The code is in src/. main.stet takes an update through these steps:
 
-[NOTES.md](NOTES.md) has the rules that must always hold, and those that the spec doesn't give.
+| Step | Modules |
+|-|-|
+| Load the course and the gradebook | `folder`, `course`, `gradebook`, `entry_format` |
+| Read the rows | `sheets` for CSV, and `records` for what a row means |
+| Work out lateness and scores | `times`, `coursework`, `scoring`, `totals` |
+| Place the days | `reallocation` for the class, `review` for one student, then `allocation` and `knapsack` |
+| Word the notes and the report | `notes`, `statement`, `figures`, `reports` |
+
+A module's tests are beside it. The top of src/main.tests lists those that run the whole program.
