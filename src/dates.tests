@@ -133,7 +133,7 @@ test "work that goes missing brings a note, even if the total stays the same" wi
   })
 }
 
-test "so does missing work that's handed in or extended, but not open work" with scenarios {
+test "handing in or extending missing work brings a note, but not open work" with scenarios {
   with_course(class, () => {
     expect third_run() == report("2027-02-11 00:00", 7, "003", ["ann", "bob", "cy", "dee"])
     expect what_changed(read_note(each("003/cy", "003/dee"))) == ["hw2 is no longer missing."]
